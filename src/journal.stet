@@ -1,0 +1,46 @@
+// The journal holds the new version of every page that one change touches, and then their count.
+//
+// It gets its name only once it's whole and synced, and that is the moment when the change happens.
+// So a journal that isn't intact was damaged later, and is never mistaken for an unfinished one.
+import io
+import ./page { Damaged, page_size }
+
+// Sealed pages, by number.
+pub type Pages = Map<u32, List<u8>>
+
+const count_size = 4
+
+pub fn path_in(folder: Path) -> Path { "{folder}/journal" }
+
+pub fn save(folder: Path, pages: Pages) {
+  io.save_with(path_in(folder), add => {
+    for _, bytes in pages { add(bytes) }
+    add(u32(pages.size).le_bytes())
+  })
+}
+
+// Returns the pages of the change that an earlier run saved and didn't finish, if there is one.
+pub fn load(folder: Path) -> Pages? {
+  saved = io.read(path_in(folder)) catch io.Error { reason: :missing, .. } { return none }
+  pages = parse(saved) else fail Damaged { what: "the journal isn't intact" }
+
+  // That run may have died before the journal's name was durable.
+  io.sync(folder)
+  pages
+}
+
+fn parse(saved: [u8]) -> Pages? {
+  count = try saved.le32(saved.size - count_size)
+  if saved.size != Int(count) * page_size + count_size { return none }
+
+  var pages = Pages()
+  for bytes in saved[..saved.size - count_size].chunks(page_size) {
+    pages[try page.sealed_number(bytes)] = copy bytes
+  }
+
+  pages
+}
+
+// This needs no sync. If a power cut brings the journal back, its pages are just written again, and
+// the next change replaces it before any page is changed.
+pub fn discard(folder: Path) { io.remove(path_in(folder), durable: false) }

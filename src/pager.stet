@@ -1,0 +1,110 @@
+// Reads a plan's pages on demand, and saves the changed ones all together or not at all.
+import io
+import ./journal { Pages }
+import ./page { Damaged, page_size }
+
+const default_cache_pages = 16_384  // 64 MiB
+
+pub type Access = query | change
+
+pub type Pager {
+  _lock: io.Lock,
+  folder: Path,
+  file: io.File,
+  // The pages that are newer than the file's. They stay in memory until `write_back`.
+  changed: Pages = Map(),
+  // Copies of some of the file's other pages.
+  cached: Pages = Map(),
+  cache_pages: Int,
+  pub readonly pages_read: Int = 0,
+}
+
+fn pages_path(folder: Path) -> Path { "{folder}/pages" }
+
+// Makes a plan that has only page 0, and fails if the folder already has a plan.
+pub fn create(folder: Path, take first_page: List<u8>) {
+  io.make_folders(folder)
+  _lock = io.lock("{folder}/")
+
+  // Another plan's journal would be replayed into this one.
+  if io.exists(journal.path_in(folder)) { fail io.error(journal.path_in(folder), :exists) }
+
+  page.seal(edit first_page, 0)
+  io.save_new(pages_path(folder), first_page)
+}
+
+// Waits its turn: queries share a plan, and a change has it alone. If an earlier run left a
+// journal, a change finishes its work first, and a query reads the journal's pages in place of the
+// file's.
+pub fn open(folder: Path, access: Access, cache_pages: Int = default_cache_pages) -> Pager {
+  lock = io.lock("{folder}/", shared: access is :query)
+  file = match access {
+    :query => io.open(pages_path(folder))
+    :change => io.open_to_write(pages_path(folder), create: false)
+  }
+
+  var pager = Pager { _lock: lock, folder, file, cache_pages }
+  if journal.load(folder) is some(pages) {
+    pager.changed = pages
+    if access is :change { pager.write_back() }
+  }
+
+  pager
+}
+
+// Passes a page's bytes to `look`, and returns its answer.
+pub fn Pager.with_page<T: Owned>(edit self, number: u32, look: fn([u8]) -> T) -> T {
+  if @changed.get(number) is some(bytes) { return look(bytes) }
+  if @cached.get(number) is some(bytes) { return look(bytes) }
+
+  bytes = @read_page(number)
+  answer = look(bytes)
+  if @cached.size >= @cache_pages { @cached.clear() }
+  @cached[number] = bytes
+  answer
+}
+
+// Changes some of a page's body, in memory.
+pub fn Pager.write(edit self, number: u32, at: Size, bytes: [u8]) {
+  require at + bytes.size <= page.body_size
+
+  if not @changed.has(number) {
+    current = @cached.swap_remove(number) else @read_page(number)
+    @changed[number] = current
+  }
+
+  edit target = @changed.get(number) else panic("it was just added")
+  target[at..at + bytes.size].copy_from(bytes)
+}
+
+// Starts a page of zeros, after the plan's last one.
+pub fn Pager.add_page(edit self, number: u32) { @changed[number] = List.filled(page_size, u8(0)) }
+
+pub fn Pager.changed_pages(self) -> Size { @changed.size }
+
+fn Pager.read_page(edit self, number: u32) -> List<u8> {
+  @pages_read += 1
+  bytes = @file.read_exact(Int(number) * page_size, page_size)
+    else fail Damaged { what: "page {number} is missing" }
+  if page.sealed_number(bytes) != number { fail Damaged { what: "page {number} isn't intact" } }
+  bytes
+}
+
+// How far a commit got. Either way the change is durable, and every later command sees it.
+pub type Committed = written | only_in_journal(io.Error)
+
+pub fn Pager.commit(take self) -> Committed {
+  if @changed.is_empty() { return :written }
+  for number, edit bytes in @changed { page.seal(edit bytes, number) }
+  journal.save(@folder, @changed)
+  @write_back() catch e { return :only_in_journal(e) }
+  :written
+}
+
+// Copies the journal's pages to their places. It's safe to do that again after a crash.
+fn Pager.write_back(edit self) {
+  for number, bytes in @changed { @file.write_at(Int(number) * page_size, bytes) }
+  @file.sync()
+  journal.discard(@folder)
+  @changed.clear()
+}

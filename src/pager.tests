@@ -1,0 +1,100 @@
+import system { FakeDisk }
+
+with Fs, Disk, FileInfo, FileControl = FakeDisk.new()
+
+fn create_blank() { create("plan", List.filled(page_size, u8(0))) }
+
+// Writes the mark on three pages, adding the last two.
+fn marked(mark: u8) -> Pager {
+  var pager = open("plan", :change)
+  pager.add_page(1)
+  pager.add_page(2)
+  for number in 0..3 { pager.write(u32(number), 9, [mark]) }
+  pager
+}
+
+fn marks(access: Access) -> List<u8> {
+  var pager = open("plan", access, cache_pages: 2)
+  [0, 1, 2].map(number => pager.with_page(u32(number), bytes => bytes[9]))
+}
+
+// Leaves things as a run does that dies right after it has saved its journal.
+fn leave_journal(mark: u8) {
+  var pager = marked(mark)
+  for number, edit bytes in pager.changed { page.seal(edit bytes, number) }
+  journal.save("plan", pager.changed)
+}
+
+test "only what's committed is kept" {
+  create_blank()
+  expect marked(1).commit() is :written
+  _ = marked(2)
+  expect marks(:query) == [1, 1, 1]
+  expect io.list_names("plan") == ["pages"]
+}
+
+test "a full cache forgets no change" {
+  create_blank()
+  _ = marked(1).commit()
+
+  var pager = open("plan", :change, cache_pages: 1)
+  pager.write(0, 9, [5])
+  expect [1, 2, 1, 0].map(number => pager.with_page(u32(number), bytes => bytes[9])) == [1, 1, 1, 5]
+  expect pager.cached.size == 1 and pager.pages_read == 4
+}
+
+test "a power cut leaves every page old or every page new" {
+  create_blank()
+  _ = marked(1).commit()
+
+  Disk.power_loss_after = each(0..14)
+  is_committed = {
+    _ = marked(2).commit()
+    true
+  } catch _ {
+    false
+  }
+
+  Disk.restart(each(0..10))
+
+  found = marks(:query)
+  expect found == [2, 2, 2] or (found == [1, 1, 1] and not is_committed)
+  expect marks(:change) == found
+}
+
+test "a query reads through a journal, and a change finishes it" {
+  create_blank()
+  leave_journal(3)
+  expect marks(:query) == [3, 3, 3] and io.exists("plan/journal")
+  expect marks(:change) == [3, 3, 3] and not io.exists("plan/journal")
+}
+
+test "a damaged journal is refused" {
+  create_blank()
+  leave_journal(3)
+
+  saved = io.read("plan/journal")
+  var flipped = copy saved
+  flipped[5000] ^= 1
+  io.save("plan/journal", each(flipped, copy saved[..page_size], copy saved[page_size..], []))
+  expect marks(each(:query, :change)) fails Damaged { what: "the journal isn't intact" }
+}
+
+test "a page that's in the wrong place, or cut off, is refused" {
+  create_blank()
+  _ = marked(1).commit()
+
+  saved = io.read("plan/pages")
+  io.save("plan/pages", concat([saved[..page_size], saved[..page_size]]))
+  expect marks(:query) fails Damaged { what: "page 1 isn't intact" }
+  io.save("plan/pages", saved[..saved.size - 1])
+  expect marks(:query) fails Damaged { what: "page 2 is missing" }
+}
+
+test "a plan isn't created over another, or over its journal" {
+  create_blank()
+  expect create_blank() fails io.Error { reason: :exists, .. }
+  leave_journal(3)
+  io.remove("plan/pages")
+  expect create_blank() fails io.Error { reason: :exists, .. }
+}
