@@ -1,0 +1,43 @@
+// The commands, and what each one prints.
+import cli
+import ./names { Name }
+import ./pager { Access }
+import ./plan
+import ./rect { Length }
+import ./records { Store }
+import ./tiles { Tile }
+
+pub type Command =
+  | create  // make an empty plan
+  | add_floor(floor: Name, width: Length, height: Length)  // add a vacant floor
+  | floors  // list the floors
+  | tiles(floor: Name)  // list a floor's suites and vacant strips
+
+pub Command is cli.Cli
+
+pub fn Command.access(self) -> Access {
+  match self {
+    :create | :add_floor(..) => :change
+    :floors | :tiles(..) => :query
+  }
+}
+
+// Carries out a command on an open plan, and adds its answer to `out`. If it fails, the store may
+// hold half of its work, and mustn't be committed.
+pub fn Command.run(self, edit store: Store, edit out: Text) {
+  match self {
+    :create => panic("this isn't a command for an open plan")
+    :add_floor(floor, width, height) => plan.add_floor(edit store, floor, width, height)
+    :floors => for (name, floor) in plan.all_floors(edit store) {
+      out.add("{name} {floor.bounds.width()} {floor.bounds.height()}\n")
+    }
+    :tiles(floor) => for tile in plan.floor_named(edit store, floor).all_tiles(edit store) {
+      out.add("{describe(edit store, tile)}\n")
+    }
+  }
+}
+
+fn describe(edit store: Store, tile: Tile) -> Text {
+  name = tile.name else return "vacant {tile.rect}"
+  "suite {names.load(edit store, name)} {tile.rect}"
+}

@@ -1,0 +1,148 @@
+// A tile is one rectangle of a floor, a suite or a vacant strip, with four links to its neighbors.
+// They leave from its top right and bottom left corners, as in Ousterhout's corner stitching:
+//
+//                        above
+//                          ^
+//              +-----------|+
+//              |            -> right
+//      left <-              |
+//              +|-----------+
+//               v
+//             below
+import ./rect { Coordinate, Rect }
+import ./records { Id, Store, damaged, link }
+
+// From a tile's link on one side, the `onward` links lead through its other neighbors on that side.
+pub type Side = left | right | below | above
+
+table Side.onward(self) -> Side {
+  :left  => :above
+  :right => :below
+  :below => :right
+  :above => :left
+}
+
+// Returns the cell that a rectangle's link on this side has to lead to.
+pub fn Side.corner(self, rect: Rect) -> (Int, Int) {
+  match self {
+    :left => (rect.left - 1, rect.bottom)
+    :right => (rect.right, rect.top - 1)
+    :below => (rect.left, rect.bottom - 1)
+    :above => (rect.right - 1, rect.top)
+  }
+}
+
+// Returns true if `neighbor` reaches the end of this side that's farther from the link.
+fn Side.ends_at(self, rect: Rect, neighbor: Rect) -> Bool {
+  match self {
+    :left => neighbor.top >= rect.top
+    :right => neighbor.bottom <= rect.bottom
+    :below => neighbor.right >= rect.right
+    :above => neighbor.left <= rect.left
+  }
+}
+
+pub data Tile {
+  id: Id,
+  rect: Rect,
+  // The suite's saved name, or none for a vacant strip.
+  name: Id? = none,
+  // One for each Side, which is none at the edge of the floor.
+  links: [Id?; 4] = [none, none, none, none],
+}
+
+pub fn Tile.is_vacant(self) -> Bool { @name is none }
+
+pub fn read(edit store: Store, id: Id) -> Tile {
+  fields = store.read(id, :tile)
+  rect =
+    rect_of(fields[0], fields[1], fields[2], fields[3]) else fail damaged(id, "isn't a rectangle")
+  links = [Id.of(fields[5]), Id.of(fields[6]), Id.of(fields[7]), Id.of(fields[8])]
+  Tile { id, rect, name: Id.of(fields[4]), links }
+}
+
+fn rect_of(left: u32, bottom: u32, right: u32, top: u32) -> Rect? {
+  if left >= right or bottom >= top { return none }
+  Rect { left, bottom, right: try Coordinate.of(right), top: try Coordinate.of(top) }
+}
+
+pub fn Tile.write(self, edit store: Store) {
+  store.write(@id, :tile, [
+    u32(@rect.left),
+    u32(@rect.bottom),
+    u32(@rect.right),
+    u32(@rect.top),
+    link(@name),
+    link(@links[0]),
+    link(@links[1]),
+    link(@links[2]),
+    link(@links[3]),
+  ])
+}
+
+// Every step of every walk comes through here, so none follows a link that leads to the wrong
+// place.
+pub fn Tile.follow(self, edit store: Store, side: Side) -> Tile? {
+  neighbor = read(edit store, try @links[Int(side)])
+  (x, y) = side.corner(@rect)
+  if not neighbor.rect.holds(x, y) { fail damaged(@id, "has a wrong {side.name} link") }
+  neighbor
+}
+
+// Like `follow`, where the floor is known to go on.
+pub fn Tile.step(self, edit store: Store, side: Side) -> Tile {
+  @follow(edit store, side) else fail damaged(@id, "has no {side.name} link")
+}
+
+// Lists the tiles that share some of this side, starting at the link.
+pub fn Tile.neighbors(self, edit store: Store, side: Side) -> List<Tile> {
+  var neighbor = @follow(edit store, side) else return []
+  var found: List<Tile> = [neighbor]
+  while not side.ends_at(@rect, neighbor.rect) {
+    neighbor = neighbor.step(edit store, side.onward())
+    found.push(neighbor)
+  }
+
+  found
+}
+
+// Walks to the tile that holds a cell of the floor. Moving sideways can leave the cell's row, so it
+// may take several rounds.
+pub fn Tile.walk_to(self, edit store: Store, x: Int, y: Int) -> Tile {
+  var tile = self
+  for _ in 0..store.count() {
+    while y < tile.rect.bottom { tile = tile.step(edit store, :below) }
+    while y >= tile.rect.top { tile = tile.step(edit store, :above) }
+    while x < tile.rect.left { tile = tile.step(edit store, :left) }
+    while x >= tile.rect.right { tile = tile.step(edit store, :right) }
+    if tile.rect.holds(x, y) { return tile }
+  }
+
+  fail damaged(tile.id, "is in a circle of links")
+}
+
+// Visits all of a floor's tiles, the lowest first and then the leftmost. It holds only the tiles
+// just above those it has visited, so a search that stops early doesn't read the rest of the floor.
+pub type Scan { frontier: Heap<Tile> }
+
+fn comes_before(a: Tile, b: Tile) -> Bool { a.rect.order() < b.rect.order() }
+
+pub fn Scan.from(bottom_left: Tile) -> Scan {
+  Scan { frontier: Heap.of([bottom_left], comes_before) }
+}
+
+pub fn Scan.next(edit self, edit store: Store) -> Tile? {
+  tile = try @frontier.pop(comes_before)
+
+  // A tile is added just once: by the one that its `below` link leads to, or else, along the bottom
+  // of the floor, by the one to its left.
+  for upper in tile.neighbors(edit store, :above) {
+    if upper.links[Int(Side.below)] == tile.id { @frontier.push(upper, comes_before) }
+  }
+
+  if tile.rect.bottom == 0 and tile.neighbors(edit store, :right).last() is some(next) {
+    @frontier.push(next, comes_before)
+  }
+
+  tile
+}
