@@ -3,21 +3,24 @@ import cli
 import ./names { Name }
 import ./pager { Access }
 import ./plan
-import ./rect { Length }
+import ./rect { Coordinate, Length, Rect }
 import ./records { Store }
+import ./refusal { Refusal }
 import ./tiles { Tile }
 
 pub type Command =
-  | create  // make an empty plan
+  | create                                                 // make an empty plan
   | add_floor(floor: Name, width: Length, height: Length)  // add a vacant floor
-  | floors  // list the floors
+  // add a suite
+  | add(floor: Name, suite: Name, x: Coordinate, y: Coordinate, width: Length, height: Length)
+  | floors              // list the floors
   | tiles(floor: Name)  // list a floor's suites and vacant strips
 
 pub Command is cli.Cli
 
 pub fn Command.access(self) -> Access {
   match self {
-    :create | :add_floor(..) => :change
+    :create | :add_floor(..) | :add(..) => :change
     :floors | :tiles(..) => :query
   }
 }
@@ -28,6 +31,14 @@ pub fn Command.run(self, edit store: Store, edit out: Text) {
   match self {
     :create => panic("this isn't a command for an open plan")
     :add_floor(floor, width, height) => plan.add_floor(edit store, floor, width, height)
+    :add(floor, suite, x, y, width, height) => {
+      var edited = plan.floor_named(edit store, floor)
+      edited.add_suite(
+        edit store,
+        suite,
+        Rect.sized(x, y, width, height) else fail Refusal.off_floor,
+      )
+    }
     :floors => for (name, floor) in plan.all_floors(edit store) {
       out.add("{name} {floor.bounds.width()} {floor.bounds.height()}\n")
     }

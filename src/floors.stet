@@ -1,7 +1,11 @@
 // A floor is a rectangle that its tiles cover exactly once.
-import ./directory { Directory }
+import ./directory { Directory, Entry }
+import ./names { Name }
 import ./rect { Length, Rect }
 import ./records { Id, Store, damaged, link }
+import ./refusal { Refusal }
+import ./stitching { Shape }
+import ./strips
 import ./tiles { Scan, Tile }
 
 pub type Floor {
@@ -52,4 +56,72 @@ pub fn Floor.all_tiles(self, edit store: Store) -> List<Tile> {
   var scan = @scan(edit store), found = List<Tile>()
   while scan.next(edit store) is some(tile) { found.push(tile) }
   found
+}
+
+pub fn Floor.add_suite(edit self, edit store: Store, name: Name, rect: Rect) {
+  if @suites.find(edit store, name) is not none { fail Refusal.suite_exists(name) }
+  if not @bounds.encloses(rect) { fail Refusal.off_floor }
+  crossed = @strips_under(edit store, rect)
+
+  saved_name = names.save(edit store, name)
+  leftovers = strips.carve(crossed.map(tile => tile.rect), rect)
+  suite = retile(edit store, crossed, leftovers, suite: Shape { rect, name: saved_name })
+  @suites.insert(edit store, name, Entry { name: saved_name, target: suite })
+  @start = suite
+  @write(edit store)
+}
+
+// Lists the strips that a rectangle lies on, from the bottom up, or fails with the lowest and then
+// leftmost suite that's in its way. Strips are as wide as possible, so where a row of the rectangle
+// is vacant, one strip holds all of it.
+pub fn Floor.strips_under(self, edit store: Store, rect: Rect) -> List<Tile> {
+  require @bounds.encloses(rect)
+
+  var crossed = List<Tile>(), row = rect.bottom, tile = @tile_at(edit store, rect.left, row)
+  loop {
+    if not tile.is_vacant() { fail overlap_with(edit store, tile) }
+    if tile.rect.right < rect.right {
+      fail overlap_with(edit store, tile.walk_to(edit store, tile.rect.right, row))
+    }
+
+    crossed.push(tile)
+    row = tile.rect.top
+    if row >= rect.top { return crossed }
+    tile = tile.walk_to(edit store, rect.left, row)
+  }
+}
+
+fn overlap_with(edit store: Store, obstacle: Tile) -> Refusal {
+  name = obstacle.name else fail damaged(obstacle.id, "is a strip beside another strip")
+  :overlaps(names.load(edit store, name), obstacle.rect)
+}
+
+// Replaces some tiles with these strips, and perhaps a suite. A strip that lines up with one just
+// above or below the old tiles merges with it. Returns one of the new tiles, which is the suite if
+// there is one.
+fn retile(edit store: Store, outgoing: [Tile], vacant: [Rect], suite: Shape? = none) -> Id {
+  absorbed = strips_in_line(edit store, outgoing, vacant)
+  merged = strips.merge_stacked(vacant + absorbed.map(tile => tile.rect))
+
+  var shapes = merged.map(rect => Shape { rect })
+  if suite is some(shape) { shapes.insert(0, shape) }
+  stitching.replace_tiles(edit store, outgoing + absorbed, shapes)[0].id
+}
+
+// Lists the strips around `outgoing` whose whole top or bottom is that of one of the new strips.
+fn strips_in_line(edit store: Store, outgoing: [Tile], vacant: [Rect]) -> List<Tile> {
+  bottoms = Set.of(vacant.map(rect => (rect.left, rect.right, rect.bottom)))
+  tops = Set.of(vacant.map(rect => (rect.left, rect.right, rect.top)))
+  around =
+    stitching.border(edit store, outgoing, :below) + stitching.border(edit store, outgoing, :above)
+
+  var found = Map<Id, Tile>()
+  for tile in around {
+    Rect { left, bottom, right, top } = tile.rect
+    if tile.is_vacant() and (bottoms.has((left, right, top)) or tops.has((left, right, bottom))) {
+      found[tile.id] = tile
+    }
+  }
+
+  found.values()
 }

@@ -46,3 +46,33 @@ test "a wrong command line exits with 2, and a missing or existing plan with 3" 
     expect ask("floors") == "f 20 10\n"
   })
 }
+
+test "a suite splits the strip that it's put in" with scenarios {
+  with_floor(() => {
+    tell("add f a 5 2 4 3")
+    expect ask("tiles f") == """
+      vacant 0 0 20 2
+      vacant 0 2 5 3
+      suite a 5 2 4 3
+      vacant 9 2 11 3
+      vacant 0 5 20 5
+
+      """
+  })
+}
+
+test "a suite that doesn't fit is refused, and nothing changes" with scenarios {
+  with_floor(() => {
+    tell("add f a 5 2 4 3")
+    tell("add f b 1 4 2 2")
+
+    before = ask("tiles f")
+    expect_refusal("add f c 8 4 1 1", "that would overlap suite a 5 2 4 3")
+    expect_refusal("add f c 0 0 20 10", "that would overlap suite a 5 2 4 3")
+    expect_refusal("add f c 0 4 20 1", "that would overlap suite b 1 4 2 2")
+    expect_refusal("add f a 0 0 1 1", "the floor already has a suite a")
+    expect_refusal("add f c 19 0 2 1", "that goes past the edge of the floor")
+    expect_refusal("add f c 2147483647 0 2147483647 1", "that goes past the edge of the floor")
+    expect ask("tiles f") == before
+  })
+}

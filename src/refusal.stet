@@ -1,11 +1,20 @@
 import ./names { Name }
+import ./rect { Rect }
 
 // Why a command can't be carried out on the plan as it stands.
-pub type Refusal = no_floor(Name) | floor_exists(Name)
+pub type Refusal =
+  | no_floor(Name)
+  | floor_exists(Name)
+  | suite_exists(Name)
+  | off_floor
+  | overlaps(Name, Rect)
 
 pub fn Refusal.message(self) -> Text {
   match self {
     :no_floor(name) => "there's no floor {name}"
     :floor_exists(name) => "there's already a floor {name}"
+    :suite_exists(name) => "the floor already has a suite {name}"
+    :off_floor => "that goes past the edge of the floor"
+    :overlaps(name, rect) => "that would overlap suite {name} {rect}"
   }
 }

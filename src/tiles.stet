@@ -12,14 +12,22 @@
 import ./rect { Coordinate, Rect }
 import ./records { Id, Store, damaged, link }
 
-// From a tile's link on one side, the `onward` links lead through its other neighbors on that side.
+// A tile's links are saved in this order.
 pub type Side = left | right | below | above
 
+// From a tile's link on one side, the `onward` links lead through its other neighbors on that side.
 table Side.onward(self) -> Side {
   :left  => :above
   :right => :below
   :below => :right
   :above => :left
+}
+
+pub table Side.opposite(self) -> Side {
+  :left  => :right
+  :right => :left
+  :below => :above
+  :above => :below
 }
 
 // Returns the cell that a rectangle's link on this side has to lead to.

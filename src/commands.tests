@@ -1,0 +1,64 @@
+// These tests compare the engine with the model, on floors that are drawn at random.
+import random
+import system { FakeDisk }
+import ./model { Block, Model }
+import ./records
+
+with Fs, Disk, FileInfo, FileControl = FakeDisk.new()
+
+type Pair { store: Store, model: Model, rng: random.Rng, longest_side: Int }
+
+fn Pair.new(seed: u64) -> Pair {
+  var rng = random.new(seed)
+  model = Model { width: 1 + rng.below(14), height: 1 + rng.below(14) }
+  longest_side = 1 + rng.below(7)
+  records.create("plan")
+
+  var pair = Pair { store: records.open("plan", :change), model, rng, longest_side }
+  expect pair.ask("add-floor f {model.width} {model.height}") == ""
+  pair
+}
+
+// Returns what the command prints, or why it's refused.
+fn Pair.ask(edit self, line: Str) -> Text {
+  var out = ""
+  command = cli.parse<Command>("test", line.words().list())
+  command.run(edit @store, edit out) catch Refusal(refusal) { return refusal.message() }
+  out
+}
+
+fn Pair.random_length(edit self) -> Int { 1 + @rng.below(@longest_side) }
+
+fn Pair.edit_at_random(edit self) {
+  name = "s{@rng.below(200)}"
+  (x, y) = (@rng.below(@model.width), @rng.below(@model.height))
+  suite = Block { x, y, width: @random_length(), height: @random_length(), suite: name }
+  expect @ask("add f {name} {suite.place()}") == (@model.add(suite) else "")
+}
+
+fn Pair.expect_right_links(edit self) {
+  all = plan.floor_named(edit @store, "f").all_tiles(edit @store)
+  for tile in all {
+    Rect { left, bottom, right, top } = tile.rect
+    corners = [
+      (left - 1, Int(bottom)),
+      (Int(right), top - 1),
+      (Int(left), bottom - 1),
+      (right - 1, Int(top)),
+    ]
+    for index, (x, y) in corners {
+      expect tile.links[index] == all.first_where(other => other.rect.holds(x, y))?.id
+    }
+  }
+}
+
+fn lines(blocks: [Block]) -> Text { blocks.map(block => block.line()).join("") }
+
+test "after each edit, the tiles are the model's and every link is right" (seed: u64) {
+  var pair = Pair(seed)
+  for _ in 0..80 {
+    pair.edit_at_random()
+    expect pair.ask("tiles f") == lines(pair.model.blocks())
+    pair.expect_right_links()
+  }
+}
