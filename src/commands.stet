@@ -9,18 +9,28 @@ import ./refusal { Refusal }
 import ./tiles { Tile }
 
 pub type Command =
-  | create                                                 // make an empty plan
-  | add_floor(floor: Name, width: Length, height: Length)  // add a vacant floor
+  // make an empty plan
+  | create
+  // add a vacant floor
+  | add_floor(floor: Name, width: Length, height: Length)
+  // remove a floor that has no suites
+  | remove_floor(floor: Name)
   // add a suite
   | add(floor: Name, suite: Name, x: Coordinate, y: Coordinate, width: Length, height: Length)
-  | floors              // list the floors
-  | tiles(floor: Name)  // list a floor's suites and vacant strips
+  // move or resize a suite
+  | redraw(floor: Name, suite: Name, x: Coordinate, y: Coordinate, width: Length, height: Length)
+  // remove a suite
+  | remove(floor: Name, suite: Name)
+  // list the floors
+  | floors
+  // list a floor's suites and vacant strips
+  | tiles(floor: Name)
 
 pub Command is cli.Cli
 
 pub fn Command.access(self) -> Access {
   match self {
-    :create | :add_floor(..) | :add(..) => :change
+    :create | :add_floor(..) | :remove_floor(..) | :add(..) | :redraw(..) | :remove(..) => :change
     :floors | :tiles(..) => :query
   }
 }
@@ -31,13 +41,19 @@ pub fn Command.run(self, edit store: Store, edit out: Text) {
   match self {
     :create => panic("this isn't a command for an open plan")
     :add_floor(floor, width, height) => plan.add_floor(edit store, floor, width, height)
+    :remove_floor(floor) => plan.remove_floor(edit store, floor)
     :add(floor, suite, x, y, width, height) => {
       var edited = plan.floor_named(edit store, floor)
-      edited.add_suite(
-        edit store,
-        suite,
-        Rect.sized(x, y, width, height) else fail Refusal.off_floor,
-      )
+      edited.add_suite(edit store, suite, outline(x, y, width, height))
+    }
+    :redraw(floor, suite, x, y, width, height) => {
+      var edited = plan.floor_named(edit store, floor)
+      edited.remove_suite(edit store, suite)
+      edited.add_suite(edit store, suite, outline(x, y, width, height))
+    }
+    :remove(floor, suite) => {
+      var edited = plan.floor_named(edit store, floor)
+      edited.remove_suite(edit store, suite)
     }
     :floors => for (name, floor) in plan.all_floors(edit store) {
       out.add("{name} {floor.bounds.width()} {floor.bounds.height()}\n")
@@ -46,6 +62,10 @@ pub fn Command.run(self, edit store: Store, edit out: Text) {
       out.add("{describe(edit store, tile)}\n")
     }
   }
+}
+
+fn outline(x: Coordinate, y: Coordinate, width: Length, height: Length) -> Rect {
+  Rect.sized(x, y, width, height) else fail Refusal.off_floor
 }
 
 fn describe(edit store: Store, tile: Tile) -> Text {

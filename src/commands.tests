@@ -29,8 +29,14 @@ fn Pair.ask(edit self, line: Str) -> Text {
 
 fn Pair.random_length(edit self) -> Int { 1 + @rng.below(@longest_side) }
 
+fn Pair.remove(edit self, name: Str) {
+  expect @ask("remove f {name}") == (@model.remove(name) else "")
+}
+
 fn Pair.edit_at_random(edit self) {
-  name = "s{@rng.below(200)}"
+  name = "s{@rng.below(60)}"
+  if @rng.below(4) == 0 { return @remove(name) }
+
   (x, y) = (@rng.below(@model.width), @rng.below(@model.height))
   suite = Block { x, y, width: @random_length(), height: @random_length(), suite: name }
   expect @ask("add f {name} {suite.place()}") == (@model.add(suite) else "")
@@ -56,9 +62,25 @@ fn lines(blocks: [Block]) -> Text { blocks.map(block => block.line()).join("") }
 
 test "after each edit, the tiles are the model's and every link is right" (seed: u64) {
   var pair = Pair(seed)
-  for _ in 0..80 {
+  for _ in 0..120 {
     pair.edit_at_random()
     expect pair.ask("tiles f") == lines(pair.model.blocks())
     pair.expect_right_links()
   }
+}
+
+test "removing every suite leaves one strip, and removing the floor frees every record" (
+  seed: u64,
+) {
+  var pair = Pair(seed)
+  for _ in 0..120 { pair.edit_at_random() }
+  while pair.rng.choice(pair.model.suites)?.suite is some(name) {
+    pair.remove(copy name)
+    expect pair.ask("tiles f") == lines(pair.model.blocks())
+    pair.expect_right_links()
+  }
+
+  expect pair.ask("tiles f") == "vacant 0 0 {pair.model.width} {pair.model.height}\n"
+  expect pair.ask("remove-floor f") == ""
+  expect pair.store.free_records().size == pair.store.count() - 1
 }

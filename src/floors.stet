@@ -71,6 +71,17 @@ pub fn Floor.add_suite(edit self, edit store: Store, name: Name, rect: Rect) {
   @write(edit store)
 }
 
+pub fn Floor.remove_suite(edit self, edit store: Store, name: Name) {
+  id = @suites.remove(edit store, name) else fail Refusal.no_suite(name)
+  suite = tiles.read(edit store, id)
+  beside = suite.neighbors(edit store, :left) + suite.neighbors(edit store, :right)
+
+  var freed = beside.filter(tile => tile.is_vacant())
+  freed.push(suite)
+  @start = retile(edit store, freed, strips.heal(freed.map(tile => tile.rect)))
+  @write(edit store)
+}
+
 // Lists the strips that a rectangle lies on, from the bottom up, or fails with the lowest and then
 // leftmost suite that's in its way. Strips are as wide as possible, so where a row of the rectangle
 // is vacant, one strip holds all of it.

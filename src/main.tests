@@ -76,3 +76,25 @@ test "a suite that doesn't fit is refused, and nothing changes" with scenarios {
     expect ask("tiles f") == before
   })
 }
+
+test "a suite can be redrawn over its old self, and stays put if that's refused" with scenarios {
+  with_floor(() => {
+    tell("add f a 0 0 4 10")
+    tell("add f b 10 0 10 10")
+    tell("redraw f a 2 0 8 10")
+    expect_refusal("redraw f a 3 0 8 10", "that would overlap suite b 10 0 10 10")
+    expect_refusal("redraw f c 0 0 1 1", "the floor has no suite c")
+    expect ask("tiles f") == "vacant 0 0 2 10\nsuite a 2 0 8 10\nsuite b 10 0 10 10\n"
+  })
+}
+
+test "a floor can be removed only after its suites" with scenarios {
+  with_floor(() => {
+    tell("add f a 5 2 4 3")
+    expect_refusal("remove-floor f", "floor f still has suites")
+    tell("remove f a")
+    expect_refusal("remove f a", "the floor has no suite a")
+    tell("remove-floor f")
+    expect ask("floors") == ""
+  })
+}

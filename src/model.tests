@@ -45,6 +45,12 @@ pub fn Model.add(edit self, suite: Block) -> Text? {
   none
 }
 
+pub fn Model.remove(edit self, name: Str) -> Text? {
+  at = @suites.find_where(block => block.suite == name) else return "the floor has no suite {name}"
+  _ = @suites.remove(at)
+  none
+}
+
 // Takes each row's longest vacant runs, and then stacks the runs that match.
 pub fn Model.strips(self) -> List<Block> {
   var strips = List<Block>()

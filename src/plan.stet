@@ -18,6 +18,18 @@ pub fn add_floor(edit store: Store, name: Name, width: Length, height: Length) {
   store.set_root(listed.root)
 }
 
+pub fn remove_floor(edit store: Store, name: Name) {
+  floor = floor_named(edit store, name)
+  if floor.suites.root is not none { fail Refusal.floor_in_use(name) }
+
+  for tile in floor.all_tiles(edit store) { store.free(tile.id) }
+  store.free(floor.id)
+
+  var listed = floor_directory(store)
+  _ = listed.remove(edit store, name)
+  store.set_root(listed.root)
+}
+
 pub fn floor_named(edit store: Store, name: Name) -> Floor {
   entry = floor_directory(store).find(edit store, name) else fail Refusal.no_floor(name)
   floors.read(edit store, entry.target)
