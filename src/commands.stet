@@ -6,7 +6,8 @@ import ./plan
 import ./rect { Coordinate, Length, Rect }
 import ./records { Store }
 import ./refusal { Refusal }
-import ./tiles { Tile }
+import ./tiles { Side, Tile }
+import ./vacancies { Vacancy }
 
 pub type Command =
   // make an empty plan
@@ -25,13 +26,21 @@ pub type Command =
   | floors
   // list a floor's suites and vacant strips
   | tiles(floor: Name)
+  // show the suite or strip at a spot
+  | at(floor: Name, x: Coordinate, y: Coordinate)
+  // list what shares a wall with a suite
+  | neighbors(floor: Name, suite: Name)
+  // show the contiguous vacant space around a spot
+  | vacancy(floor: Name, x: Coordinate, y: Coordinate)
+  // list all of a floor's contiguous vacant spaces
+  | vacancies(floor: Name)
 
 pub Command is cli.Cli
 
 pub fn Command.access(self) -> Access {
   match self {
     :create | :add_floor(..) | :remove_floor(..) | :add(..) | :redraw(..) | :remove(..) => :change
-    :floors | :tiles(..) => :query
+    :floors | :tiles(..) | :at(..) | :neighbors(..) | :vacancy(..) | :vacancies(..) => :query
   }
 }
 
@@ -61,11 +70,50 @@ pub fn Command.run(self, edit store: Store, edit out: Text) {
     :tiles(floor) => for tile in plan.floor_named(edit store, floor).all_tiles(edit store) {
       out.add("{describe(edit store, tile)}\n")
     }
+    :at(floor, x, y) => {
+      tile = tile_at(edit store, floor, x, y)
+      out.add("{describe(edit store, tile)}\n")
+    }
+    :neighbors(floor, suite) => {
+      tile = plan.floor_named(edit store, floor).suite_named(edit store, suite)
+      list_neighbors(edit store, tile, edit out)
+    }
+    :vacancy(floor, x, y) => {
+      tile = tile_at(edit store, floor, x, y)
+      if tile.name is some(name) {
+        fail Refusal.occupied(names.load(edit store, name), tile.rect)
+      }
+
+      list_vacancy(vacancies.around(edit store, tile), edit out)
+    }
+    :vacancies(floor) => {
+      searched = plan.floor_named(edit store, floor)
+      for vacancy in vacancies.on_floor(edit store, searched) { list_vacancy(vacancy, edit out) }
+    }
   }
 }
 
 fn outline(x: Coordinate, y: Coordinate, width: Length, height: Length) -> Rect {
   Rect.sized(x, y, width, height) else fail Refusal.off_floor
+}
+
+fn tile_at(edit store: Store, floor_name: Name, x: Coordinate, y: Coordinate) -> Tile {
+  floor = plan.floor_named(edit store, floor_name)
+  if not floor.bounds.holds(x, y) { fail Refusal.off_floor }
+  floor.tile_at(edit store, x, y)
+}
+
+fn list_neighbors(edit store: Store, tile: Tile, edit out: Text) {
+  for side in Side.all {
+    for neighbor in tile.neighbors(edit store, side).sorted_by(other => other.rect.order()) {
+      out.add("{side.name} {describe(edit store, neighbor)}\n")
+    }
+  }
+}
+
+fn list_vacancy(vacancy: Vacancy, edit out: Text) {
+  out.add("area {vacancy.area()}\n")
+  for strip in vacancy.strips { out.add("  vacant {strip}\n") }
 }
 
 fn describe(edit store: Store, tile: Tile) -> Text {

@@ -42,6 +42,12 @@ fn Pair.edit_at_random(edit self) {
   expect @ask("add f {name} {suite.place()}") == (@model.add(suite) else "")
 }
 
+fn Pair.drawn(seed: u64) -> Pair {
+  var pair = Pair(seed)
+  for _ in 0..pair.rng.below(120) { pair.edit_at_random() }
+  pair
+}
+
 fn Pair.expect_right_links(edit self) {
   all = plan.floor_named(edit @store, "f").all_tiles(edit @store)
   for tile in all {
@@ -83,4 +89,34 @@ test "removing every suite leaves one strip, and removing the floor frees every 
   expect pair.ask("tiles f") == "vacant 0 0 {pair.model.width} {pair.model.height}\n"
   expect pair.ask("remove-floor f") == ""
   expect pair.store.free_records().size == pair.store.count() - 1
+}
+
+test "every spot, and every suite's neighbors, are the model's" (seed: u64) {
+  var pair = Pair.drawn(seed)
+  model = copy pair.model
+  for block in model.blocks() {
+    for (x, y) in block.cells() { expect pair.ask("at f {x} {y}") == block.line() }
+    name = block.suite else continue
+
+    var expected = ""
+    for (side, dx, dy) in [("left", -1, 0), ("right", 1, 0), ("below", 0, -1), ("above", 0, 1)] {
+      for other in model.neighbors(block, dx, dy) { expected.add("{side} {other.line()}") }
+    }
+
+    expect pair.ask("neighbors f {name}") == expected
+  }
+}
+
+test "the vacancies are the model's" (seed: u64) {
+  var pair = Pair.drawn(seed), distinct = List<Text>()
+  strips = pair.model.strips()
+  for strip in strips {
+    cells = pair.model.reachable(strip.x, strip.y)
+    parts = strips.filter(part => cells.has((part.x, part.y))).map(part => "  {part.line()}")
+    expected = "area {cells.size}\n{parts.join("")}"
+    expect pair.ask("vacancy f {strip.x} {strip.y}") == expected
+    distinct.push_unique(expected)
+  }
+
+  expect pair.ask("vacancies f") == distinct.join("")
 }

@@ -49,6 +49,11 @@ pub fn Floor.tile_at(self, edit store: Store, x: Int, y: Int) -> Tile {
   tiles.read(edit store, @start).walk_to(edit store, x, y)
 }
 
+pub fn Floor.suite_named(self, edit store: Store, name: Name) -> Tile {
+  entry = @suites.find(edit store, name) else fail Refusal.no_suite(name)
+  tiles.read(edit store, entry.target)
+}
+
 pub fn Floor.scan(self, edit store: Store) -> Scan { Scan.from(@tile_at(edit store, 0, 0)) }
 
 // Lists every tile, the lowest first and then the leftmost.

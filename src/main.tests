@@ -98,3 +98,15 @@ test "a floor can be removed only after its suites" with scenarios {
     expect ask("floors") == ""
   })
 }
+
+test "meeting at a corner doesn't make neighbors, or join vacancies" with scenarios {
+  with_floor(() => {
+    tell("add f a 0 0 8 5")
+    tell("add f b 8 5 12 5")
+    expect ask("neighbors f a") == "right vacant 8 0 12 5\nabove vacant 0 5 8 5\n"
+    expect ask("vacancies f") == "area 60\n  vacant 8 0 12 5\narea 40\n  vacant 0 5 8 5\n"
+    expect_refusal("vacancy f 7 4", "that spot is in suite a 0 0 8 5")
+    expect_refusal("at f 20 0", "that goes past the edge of the floor")
+    expect_refusal("neighbors f c", "the floor has no suite c")
+  })
+}

@@ -74,3 +74,21 @@ pub fn Model.strips(self) -> List<Block> {
 pub fn Model.blocks(self) -> List<Block> {
   (@suites + @strips()).sorted_by(block => (block.y, block.x))
 }
+
+// Lists the other blocks that have a cell one step, in this direction, from a cell of `block`.
+pub fn Model.neighbors(self, block: Block, dx: Int, dy: Int) -> List<Block> {
+  @blocks()
+    .filter(other => other != block and block.cells().any(((x, y)) => other.holds(x + dx, y + dy)))
+}
+
+// Returns the vacant cells that can be reached from this one by steps across, up and down.
+pub fn Model.reachable(self, from_x: Int, from_y: Int) -> Set<(Int, Int)> {
+  var reached = Set<(Int, Int)>(), pending: List<(Int, Int)> = [(from_x, from_y)]
+  while pending.pop() is some((x, y)) {
+    if @is_vacant(x, y) and reached.add((x, y)) {
+      pending.extend([(x - 1, y), (x + 1, y), (x, y - 1), (x, y + 1)])
+    }
+  }
+
+  reached
+}

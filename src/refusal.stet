@@ -10,6 +10,7 @@ pub type Refusal =
   | suite_exists(Name)
   | off_floor
   | overlaps(Name, Rect)
+  | occupied(Name, Rect)
 
 pub fn Refusal.message(self) -> Text {
   match self {
@@ -20,5 +21,6 @@ pub fn Refusal.message(self) -> Text {
     :suite_exists(name) => "the floor already has a suite {name}"
     :off_floor => "that goes past the edge of the floor"
     :overlaps(name, rect) => "that would overlap suite {name} {rect}"
+    :occupied(name, rect) => "that spot is in suite {name} {rect}"
   }
 }
