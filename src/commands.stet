@@ -1,5 +1,6 @@
 // The commands, and what each one prints.
 import cli
+import ./fit
 import ./names { Name }
 import ./pager { Access }
 import ./plan
@@ -34,13 +35,16 @@ pub type Command =
   | vacancy(floor: Name, x: Coordinate, y: Coordinate)
   // list all of a floor's contiguous vacant spaces
   | vacancies(floor: Name)
+  // find the lowest, then leftmost, place for a new suite
+  | fit(floor: Name, width: Length, height: Length)
 
 pub Command is cli.Cli
 
 pub fn Command.access(self) -> Access {
   match self {
     :create | :add_floor(..) | :remove_floor(..) | :add(..) | :redraw(..) | :remove(..) => :change
-    :floors | :tiles(..) | :at(..) | :neighbors(..) | :vacancy(..) | :vacancies(..) => :query
+    :floors | :tiles(..) | :at(..) | :neighbors(..) | :vacancy(..) | :vacancies(..) | :fit(..) =>
+      :query
   }
 }
 
@@ -89,6 +93,11 @@ pub fn Command.run(self, edit store: Store, edit out: Text) {
     :vacancies(floor) => {
       searched = plan.floor_named(edit store, floor)
       for vacancy in vacancies.on_floor(edit store, searched) { list_vacancy(vacancy, edit out) }
+    }
+    :fit(floor, width, height) => {
+      searched = plan.floor_named(edit store, floor)
+      place = fit.find_place(edit store, searched, width, height) else fail Refusal.no_place
+      out.add("{place}\n")
     }
   }
 }

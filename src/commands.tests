@@ -120,3 +120,14 @@ test "the vacancies are the model's" (seed: u64) {
 
   expect pair.ask("vacancies f") == distinct.join("")
 }
+
+test "the place for each size is the model's" (seed: u64) {
+  var pair = Pair.drawn(seed)
+  for width in 1..=pair.model.width + 1 {
+    for height in 1..=pair.model.height + 1 {
+      expected = pair.model.fit(width, height).map(place => "{place.place()}\n")
+      expect pair.ask("fit f {width} {height}")
+        == (expected else "the floor has no place of that size")
+    }
+  }
+}

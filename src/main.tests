@@ -110,3 +110,24 @@ test "meeting at a corner doesn't make neighbors, or join vacancies" with scenar
     expect_refusal("neighbors f c", "the floor has no suite c")
   })
 }
+
+test "a place can lie across several strips" with scenarios {
+  with_floor(() => {
+    tell("add f a 0 0 6 4")
+    tell("add f b 15 6 5 4")
+    expect ask("fit f 9 10") == "6 0 9 10\n"
+    expect ask("fit f 15 6") == "0 4 15 6\n"
+    expect_refusal("fit f 10 10", "the floor has no place of that size")
+  })
+}
+
+test "the largest floor has room in its far corner" with scenarios {
+  with_floor(() => {
+    tell("add-floor g 2147483647 2147483647")
+    expect ask("vacancies g").starts_with("area 4611686014132420609\n")
+    tell("add g a 0 0 2147483647 2147483646")
+    tell("add g b 0 2147483646 2147483646 1")
+    expect ask("fit g 1 1") == "2147483646 2147483646 1 1\n"
+    expect_refusal("fit g 2147483647 2147483647", "the floor has no place of that size")
+  })
+}

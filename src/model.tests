@@ -92,3 +92,15 @@ pub fn Model.reachable(self, from_x: Int, from_y: Int) -> Set<(Int, Int)> {
 
   reached
 }
+
+// Tries every position, from the bottom row up and from left to right.
+pub fn Model.fit(self, width: Int, height: Int) -> Block? {
+  for y in 0..=@height - height {
+    for x in 0..=@width - width {
+      place = Block { x, y, width, height }
+      if place.cells().all(((cell_x, cell_y)) => @is_vacant(cell_x, cell_y)) { return place }
+    }
+  }
+
+  none
+}

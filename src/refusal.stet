@@ -11,6 +11,7 @@ pub type Refusal =
   | off_floor
   | overlaps(Name, Rect)
   | occupied(Name, Rect)
+  | no_place
 
 pub fn Refusal.message(self) -> Text {
   match self {
@@ -22,5 +23,6 @@ pub fn Refusal.message(self) -> Text {
     :off_floor => "that goes past the edge of the floor"
     :overlaps(name, rect) => "that would overlap suite {name} {rect}"
     :occupied(name, rect) => "that spot is in suite {name} {rect}"
+    :no_place => "the floor has no place of that size"
   }
 }
