@@ -1,5 +1,6 @@
 // The commands, and what each one prints.
 import cli
+import ./audit
 import ./fit
 import ./names { Name }
 import ./pager { Access }
@@ -37,14 +38,22 @@ pub type Command =
   | vacancies(floor: Name)
   // find the lowest, then leftmost, place for a new suite
   | fit(floor: Name, width: Length, height: Length)
+  // read the whole plan, and report any damage
+  | check
 
 pub Command is cli.Cli
 
 pub fn Command.access(self) -> Access {
   match self {
     :create | :add_floor(..) | :remove_floor(..) | :add(..) | :redraw(..) | :remove(..) => :change
-    :floors | :tiles(..) | :at(..) | :neighbors(..) | :vacancy(..) | :vacancies(..) | :fit(..) =>
-      :query
+    :floors
+      | :tiles(..)
+      | :at(..)
+      | :neighbors(..)
+      | :vacancy(..)
+      | :vacancies(..)
+      | :fit(..)
+      | :check => :query
   }
 }
 
@@ -98,6 +107,10 @@ pub fn Command.run(self, edit store: Store, edit out: Text) {
       searched = plan.floor_named(edit store, floor)
       place = fit.find_place(edit store, searched, width, height) else fail Refusal.no_place
       out.add("{place}\n")
+    }
+    :check => {
+      totals = audit.check(edit store)
+      out.add("ok: floors {totals.floors}, suites {totals.suites}, strips {totals.strips}\n")
     }
   }
 }

@@ -72,6 +72,7 @@ test "after each edit, the tiles are the model's and every link is right" (seed:
     pair.edit_at_random()
     expect pair.ask("tiles f") == lines(pair.model.blocks())
     pair.expect_right_links()
+    expect pair.ask("check").starts_with("ok: floors 1, suites {pair.model.suites.size},")
   }
 }
 

@@ -1,5 +1,5 @@
 // These tests run the real main on a simulated machine.
-import server/scenarios { CommandResult, run_command }
+import server/scenarios { CommandResult, read_file_bytes, run_command, write_file }
 
 // Runs a command that has to succeed, and returns what it printed.
 fn ask(command: Str) -> Text {
@@ -129,5 +129,27 @@ test "the largest floor has room in its far corner" with scenarios {
     tell("add g b 0 2147483646 2147483646 1")
     expect ask("fit g 1 1") == "2147483646 2147483646 1 1\n"
     expect_refusal("fit g 2147483647 2147483647", "the floor has no place of that size")
+  })
+}
+
+test "a damaged page is reported by every command, and isn't written over" (
+  position: u16,
+  flipped: u8,
+) with scenarios {
+  with_floor(() => {
+    tell("add f a 5 2 4 3")
+    expect ask("check") == "ok: floors 1, suites 1, strips 4\n"
+
+    var saved = read_file_bytes("plan/pages") else panic("the plan exists")
+    saved[Int(position) % saved.size] ^= max(flipped, 1)
+    write_file("plan/pages", saved)
+    for command in ["check", "tiles f", "remove f a"] {
+      expect run_command("plan {command}") == CommandResult {
+        exit_code: 3,
+        stderr: "floorspace: the plan is damaged: page 0 isn't intact\n",
+      }
+    }
+
+    expect read_file_bytes("plan/pages") == saved
   })
 }

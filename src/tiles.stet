@@ -152,5 +152,10 @@ pub fn Scan.next(edit self, edit store: Store) -> Tile? {
     @frontier.push(next, comes_before)
   }
 
+  // On a damaged floor, this is what makes the scan end.
+  if @frontier.peek() is some(next) and not comes_before(tile, next) {
+    fail damaged(next.id, "overlaps another tile")
+  }
+
   tile
 }
