@@ -40,12 +40,15 @@ pub type Command =
   | fit(floor: Name, width: Length, height: Length)
   // read the whole plan, and report any damage
   | check
+  // run the commands on standard input, one on each line, as one change
+  | batch
 
 pub Command is cli.Cli
 
 pub fn Command.access(self) -> Access {
   match self {
-    :create | :add_floor(..) | :remove_floor(..) | :add(..) | :redraw(..) | :remove(..) => :change
+    :create | :batch | :add_floor(..) | :remove_floor(..) | :add(..) | :redraw(..) | :remove(..) =>
+      :change
     :floors
       | :tiles(..)
       | :at(..)
@@ -61,7 +64,7 @@ pub fn Command.access(self) -> Access {
 // hold half of its work, and mustn't be committed.
 pub fn Command.run(self, edit store: Store, edit out: Text) {
   match self {
-    :create => panic("this isn't a command for an open plan")
+    :create | :batch => panic("this isn't a command for an open plan")
     :add_floor(floor, width, height) => plan.add_floor(edit store, floor, width, height)
     :remove_floor(floor) => plan.remove_floor(edit store, floor)
     :add(floor, suite, x, y, width, height) => {

@@ -5,6 +5,7 @@
 import cli
 import io
 import system
+import ./batch { BadLine, Step }
 import ./commands { Command }
 import ./page { Damaged }
 import ./records { OtherVersion, OutOfRecords }
@@ -17,13 +18,22 @@ data Options { plan: cli.File, command: Command }
 Options is cli.Cli { plan as "PLAN", command as "COMMAND" }
 
 const exit_refused: u8 = 1
+const exit_usage: u8 = 2
 const exit_storage: u8 = 3
 
+data Refused { line: Int?, refusal: Refusal }
+
 // Returns what to print. The plan is unlocked by then, so a slow reader holds nobody up.
-fn transact(folder: Path, command: Command) -> Text {
-  var store = records.open(folder, command.access()), out = ""
-  command.run(edit store, edit out)
-  if command.access() is :change and store.commit() is :only_in_journal(e) {
+fn transact(folder: Path, steps: [Step]) -> Text {
+  is_change = steps.any(step => step.command.access() is :change)
+  var store = records.open(folder, if is_change { :change } else { :query }), out = ""
+  for step in steps {
+    step.command.run(edit store, edit out) catch Refusal(refusal) {
+      fail Refused { line: step.line, refusal }
+    }
+  }
+
+  if is_change and store.commit() is :only_in_journal(e) {
     warn("the change is saved, but stays in the journal until the next one: {e}")
   }
 
@@ -32,7 +42,10 @@ fn transact(folder: Path, command: Command) -> Text {
 
 fn run(folder: Path, command: Command) {
   if command is :create { return records.create(folder) }
-  io.write_stdout(transact(folder, command))
+
+  // A batch is read before the plan is locked, since it may be piped from a query of the same plan.
+  steps = if command is :batch { batch.parse(io.read_stdin()) } else { [Step { command }] }
+  io.write_stdout(transact(folder, steps))
 }
 
 fn warn(message: Str) { Log.line("floorspace: {system.unquoted_line(message)}") }
@@ -46,7 +59,11 @@ fn main() -> u8 {
   options = cli.read<Options>("floorspace") catch e { return cli.report(e) }
   run(options.plan.path(), options.command) catch failure {
     return match failure {
-      Refusal(refusal) => report(exit_refused, refusal.message())
+      Refused(refused) => {
+        place = refused.line.map(line => "line {line}: ") else ""
+        report(exit_refused, "{place}{refused.refusal.message()}")
+      }
+      BadLine(bad) => report(exit_usage, "line {bad.line}: {bad.problem}")
       Damaged(damage) => report(exit_storage, "the plan is damaged: {damage.what}")
       OtherVersion(other) => report(exit_storage, "the plan is in unknown format {other.version}")
       OutOfRecords(_) => report(exit_storage, "the plan has as many records as it can hold")

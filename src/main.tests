@@ -153,3 +153,19 @@ test "a damaged page is reported by every command, and isn't written over" (
     expect read_file_bytes("plan/pages") == saved
   })
 }
+
+test "a batch is done whole or not at all" with scenarios {
+  with_floor(() => {
+    expect run_command("plan batch", input: "add f a 0 0 5 10\nfit f 5 5\nadd f b 5 0 15 10\n")
+      == CommandResult { stdout: "5 0 5 5\n" }
+    expect run_command("plan batch", input: "remove f a\ntiles f\n\nadd f c 0 0 6 1\n")
+      == CommandResult {
+        exit_code: 1,
+        stderr: "floorspace: line 4: that would overlap suite b 5 0 15 10\n",
+      }
+
+    expect run_command("plan batch", input: "remove f a\ncreate\n")
+      == CommandResult { exit_code: 2, stderr: "floorspace: line 2: that can't be in a batch\n" }
+    expect ask("tiles f") == "suite a 0 0 5 10\nsuite b 5 0 15 10\n"
+  })
+}

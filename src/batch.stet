@@ -1,0 +1,34 @@
+// A batch is a list of commands, one on each line, that are carried out together or not at all.
+import cli
+import ./commands { Command }
+
+// `line` is none for the one command on the command line.
+pub data Step { command: Command, line: Int? = none }
+
+pub data BadLine { line: Int, problem: Text }
+
+// Blank lines, and those that begin with #, are skipped.
+pub fn parse(input: [u8]) -> List<Step> {
+  var steps = List<Step>()
+  for index, bytes in input.lines() {
+    line = index + 1
+    text = bytes.utf8() else fail BadLine { line, problem: "it isn't UTF-8" }
+    if text.is_blank() or text.trim_start().starts_with("#") { continue }
+
+    command = cli.parse<Command>("floorspace", text.words().list()) catch e {
+      fail BadLine { line, problem: "{e}" }
+    }
+
+    if command is :create | :batch { fail BadLine { line, problem: "that can't be in a batch" } }
+    steps.push(Step { command, line })
+  }
+
+  steps
+}
+
+expect parse("# all of them\r\n\r\n  floors\r\ncheck")
+  == [Step { command: :floors, line: 3 }, Step { command: :check, line: 4 }]
+
+expect parse("floors\nbatch") fails BadLine { line: 2, .. }
+expect parse("tiles") fails BadLine { line: 1, .. }
+expect parse([0xff]) fails BadLine { line: 1, .. }
