@@ -8,6 +8,7 @@ import system
 import ./batch { BadLine, Step }
 import ./commands { Command }
 import ./page { Damaged }
+import ./pager { NoPlan }
 import ./records { OtherVersion, OutOfRecords }
 import ./refusal { Refusal }
 
@@ -64,6 +65,7 @@ fn main() -> u8 {
         report(exit_refused, "{place}{refused.refusal.message()}")
       }
       BadLine(bad) => report(exit_usage, "line {bad.line}: {bad.problem}")
+      NoPlan(_) => report(exit_storage, "there's no plan in that folder; make one with create")
       Damaged(damage) => report(exit_storage, "the plan is damaged: {damage.what}")
       OtherVersion(other) => report(exit_storage, "the plan is in unknown format {other.version}")
       OutOfRecords(_) => report(exit_storage, "the plan has as many records as it can hold")

@@ -1,5 +1,8 @@
 // These tests run the real main on a simulated machine.
-import server/scenarios { CommandResult, read_file_bytes, run_command, write_file }
+import server/scenarios {
+  CommandResult, check_all_or_nothing, check_concurrent, read_file_bytes, run_command, write_file,
+}
+import ./page
 
 // Runs a command that has to succeed, and returns what it printed.
 fn ask(command: Str) -> Text {
@@ -168,4 +171,47 @@ test "a batch is done whole or not at all" with scenarios {
       == CommandResult { exit_code: 2, stderr: "floorspace: line 2: that can't be in a batch\n" }
     expect ask("tiles f") == "suite a 0 0 5 10\nsuite b 5 0 15 10\n"
   })
+}
+
+// Runs a test on a floor whose tiles fill several pages, so that an edit repairs links across them.
+fn with_busy_floor(scene: fn()) {
+  with_floor(() => {
+    adds = List.filled_by(50, n => "add f s{n} {n % 10 * 2} {n / 10 * 2} 1 1")
+    expect run_command("plan batch", input: adds.join("\n")) == CommandResult {}
+    expect read_file_bytes("plan/pages") is some(saved) and saved.size >= 3 * page.page_size
+    scene()
+  })
+}
+
+const whole_state: List<Text> = ["plan floors", "plan tiles f", "plan check"]
+
+table Edit  | arguments: Str {
+  add       | "plan add f hall 1 0 1 10"
+  rival     | "plan add f rival 0 5 20 1"
+  remove    | "plan remove f s22"
+  redraw    | "plan redraw f s0 19 0 1 10"
+  add_floor | "plan add-floor g 5 5"
+}
+
+test "whatever fails, an edit is all there or not there at all" with scenarios {
+  set_time_limit(120s)
+  with_busy_floor(() => check_all_or_nothing(each(Edit.all).arguments, reads: whole_state))
+}
+
+test "whatever fails, a batch that grows the file is all there or not there at all" with scenarios {
+  adds = List.filled_by(40, n => "add f t{n} {n % 10 * 2 + 1} {n / 10 * 2 + 1} 1 1").join("\n")
+  with_busy_floor(() => check_all_or_nothing("plan batch", input: adds, reads: whole_state))
+}
+
+test "whatever fails, a new plan is whole or isn't there" with scenarios {
+  scenarios.run(main, autostart: false, () => check_all_or_nothing("plan create", reads: [
+    "plan check",
+  ]))
+}
+
+test "an edit and another command at once act as if one ran after the other" with scenarios {
+  one = each(Edit.add, Edit.remove).arguments
+  other = each(Edit.rival.arguments, Edit.remove.arguments, "plan tiles f")
+  (first, second) = each((one, other), (other, one))
+  with_busy_floor(() => check_concurrent(first, second, reads: whole_state))
 }

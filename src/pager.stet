@@ -7,6 +7,9 @@ const default_cache_pages = 16_384  // 64 MiB
 
 pub type Access = query | change
 
+// The folder is missing, or `create` didn't get as far as saving a page in it.
+pub data NoPlan {}
+
 pub type Pager {
   _lock: io.Lock,
   folder: Path,
@@ -37,6 +40,8 @@ pub fn create(folder: Path, take first_page: List<u8>) {
 // journal, a change finishes its work first, and a query reads the journal's pages in place of the
 // file's.
 pub fn open(folder: Path, access: Access, cache_pages: Int = default_cache_pages) -> Pager {
+  if not io.exists(pages_path(folder)) { fail NoPlan {} }
+
   lock = io.lock("{folder}/", shared: access is :query)
   file = match access {
     :query => io.open(pages_path(folder))
