@@ -120,8 +120,9 @@ fn retile(edit store: Store, outgoing: [Tile], vacant: [Rect], suite: Shape? = n
   merged = strips.merge_stacked(vacant + absorbed.map(tile => tile.rect))
 
   var shapes = merged.map(rect => Shape { rect })
-  if suite is some(shape) { shapes.insert(0, shape) }
-  stitching.replace_tiles(edit store, outgoing + absorbed, shapes)[0].id
+  if suite is some(shape) { shapes.push(shape) }
+  incoming = stitching.replace_tiles(edit store, outgoing + absorbed, shapes)
+  (incoming.first_where(tile => not tile.is_vacant()) else incoming[0]).id
 }
 
 // Lists the strips around `outgoing` whose whole top or bottom is that of one of the new strips.

@@ -14,24 +14,34 @@ import ./refusal { Refusal }
 
 // Keeps floor plans of suites and vacant space in the folder PLAN. X and Y count from a floor's
 // bottom left corner.
-data Options { plan: cli.File, command: Command }
+data Options {
+  plan: cli.File,
+  stats: Bool,  // say how many pages were read and changed
+  command: Command,
+}
 
 Options is cli.Cli { plan as "PLAN", command as "COMMAND" }
 
 const exit_refused: u8 = 1
 const exit_usage: u8 = 2
 const exit_storage: u8 = 3
+const exit_output_lost: u8 = 4
 
 data Refused { line: Int?, refusal: Refusal }
+data OutputLost { cause: io.Error }
 
 // Returns what to print. The plan is unlocked by then, so a slow reader holds nobody up.
-fn transact(folder: Path, steps: [Step]) -> Text {
+fn transact(folder: Path, steps: [Step], stats: Bool) -> Text {
   is_change = steps.any(step => step.command.access() is :change)
   var store = records.open(folder, if is_change { :change } else { :query }), out = ""
   for step in steps {
     step.command.run(edit store, edit out) catch Refusal(refusal) {
       fail Refused { line: step.line, refusal }
     }
+  }
+
+  if stats {
+    warn("pages read {store.pager.pages_read}, changed {store.pager.pages_changed()}")
   }
 
   if is_change and store.commit() is :only_in_journal(e) {
@@ -41,12 +51,13 @@ fn transact(folder: Path, steps: [Step]) -> Text {
   out
 }
 
-fn run(folder: Path, command: Command) {
+fn run(folder: Path, command: Command, stats: Bool) {
   if command is :create { return records.create(folder) }
 
   // A batch is read before the plan is locked, since it may be piped from a query of the same plan.
   steps = if command is :batch { batch.parse(io.read_stdin()) } else { [Step { command }] }
-  io.write_stdout(transact(folder, steps))
+  out = transact(folder, steps, stats)
+  io.with_stdout(add => add(out)) catch cause { fail OutputLost { cause } }
 }
 
 fn warn(message: Str) { Log.line("floorspace: {system.unquoted_line(message)}") }
@@ -58,7 +69,7 @@ fn report(exit_code: u8, message: Str) -> u8 {
 
 fn main() -> u8 {
   options = cli.read<Options>("floorspace") catch e { return cli.report(e) }
-  run(options.plan.path(), options.command) catch failure {
+  run(options.plan.path(), options.command, options.stats) catch failure {
     return match failure {
       Refused(refused) => {
         place = refused.line.map(line => "line {line}: ") else ""
@@ -69,6 +80,7 @@ fn main() -> u8 {
       Damaged(damage) => report(exit_storage, "the plan is damaged: {damage.what}")
       OtherVersion(other) => report(exit_storage, "the plan is in unknown format {other.version}")
       OutOfRecords(_) => report(exit_storage, "the plan has as many records as it can hold")
+      OutputLost(lost) => report(exit_output_lost, "done, but the output was lost: {lost.cause}")
       io.Error(e) => report(exit_storage, "{e}")
     }
   }

@@ -85,6 +85,8 @@ pub fn Pager.write(edit self, number: u32, at: Size, bytes: [u8]) {
 // Starts a page of zeros, after the plan's last one.
 pub fn Pager.add_page(edit self, number: u32) { @changed[number] = List.filled(page_size, u8(0)) }
 
+pub fn Pager.pages_changed(self) -> Size { @changed.size }
+
 fn Pager.read_page(edit self, number: u32) -> List<u8> {
   @pages_read += 1
   bytes = @file.read_exact(Int(number) * page_size, page_size)

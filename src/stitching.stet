@@ -16,15 +16,21 @@ pub fn border(edit store: Store, group: [Tile], side: Side) -> List<Tile> {
   found
 }
 
-// Returns the new tiles, in the order of `shapes`.
+// Returns the new tiles.
 pub fn replace_tiles(edit store: Store, outgoing: [Tile], shapes: [Shape]) -> List<Tile> {
   require outgoing.sum(tile => tile.rect.area()) == shapes.sum(shape => shape.rect.area())
 
   // The old links are needed to find the borders, so this comes before any change.
   borders = Side.all.map(side => border(edit store, outgoing, side))
-  for tile in outgoing { store.free(tile.id) }
-  var incoming =
-    shapes.map(shape => Tile { id: store.allocate(), rect: shape.rect, name: shape.name })
+
+  // The last record to be freed is the first to be reused. So the widest new tile takes over the
+  // widest old one's, and many of the links that lead there from a long strip's neighbors stay
+  // right.
+  for tile in outgoing.sorted_by(tile => tile.rect.width()) { store.free(tile.id) }
+  var incoming = List<Tile>()
+  for shape in shapes.sorted_by(shape => -shape.rect.width()) {
+    incoming.push(Tile { id: store.allocate(), rect: shape.rect, name: shape.name })
+  }
 
   for side in Side.all {
     targets = Targets.of(copy incoming + borders[Int(side)], side)
