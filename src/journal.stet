@@ -13,6 +13,8 @@ const count_size = 4
 pub fn path_in(folder: Path) -> Path { "{folder}/journal" }
 
 pub fn save(folder: Path, pages: Pages) {
+  claim if succeeds { io.save_with(durable: true) returned _ }
+
   io.save_with(path_in(folder), add => {
     for _, bytes in pages { add(bytes) }
     add(u32(pages.size).le_bytes())

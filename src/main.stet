@@ -7,6 +7,7 @@ import io
 import system
 import ./batch { BadLine, Step }
 import ./commands { Command }
+import ./journal
 import ./page { Damaged }
 import ./pager { NoPlan }
 import ./records { OtherVersion, OutOfRecords }
@@ -32,6 +33,14 @@ data OutputLost { cause: io.Error }
 
 // Returns what to print. The plan is unlocked by then, so a slow reader holds nobody up.
 fn transact(folder: Path, steps: [Step], stats: Bool) -> Text {
+  // Nothing is saved once a command has been refused, or has met damage.
+  claim before journal.save(_, _) { Command.run never failed }
+
+  // Queries change no file.
+  claim if steps.all(step => step.command.access() is :query) {
+    io.File.write_at never called and io.save_with never called and io.remove never called
+  }
+
   is_change = steps.any(step => step.command.access() is :change)
   var store = records.open(folder, if is_change { :change } else { :query }), out = ""
   for step in steps {

@@ -99,6 +99,10 @@ fn Pager.read_page(edit self, number: u32) -> List<u8> {
 pub type Committed = written | only_in_journal(io.Error)
 
 pub fn Pager.commit(take self) -> Committed {
+  // The file isn't touched until the journal is safe.
+  claim before io.File.write_at(_, _, _) { journal.save returned _ }
+  claim if succeeds and not (old @changed).is_empty() { journal.save returned _ }
+
   if @changed.is_empty() { return :written }
   for number, edit bytes in @changed { page.seal(edit bytes, number) }
   journal.save(@folder, @changed)
@@ -108,6 +112,10 @@ pub fn Pager.commit(take self) -> Committed {
 
 // Copies the journal's pages to their places. It's safe to do that again after a crash.
 fn Pager.write_back(edit self) {
+  // The journal stays until every write has succeeded, and has then been synced.
+  claim before io.remove(_, _) { io.File.write_at never failed and io.File.sync returned _ }
+  claim before io.File.write_at(_, _, _) { io.File.sync never called }
+
   for number, bytes in @changed { @file.write_at(Int(number) * page_size, bytes) }
   @file.sync()
   journal.discard(@folder)

@@ -134,3 +134,7 @@ pub fn Store.free_records(edit self) -> List<Id> {
 
   ids
 }
+
+pub proof fn a_record_reads_back(kind: Kind, other: Kind, fields: Fields) {
+  claim decode(encode(kind, fields), other) == if other == kind { fields } else { none }
+}
