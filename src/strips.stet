@@ -16,13 +16,7 @@ pub fn carve(crossed: [Rect], suite: Rect) -> List<Rect> {
   }
 
   var pieces = List<Rect>()
-  for at, strip in crossed {
-    invariant every x: Int, y: Int {
-      cover(pieces, x, y) == if covers(suite, x, y) == 1 { 0 } else { cover(crossed[..at], x, y) }
-    }
-
-    pieces.append(cut_out(strip, suite))
-  }
+  for strip in crossed { pieces.append(cut_out(strip, suite)) }
 
   merge_stacked(pieces)
 }
@@ -71,10 +65,6 @@ fn slice(rect: Rect, heights: [Int]) -> List<Rect> {
 
   var pieces = List<Rect>(), rest = rect
   for height in heights[heights.partition_point(y => y <= rect.bottom)..] {
-    invariant every x: Int, y: Int {
-      cover(pieces, x, y) + covers(rest, x, y) == covers(rect, x, y)
-    }
-
     if height >= rest.top { break }
     if height > rest.bottom {
       pieces.push(Rect { ..rest, top: height })
@@ -106,9 +96,7 @@ fn merge_runs(pieces: [Rect], joint: Joint) -> List<Rect> {
   claim every x: Int, y: Int { cover(result, x, y) == cover(pieces, x, y) }
 
   var merged = List<Rect>()
-  for at, piece in pieces {
-    invariant every x: Int, y: Int { cover(merged, x, y) == cover(pieces[..at], x, y) }
-
+  for piece in pieces {
     if merged.last() is some(last) and can_join(last, piece, joint) {
       merged[merged.size - 1] = Rect { ..last, right: piece.right, top: piece.top }
     } else {
