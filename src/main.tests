@@ -215,3 +215,15 @@ test "an edit and another command at once act as if one ran after the other" wit
   (first, second) = each((one, other), (other, one))
   with_busy_floor(() => check_concurrent(first, second, reads: whole_state))
 }
+
+// The file was saved when format 1 was new. It mustn't be made again to get this to pass.
+const format_1: [u8] = embed "../test/format-1.pages"
+
+test "a plan that was saved in format 1 can still be read and changed" with scenarios {
+  scenarios.run(main, autostart: false, files: [("plan/pages", format_1)], () => {
+    expect ask("floors") == "f 20 10\ng 3 3\n"
+    expect ask("at f 19 9") == "suite a-name-that-takes-more-than-one-record 12 4 8 6\n"
+    tell("remove f a")
+    expect ask("check") == "ok: floors 2, suites 1, strips 3\n"
+  })
+}
