@@ -17,3 +17,20 @@
    that was reported as done is there.
 6. A place that's offered is really vacant, and "no place" means that there is none.
 7. A damaged page is reported, and never taken for part of the plan.
+
+## Other rules
+- A suite's name has to be unique only on its floor. Names are compared byte for byte, and can't
+  hold spaces or control characters. One that begins with a dash has to follow `--`.
+- A new suite is refused first for a name that's in use, then for leaving the floor, and then for an
+  overlap. So repeating an `add` that was killed after it took effect is refused, and does no harm.
+- `create` refuses a folder that already has a plan or a journal.
+- A batch skips blank lines and lines that begin with `#`, has no quoting, and can't hold `create`
+  or `batch`. Its queries see its earlier edits. If any line is refused, even a `fit` with no place,
+  the batch prints nothing and saves nothing, and the message gives the line's number.
+- If the disk fails after the journal is saved, the change counts as done: the command warns, and
+  exits with 0. Queries see it, and later changes fail until its pages can be written.
+- Queries run side by side. A change waits, with no time limit, until it has the plan to itself.
+- A page that's been put back to an older version of itself has a good checksum, so it's noticed
+  only if it no longer agrees with the rest. `check` looks at all of it.
+- Freed records are used again, but the file never shrinks. A plan holds up to 2^32 - 1 records, and
+  a suite takes about five.
