@@ -13,6 +13,10 @@ import ./pager { NoPlan }
 import ./records { OtherVersion, OutOfRecords }
 import ./refusal { Refusal }
 
+// Only `write_back` writes pages in place or removes the journal, so its claims cover the program.
+claim never uses io.File.write_at except [pager.Pager.write_back, io.save_with, io.save_new]
+claim never uses io.remove except [pager.Pager.write_back]
+
 // Keeps floor plans of suites and vacant space in the folder PLAN. X and Y count from a floor's
 // bottom left corner.
 data Options {

@@ -69,6 +69,17 @@ test "a query reads through a journal, and a change finishes it" {
   expect marks(:change) == [3, 3, 3] and not io.exists("plan/journal")
 }
 
+test "a change that only the journal has room for is kept, and is finished once there's room" {
+  create_blank()
+  Fs.free_bytes = 4 * page_size
+  expect marked(4).commit() is :only_in_journal(io.Error { reason: :full, .. })
+  expect marks(:query) == [4, 4, 4]
+  expect marks(:change) fails io.Error { reason: :full, .. }
+
+  Fs.free_bytes = 9 * page_size
+  expect marks(:change) == [4, 4, 4] and not io.exists("plan/journal")
+}
+
 test "a damaged journal is refused" {
   create_blank()
   leave_journal(3)
