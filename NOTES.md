@@ -1,15 +1,14 @@
 # Notes
 
 ## Open questions
-- **Do vacancies that meet only at a corner count as contiguous?** Taken as no, since nobody can
-  walk through a corner. Neighbors have to share some wall too.
-- **May a suite be turned to make it fit?** Taken as no. Ask again with the sides swapped.
-- **Which of several obstacles or places is named?** Taken as the lowest, and then the leftmost, so
-  that the answer depends only on the suites, and not on the order in which they were drawn.
+None.
 
 ## Rules that must always hold
 1. Every spot on a floor is in exactly one rectangle, a suite or a vacant strip.
 2. A suite that would overlap another is refused, the one in its way is named, and nothing changes.
+   If several are in its way, the one named holds the lowest, and then leftmost, spot of the
+   overlap. That needn't be the one that starts lowest: with `low 10 0 3 12` and `high 2 6 3 6`, a
+   suite at `0 8 20 2` names `high`.
 3. Vacant strips are as wide as possible and then as tall as possible, so the same suites give the
    same strips.
 4. Each of a rectangle's four links leads to the rectangle that adjoins that corner.
@@ -19,6 +18,8 @@
 7. A damaged page is reported, and never taken for part of the plan.
 
 ## Other rules
+- Vacancies that meet only at a corner aren't contiguous, and neighbors have to share some wall.
+- `fit` doesn't turn a rectangle to make it fit. Ask again with the sides swapped.
 - A suite's name has to be unique only on its floor. Names are compared byte for byte, and can't
   hold spaces or control characters. One that begins with a dash has to follow `--`.
 - A new suite is refused first for a name that's in use, then for leaving the floor, and then for an

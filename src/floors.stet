@@ -87,9 +87,9 @@ pub fn Floor.remove_suite(edit self, edit store: Store, name: Name) {
   @write(edit store)
 }
 
-// Lists the strips that a rectangle lies on, from the bottom up, or fails with the lowest and then
-// leftmost suite that's in its way. Strips are as wide as possible, so where a row of the rectangle
-// is vacant, one strip holds all of it.
+// Lists the strips that a rectangle lies on, from the bottom up, or fails with the suite that holds
+// the lowest and then leftmost cell of the overlap. Strips are as wide as possible, so where a row
+// of the rectangle is vacant, one strip holds all of it.
 pub fn Floor.strips_under(self, edit store: Store, rect: Rect) -> List<Tile> {
   require @bounds.encloses(rect)
 

@@ -80,6 +80,20 @@ test "a suite that doesn't fit is refused, and nothing changes" with scenarios {
   })
 }
 
+test "the obstacle is the suite at the lowest and then leftmost spot of the overlap"
+    with scenarios {
+  with_floor(() => {
+    tell("add-floor g 20 12")
+    for suite in each(["low 10 0 3 12", "high 2 6 3 6"], ["high 2 6 3 6", "low 10 0 3 12"]) {
+      tell("add g {suite}")
+    }
+
+    expect_refusal("add g new 0 8 20 2", "that would overlap suite high 2 6 3 6")
+    expect_refusal("add g new 0 6 20 2", "that would overlap suite high 2 6 3 6")
+    expect_refusal("add g new 0 5 20 2", "that would overlap suite low 10 0 3 12")
+  })
+}
+
 test "a suite can be redrawn over its old self, and stays put if that's refused" with scenarios {
   with_floor(() => {
     tell("add f a 0 0 4 10")
