@@ -1,6 +1,7 @@
 import system { FakeDisk }
 import ./names { Name }
 import ./rect { Coordinate }
+import ./records { Kind }
 import ./stitching { Shape }
 
 with Fs, Disk, FileInfo, FileControl = FakeDisk.new()
@@ -74,4 +75,76 @@ test "any change to any field of any tile is found" {
 
     tile.write(edit store)
   }
+}
+
+// Gives an entry the text and the hash of another in its directory, as a slip in an edit might.
+fn copy_name(edit store: Store, listed: Directory) {
+  [(first_id, first), (second_id, second)] = listed.entries(edit store) else panic("there are two")
+  text = store.read(first.name, :text)
+  store.write(second.name, :text, text)
+
+  var fields = store.read(second_id, :entry)
+  fields[0] = store.read(first_id, :entry)[0]
+  store.write(second_id, :entry, fields)
+}
+
+test "two suites of one name are found" {
+  var store = sample()
+  suites = plan.floor_named(edit store, "f").suites
+  copy_name(edit store, suites)
+  expect problem(edit store).ends_with("can't be found by its name")
+}
+
+test "two floors of one name are found" {
+  var store = sample()
+  plan.add_floor(edit store, "g", 9, 9)
+  copy_name(edit store, plan.floor_directory(store))
+  expect problem(edit store).ends_with("can't be found by its name")
+}
+
+test "a name that has changed since it was listed is found" {
+  var store = sample()
+  name = tile_at(edit store, 3, 3).name else panic("it's a suite")
+  store.write(name, :text, [0, u32('z'), 0, 0, 0, 0, 0, 0, 0])
+  expect problem(edit store).ends_with("can't be found by its name")
+}
+
+test "a record that's used twice is found, even if a lost one makes up the count" {
+  var store = sample()
+  plan.add_floor(edit store, "a", 1, 1)
+
+  // The floor takes the text record of the suite that has the same name, and its own is lost.
+  shared_name = tile_at(edit store, 3, 3).name else panic("it's a suite")
+  for (id, entry) in plan.floor_directory(store).entries(edit store) {
+    if names.load(edit store, entry.name) != "a" { continue }
+    var fields = store.read(id, :entry)
+    fields[1] = shared_name
+    store.write(id, :entry, fields)
+  }
+
+  expect problem(edit store) == "some record is lost, or is used twice"
+}
+
+test "any change to a link of an entry, a name or a free record is found" {
+  kind = each(Kind.entry, Kind.text, Kind.free)
+  link_fields: List<Int> = if kind is :entry { [1, 2, 3, 4] } else { [0] }
+
+  var store = sample(), tried = 0
+  for spare in [store.allocate(), store.allocate()] { store.free(spare) }
+  for id in 1..u32(store.count()) {
+    sound = store.read(id, kind) catch Damaged(_) { continue }
+    for field in link_fields {
+      for value in 0..=store.count() {
+        var changed = copy sound
+        changed[field] = u32(value)
+        store.write(id, kind, changed)
+        expect (problem(edit store) == "none") == (changed == sound)
+      }
+    }
+
+    store.write(id, kind, sound)
+    tried += 1
+  }
+
+  expect tried >= 2
 }
