@@ -17,6 +17,12 @@ import ./refusal { Refusal }
 claim never uses io.File.write_at except [pager.Pager.write_back, io.save_with, io.save_new]
 claim never uses io.remove except [pager.Pager.write_back]
 
+// No page is written in place until there's a durable journal, whether this run saved it or found
+// it.
+claim before pager.Pager.write_back(_) {
+  journal.save returned _ or last journal.load returned some(_)
+}
+
 // Keeps floor plans of suites and vacant space in the folder PLAN. X and Y count from a floor's
 // bottom left corner.
 data Options {

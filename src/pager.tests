@@ -25,6 +25,13 @@ fn leave_journal(mark: u8) {
   journal.save("plan", pager.changed)
 }
 
+// The same, but the run dies a moment sooner: the journal has its name, and that isn't durable yet.
+fn leave_unsynced_journal(mark: u8) {
+  leave_journal(mark)
+  io.rename("plan/journal", "plan/unnamed")
+  io.rename("plan/unnamed", "plan/journal", durable: false)
+}
+
 test "only what's committed is kept" {
   create_blank()
   expect marked(1).commit() is :written
@@ -60,6 +67,30 @@ test "a power cut leaves every page old or every page new" {
   found = marks(:query)
   expect found == [2, 2, 2] or (found == [1, 1, 1] and not is_committed)
   expect marks(:change) == found
+}
+
+test "a kill, and then a power cut during recovery, leave every page old or every page new" {
+  create_blank()
+  _ = marked(1).commit()
+  leave_unsynced_journal(2)
+
+  Disk.power_loss_after = each(0..8)
+  _ = marks(:change) catch io.Error(_) { [] }
+  Disk.restart(each(0..10))
+
+  found = marks(:query)
+  expect found == [2, 2, 2] or found == [1, 1, 1]
+  expect marks(:change) == found
+}
+
+test "a killed run's change that a query has seen survives a power cut" {
+  create_blank()
+  _ = marked(1).commit()
+  leave_unsynced_journal(2)
+
+  expect marks(:query) == [2, 2, 2]
+  Disk.restart(0)
+  expect marks(:query) == [2, 2, 2]
 }
 
 test "a query reads through a journal, and a change finishes it" {
