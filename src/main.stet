@@ -16,12 +16,15 @@ import ./refusal { Refusal }
 // Only `write_back` writes pages in place or removes the journal, so its claims cover the program.
 claim never uses io.File.write_at except [pager.Pager.write_back, io.save_with, io.save_new]
 claim never uses io.remove except [pager.Pager.write_back]
+claim never uses io.File.resize except [pager.Pager.cut_journaled_tail]
 
 // No page is written in place until there's a durable journal, whether this run saved it or found
 // it.
 claim before pager.Pager.write_back(_) {
   journal.save returned _ or last journal.load returned some(_)
 }
+
+claim before io.File.resize(_, _) { last journal.load returned some(_) }
 
 // Keeps floor plans of suites and vacant space in the folder PLAN. X and Y count from a floor's
 // bottom left corner.
@@ -48,7 +51,10 @@ fn transact(folder: Path, steps: [Step], stats: Bool) -> Text {
 
   // Queries change no file.
   claim if steps.all(step => step.command.access() is :query) {
-    io.File.write_at never called and io.save_with never called and io.remove never called
+    io.File.write_at never called
+      and io.File.resize never called
+      and io.save_with never called
+      and io.remove never called
   }
 
   is_change = steps.any(step => step.command.access() is :change)

@@ -51,7 +51,10 @@ pub fn open(folder: Path, access: Access, cache_pages: Int = default_cache_pages
   var pager = Pager { _lock: lock, folder, file, cache_pages }
   if journal.load(folder) is some(pages) {
     pager.changed = pages
-    if access is :change { pager.write_back() }
+    if access is :change {
+      pager.cut_journaled_tail()
+      pager.write_back()
+    }
   }
 
   pager
@@ -108,6 +111,29 @@ pub fn Pager.commit(take self) -> Committed {
   journal.save(@folder, @changed)
   @write_back() catch e { return :only_in_journal(e) }
   :written
+}
+
+// An earlier run's sync may have failed. Space that the file had just gained then stays lost, even
+// if it's written and synced again, until it has been cut off. All of it is in the journal.
+fn Pager.cut_journaled_tail(self) {
+  size = @file.size()
+  kept = size_before_tail(size, @changed)
+  if kept < size { @file.resize(kept) }
+}
+
+// Returns a file's size without the run of pages at its end that the journal holds.
+fn size_before_tail(size: Int, journaled: Pages) -> Int {
+  // Nothing is cut off unless the journal can put it back.
+  claim every at in result..size {
+    u32.of(at / page_size) is some(number) and journaled.has(number)
+  }
+
+  var kept = size
+  while kept > 0 and u32.of((kept - 1) / page_size) is some(last) and journaled.has(last) {
+    kept = Int(last) * page_size
+  }
+
+  kept
 }
 
 // Copies the journal's pages to their places. It's safe to do that again after a crash.

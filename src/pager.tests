@@ -111,6 +111,50 @@ test "a change that only the journal has room for is kept, and is finished once 
   expect marks(:change) == [4, 4, 4] and not io.exists("plan/journal")
 }
 
+test "new pages whose sync failed are still saved by the change that finishes the journal" {
+  create_blank()
+  leave_journal(3)
+
+  // The folder's sync succeeds, and then the pages' own fails.
+  Disk.syncs_before_failure = 1
+  expect marks(:change) fails io.Error { path: "plan/pages", .. }
+  Disk.syncs_before_failure = none
+
+  expect marks(:change) == [3, 3, 3] and not io.exists("plan/journal")
+  io.sync("plan")
+  Disk.restart(0)
+  expect marks(:query) == [3, 3, 3]
+}
+
+test "a commit whose last sync failed survives a power cut at any point of its recovery" {
+  create_blank()
+
+  // The journal's sync and the folder's succeed.
+  pager = marked(3)
+  Disk.syncs_before_failure = 2
+  expect pager.commit() is :only_in_journal(_)
+  Disk.syncs_before_failure = none
+
+  Disk.power_loss_after = each(0..9)
+  _ = marks(:change) catch io.Error(_) { [] }
+  Disk.restart(each(0..10))
+  expect marks(:query) == [3, 3, 3] and marks(:change) == [3, 3, 3]
+}
+
+test "recovery keeps the pages that aren't in the journal" {
+  create_blank()
+  _ = marked(1).commit()
+
+  changed = each(0..3)
+  var pager = open("plan", :change)
+  pager.write(u32(changed), 9, [2])
+  Disk.syncs_before_failure = 2
+  expect pager.commit() is :only_in_journal(_)
+  Disk.syncs_before_failure = none
+
+  expect marks(:change) == List.filled_by(3, number => if number == changed { u8(2) } else { 1 })
+}
+
 test "a damaged journal is refused" {
   create_blank()
   leave_journal(3)
