@@ -1,7 +1,7 @@
 // These tests compare the engine with the model, on floors that are drawn at random.
 import random
 import system { FakeDisk }
-import ./model { Block, Model }
+import ./model { Axis, Block, Model }
 import ./records
 
 with Fs, Disk, FileInfo, FileControl = FakeDisk.new()
@@ -10,12 +10,16 @@ type Pair { store: Store, model: Model, rng: random.Rng, longest_side: Int }
 
 fn Pair.new(seed: u64) -> Pair {
   var rng = random.new(seed)
-  model = Model { width: 1 + rng.below(14), height: 1 + rng.below(14) }
+  (width, height) = (1 + rng.below(14), 1 + rng.below(14))
+  model = each(
+    Model { columns: Axis.plain(width), rows: Axis.plain(height) },
+    Model { columns: Axis.stretched(width, edit rng), rows: Axis.stretched(height, edit rng) },
+  )
   longest_side = 1 + rng.below(7)
   records.create("plan")
 
   var pair = Pair { store: records.open("plan", :change), model, rng, longest_side }
-  expect pair.ask("add-floor f {model.width} {model.height}") == ""
+  expect pair.ask("add-floor f {model.size()}") == ""
   pair
 }
 
@@ -37,9 +41,9 @@ fn Pair.edit_at_random(edit self) {
   name = "s{@rng.below(60)}"
   if @rng.below(4) == 0 { return @remove(name) }
 
-  (x, y) = (@rng.below(@model.width), @rng.below(@model.height))
+  (x, y) = (@rng.below(@model.width()), @rng.below(@model.height()))
   suite = Block { x, y, width: @random_length(), height: @random_length(), suite: name }
-  expect @ask("add f {name} {suite.place()}") == (@model.add(suite) else "")
+  expect @ask("add f {name} {@model.place(suite)}") == (@model.add(suite) else "")
 }
 
 fn Pair.drawn(seed: u64) -> Pair {
@@ -64,13 +68,11 @@ fn Pair.expect_right_links(edit self) {
   }
 }
 
-fn lines(blocks: [Block]) -> Text { blocks.map(block => block.line()).join("") }
-
 test "after each edit, the tiles are the model's and every link is right" (seed: u64) {
   var pair = Pair(seed)
   for _ in 0..120 {
     pair.edit_at_random()
-    expect pair.ask("tiles f") == lines(pair.model.blocks())
+    expect pair.ask("tiles f") == pair.model.tile_lines()
     pair.expect_right_links()
     expect pair.ask("check").starts_with("ok: floors 1, suites {pair.model.suites.size},")
   }
@@ -83,11 +85,11 @@ test "removing every suite leaves one strip, and removing the floor frees every 
   for _ in 0..120 { pair.edit_at_random() }
   while pair.rng.choice(pair.model.suites)?.suite is some(name) {
     pair.remove(copy name)
-    expect pair.ask("tiles f") == lines(pair.model.blocks())
+    expect pair.ask("tiles f") == pair.model.tile_lines()
     pair.expect_right_links()
   }
 
-  expect pair.ask("tiles f") == "vacant 0 0 {pair.model.width} {pair.model.height}\n"
+  expect pair.ask("tiles f") == "vacant 0 0 {pair.model.size()}\n"
   expect pair.ask("remove-floor f") == ""
   expect pair.store.free_records().size == pair.store.count() - 1
 }
@@ -96,39 +98,47 @@ test "every spot, and every suite's neighbors, are the model's" (seed: u64) {
   var pair = Pair.drawn(seed)
   model = copy pair.model
   for block in model.blocks() {
-    for (x, y) in block.cells() { expect pair.ask("at f {x} {y}") == block.line() }
-    name = block.suite else continue
-
-    var expected = ""
-    for (side, dx, dy) in [("left", -1, 0), ("right", 1, 0), ("below", 0, -1), ("above", 0, 1)] {
-      for other in model.neighbors(block, dx, dy) { expected.add("{side} {other.line()}") }
+    for (x, y) in block.cells() {
+      expect pair.ask("at f {model.spot(x, y)}") == model.line(block)
     }
 
-    expect pair.ask("neighbors f {name}") == expected
+    name = block.suite else continue
+    expect pair.ask("neighbors f {name}") == model.neighbor_lines(block)
   }
 }
 
 test "the vacancies are the model's" (seed: u64) {
   var pair = Pair.drawn(seed), distinct = List<Text>()
-  strips = pair.model.strips()
-  for strip in strips {
-    cells = pair.model.reachable(strip.x, strip.y)
-    parts = strips.filter(part => cells.has((part.x, part.y))).map(part => "  {part.line()}")
-    expected = "area {cells.size}\n{parts.join("")}"
-    expect pair.ask("vacancy f {strip.x} {strip.y}") == expected
+  model = copy pair.model
+  for strip in model.strips() {
+    expected = model.vacancy_lines(strip.x, strip.y)
+    expect pair.ask("vacancy f {model.spot(strip.x, strip.y)}") == expected
     distinct.push_unique(expected)
   }
 
   expect pair.ask("vacancies f") == distinct.join("")
 }
 
+// For each count of cells, a length that just fills that many somewhere, and one that's a unit
+// more. On a plain axis, that's every length up to one more than the floor's.
+fn telling_lengths(axis: Axis, edit rng: random.Rng) -> List<Int> {
+  var lengths = List<Int>()
+  for cells in 1..=axis.cells() {
+    length = axis.length(rng.below(axis.cells() - cells + 1), cells)
+    lengths.push_unique(length)
+    lengths.push_unique(length + 1)
+  }
+
+  lengths
+}
+
 test "the place for each size is the model's" (seed: u64) {
   var pair = Pair.drawn(seed)
-  for width in 1..=pair.model.width + 1 {
-    for height in 1..=pair.model.height + 1 {
-      expected = pair.model.fit(width, height).map(place => "{place.place()}\n")
+  heights = telling_lengths(pair.model.rows, edit pair.rng)
+  for width in telling_lengths(pair.model.columns, edit pair.rng) {
+    for height in heights {
       expect pair.ask("fit f {width} {height}")
-        == (expected else "the floor has no place of that size")
+        == (pair.model.fit(width, height) else "the floor has no place of that size")
     }
   }
 }

@@ -1,5 +1,7 @@
 // A slow and obvious floor, written from the spec. It works cell by cell, and shares no code with
 // the engine.
+import random
+
 pub data Block { x: Int, y: Int, width: Int, height: Int, suite: Text? = none }
 
 pub fn Block.holds(self, x: Int, y: Int) -> Bool {
@@ -11,15 +13,59 @@ pub fn Block.cells(self) -> List<(Int, Int)> {
   List.filled_by(@width * @height, index => (@x + index % @width, @y + index / @width))
 }
 
-pub fn Block.place(self) -> Text { "{@x} {@y} {@width} {@height}" }
+// Where the cells' edges are along one side of a floor, in the engine's units. Cells that are
+// stretched unevenly let a small model stand for a floor of any size.
+pub data Axis { edges: List<Int> }
 
-pub fn Block.line(self) -> Text {
-  if @suite is some(name) { "suite {name} {@place()}\n" } else { "vacant {@place()}\n" }
+pub fn Axis.plain(cells: Int) -> Axis { Axis { edges: List.filled_by(cells + 1, edge => edge) } }
+
+// Mixes thin cells with huge ones. The whole side is still a little under 2^31.
+pub fn Axis.stretched(cells: Int, edit rng: random.Rng) -> Axis {
+  var edges: List<Int> = [0]
+  for cell in 0..cells {
+    longest = if rng.below(2) == 0 { 3 } else { ((1 << 31) - 100 - edges[cell]) / (cells - cell) }
+    edges.push(edges[cell] + longest - rng.below(min(longest, 1 << rng.below(31))))
+  }
+
+  Axis { edges }
 }
 
-pub data Model { width: Int, height: Int, suites: List<Block> = [] }
+pub fn Axis.cells(self) -> Int { @edges.size - 1 }
 
-pub fn Model.has_cell(self, x: Int, y: Int) -> Bool { 0 <= x < @width and 0 <= y < @height }
+// Past the end of the floor, each cell is one unit long.
+pub fn Axis.edge(self, cell: Int) -> Int { @edges[min(cell, @cells())] + max(cell - @cells(), 0) }
+
+pub fn Axis.length(self, first: Int, cells: Int) -> Int { @edge(first + cells) - @edge(first) }
+
+// Returns how many cells it takes to hold a length, or none if the floor ends first.
+fn Axis.cells_for(self, first: Int, length: Int) -> Int? {
+  (try @edges.find_where(edge => edge >= @edges[first] + length)) - first
+}
+
+pub data Model { columns: Axis, rows: Axis, suites: List<Block> = [] }
+
+pub fn Model.width(self) -> Int { @columns.cells() }
+pub fn Model.height(self) -> Int { @rows.cells() }
+
+// The functions that return text give it in the engine's units, as a command takes or prints it.
+pub fn Model.size(self) -> Text { "{@columns.edge(@width())} {@rows.edge(@height())}" }
+
+pub fn Model.spot(self, x: Int, y: Int) -> Text { "{@columns.edge(x)} {@rows.edge(y)}" }
+
+pub fn Model.place(self, block: Block) -> Text {
+  (width, height) = (@columns.length(block.x, block.width), @rows.length(block.y, block.height))
+  "{@spot(block.x, block.y)} {width} {height}"
+}
+
+pub fn Model.line(self, block: Block) -> Text {
+  if block.suite is some(name) {
+    "suite {name} {@place(block)}\n"
+  } else {
+    "vacant {@place(block)}\n"
+  }
+}
+
+pub fn Model.has_cell(self, x: Int, y: Int) -> Bool { 0 <= x < @width() and 0 <= y < @height() }
 
 pub fn Model.is_vacant(self, x: Int, y: Int) -> Bool {
   @has_cell(x, y) and not @suites.any(suite => suite.holds(x, y))
@@ -37,7 +83,7 @@ pub fn Model.add(edit self, suite: Block) -> Text? {
 
   for (x, y) in suite.cells() {
     if @suites.first_where(other => other.holds(x, y)) is some(obstacle) {
-      return "that would overlap {obstacle.line().trim()}"
+      return "that would overlap {@line(obstacle).trim()}"
     }
   }
 
@@ -54,8 +100,8 @@ pub fn Model.remove(edit self, name: Str) -> Text? {
 // Takes each row's longest vacant runs, and then stacks the runs that match.
 pub fn Model.strips(self) -> List<Block> {
   var strips = List<Block>()
-  for y in 0..@height {
-    for x in 0..@width {
+  for y in 0..@height() {
+    for x in 0..@width() {
       if not @is_vacant(x, y) or @is_vacant(x - 1, y) { continue }
 
       var width = 1
@@ -93,12 +139,35 @@ pub fn Model.reachable(self, from_x: Int, from_y: Int) -> Set<(Int, Int)> {
   reached
 }
 
-// Tries every position, from the bottom row up and from left to right.
-pub fn Model.fit(self, width: Int, height: Int) -> Block? {
-  for y in 0..=@height - height {
-    for x in 0..=@width - width {
-      place = Block { x, y, width, height }
-      if place.cells().all(((cell_x, cell_y)) => @is_vacant(cell_x, cell_y)) { return place }
+pub fn Model.tile_lines(self) -> Text { @blocks().map(block => @line(block)).join("") }
+
+pub fn Model.neighbor_lines(self, block: Block) -> Text {
+  var lines = ""
+  for (side, dx, dy) in [("left", -1, 0), ("right", 1, 0), ("below", 0, -1), ("above", 0, 1)] {
+    for other in @neighbors(block, dx, dy) { lines.add("{side} {@line(other)}") }
+  }
+
+  lines
+}
+
+pub fn Model.vacancy_lines(self, from_x: Int, from_y: Int) -> Text {
+  cells = @reachable(from_x, from_y)
+  area = cells.keys().sum(((x, y)) => @columns.length(x, 1) * @rows.length(y, 1))
+  parts = @strips().filter(part => cells.has((part.x, part.y))).map(part => "  {@line(part)}")
+  "area {area}\n{parts.join("")}"
+}
+
+// Tries the corner of every cell, from the bottom row up and from left to right. A place that began
+// inside a cell could slide to its corner. The width and height are in the engine's units.
+pub fn Model.fit(self, width: Int, height: Int) -> Text? {
+  for y in 0..@height() {
+    for x in 0..@width() {
+      (some(across), some(up)) =
+        (@columns.cells_for(x, width), @rows.cells_for(y, height)) else continue
+      if Block { x, y, width: across, height: up }.cells()
+          .all(((cell_x, cell_y)) => @is_vacant(cell_x, cell_y)) {
+        return "{@spot(x, y)} {width} {height}\n"
+      }
     }
   }
 
