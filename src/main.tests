@@ -2,7 +2,9 @@
 import server/scenarios {
   CommandResult, check_all_or_nothing, check_concurrent, read_file_bytes, run_command, write_file,
 }
+import random
 import ./page
+import ./session { Session }
 
 // Runs a command that has to succeed, and returns what it printed.
 fn ask(command: Str) -> Text {
@@ -184,6 +186,62 @@ test "a batch is done whole or not at all" with scenarios {
     expect run_command("plan batch", input: "remove f a\ncreate\n")
       == CommandResult { exit_code: 2, stderr: "floorspace: line 2: that can't be in a batch\n" }
     expect ask("tiles f") == "suite a 0 0 5 10\nsuite b 5 0 15 10\n"
+  })
+}
+
+fn run_batch(lines: [Text]) -> CommandResult { run_command("plan batch", input: lines.join("\n")) }
+
+fn run_alone(edit session: Session) {
+  turn = session.next()
+  match turn.answer {
+    :prints(text) => expect ask(turn.line) == text
+    :refused(message) => expect_refusal(turn.line, message)
+  }
+}
+
+// Runs some commands as a batch. If `may_refuse` is false, those that would be refused are left
+// out.
+fn run_together(edit session: Session, count: Int, may_refuse: Bool) {
+  before = copy session.floors
+  var lines = List<Text>(), expected = CommandResult {}
+  for _ in 0..count {
+    turn = session.next()
+    match turn.answer {
+      :prints(text) => {
+        lines.push(turn.line)
+        expected.stdout.add(text)
+      }
+      :refused(message) => if may_refuse {
+        lines.push(turn.line)
+        expected = CommandResult {
+          exit_code: 1,
+          stderr: "floorspace: line {lines.size}: {message}\n",
+        }
+
+        session.floors = before
+        break
+      }
+    }
+  }
+
+  expect run_batch(lines) == expected
+}
+
+// Each run saves the plan and the next opens it again.
+test "a long session on several floors agrees with the model" (seed: u64) with scenarios {
+  set_time_limit(120s)
+  scenarios.run(main, autostart: false, () => {
+    var session = Session { rng: random.new(seed) }
+    tell("create")
+    for _ in 0..3 {
+      run_together(edit session, 150, may_refuse: false)
+      for _ in 0..10 { run_alone(edit session) }
+      for _ in 0..2 { run_together(edit session, 5, may_refuse: true) }
+
+      (queries, printed) = session.survey()
+      expect run_batch(queries) == CommandResult { stdout: printed }
+      if session.rng.below(2) == 0 { expect run_batch(session.clear_floor()) == CommandResult {} }
+    }
   })
 }
 

@@ -97,6 +97,14 @@ pub fn Model.remove(edit self, name: Str) -> Text? {
   none
 }
 
+// A suite isn't in its own way, and stays as it was if it's refused.
+pub fn Model.redraw(edit self, suite: Block) -> Text? {
+  var after = copy self
+  refusal = after.remove(suite.suite else "") else after.add(suite)
+  if refusal is none { self = after }
+  refusal
+}
+
 // Takes each row's longest vacant runs, and then stacks the runs that match.
 pub fn Model.strips(self) -> List<Block> {
   var strips = List<Block>()
