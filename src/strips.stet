@@ -1,13 +1,9 @@
 // Works out how vacant strips split and merge when a suite comes or goes. This is only geometry,
 // and knows nothing of links or pages.
-import ./rect { Rect }
-
-// How many of these rectangles hold the cell at (x, y). A split or a merge mustn't change that.
-spec fn cover(rects: [Rect], x: Int, y: Int) -> Int { rects.sum(rect => covers(rect, x, y)) }
-
-spec fn covers(rect: Rect, x: Int, y: Int) -> Int {
-  if rect.left <= x < rect.right and rect.bottom <= y < rect.top { 1 } else { 0 }
+import ./layout {
+  cover, covers, is_beside, is_disjoint, is_tall, is_well_shaped, is_wide, share_a_row,
 }
+import ./rect { Rect }
 
 // Returns what's left of `crossed`, the strips that a new suite overlaps, once it has been cut out.
 pub fn carve(crossed: [Rect], suite: Rect) -> List<Rect> {
@@ -15,9 +11,23 @@ pub fn carve(crossed: [Rect], suite: Rect) -> List<Rect> {
     cover(result, x, y) == if covers(suite, x, y) == 1 { 0 } else { cover(crossed, x, y) }
   }
 
-  var pieces = List<Rect>()
-  for strip in crossed { pieces.append(cut_out(strip, suite)) }
+  claim if is_disjoint(crossed) { is_well_shaped(result) }
 
+  var pieces = List<Rect>()
+  for strip in crossed {
+    // Each piece reaches across the suite's columns, or ends at its wall.
+    invariant every piece in pieces {
+      (piece.left <= suite.left and suite.right <= piece.right and not share_a_row(piece, suite))
+        or ((piece.right == suite.left or piece.left == suite.right)
+          and suite.bottom <= piece.bottom
+          and piece.top <= suite.top)
+    }
+
+    pieces.append(cut_out(strip, suite))
+  }
+
+  prove every x: Int, y: Int { cover(crossed, x, y) >= 0 } by { layout.cover_counts(crossed, x, y) }
+  proof layout.stays_disjoint(crossed, pieces)
   merge_stacked(pieces)
 }
 
@@ -43,28 +53,59 @@ fn cut_out(strip: Rect, suite: Rect) -> List<Rect> {
 // right.
 pub fn heal(freed: [Rect]) -> List<Rect> {
   claim every x: Int, y: Int { cover(result, x, y) == cover(freed, x, y) }
+  claim if is_disjoint(freed) { is_well_shaped(result) }
 
   // Once they're all cut at the same heights, the pieces that are side by side can merge.
   var heights = List<Int>()
-  for rect in freed { heights.extend([Int(rect.bottom), Int(rect.top)]) }
+  for at, rect in freed {
+    invariant every done in freed[..at] { heights.has(done.bottom) and heights.has(done.top) }
+
+    heights.extend([Int(rect.bottom), Int(rect.top)])
+  }
+
   heights.sort()
 
   var pieces = List<Rect>()
   for at, rect in freed {
     invariant every x: Int, y: Int { cover(pieces, x, y) == cover(freed[..at], x, y) }
+    invariant every piece in pieces { is_one_band(piece, heights) }
 
     pieces.append(slice(rect, heights))
   }
 
+  proof layout.stays_disjoint(freed, pieces)
   merge_stacked(merge_side_by_side(pieces))
+}
+
+// The piece reaches from one of the heights to the next.
+spec fn is_one_band(piece: Rect, heights: [Int]) -> Bool {
+  heights.has(piece.bottom)
+    and heights.has(piece.top)
+    and every height in heights { height <= piece.bottom or piece.top <= height }
+}
+
+// Any two of the pieces have just the same rows, or share none.
+spec fn is_in_bands(pieces: [Rect]) -> Bool {
+  every a in pieces {
+    every b in pieces {
+      if share_a_row(a, b) { a.bottom == b.bottom and a.top == b.top }
+    }
+  }
 }
 
 // Cuts a rectangle across at each of these heights that it spans. They're in ascending order.
 fn slice(rect: Rect, heights: [Int]) -> List<Rect> {
+  proved require heights.is_sorted(), heights.has(rect.bottom), heights.has(rect.top)
   claim every x: Int, y: Int { cover(result, x, y) == covers(rect, x, y) }
+  claim every piece in result { is_one_band(piece, heights) }
 
   var pieces = List<Rect>(), rest = rect
-  for height in heights[heights.partition_point(y => y <= rect.bottom)..] {
+  first = heights.partition_point(y => y <= rect.bottom)
+  for at, height in heights[first..] {
+    invariant every piece in pieces { is_one_band(piece, heights) }
+    invariant heights.has(rest.bottom) and rest.top == rect.top
+    invariant every i in 0..first + at { heights[i] <= rest.bottom }
+
     if height >= rest.top { break }
     if height > rest.bottom {
       pieces.push(Rect { ..rest, top: height })
@@ -78,25 +119,71 @@ fn slice(rect: Rect, heights: [Int]) -> List<Rect> {
 
 fn merge_side_by_side(pieces: [Rect]) -> List<Rect> {
   claim every x: Int, y: Int { cover(result, x, y) == cover(pieces, x, y) }
+  claim if is_disjoint(pieces) and is_in_bands(pieces) { is_disjoint(result) and is_wide(result) }
 
-  merge_runs(pieces.sorted_by(piece => (piece.bottom, piece.top, piece.left)), :side_by_side)
+  sorted = pieces.sorted_by(piece => (piece.bottom, piece.top, piece.left))
+  proof layout.stays_disjoint(pieces, sorted)
+  merged = merge_runs(sorted, :side_by_side)
+  proof layout.stays_disjoint(pieces, merged)
+  merged
 }
 
 // Merges each pile of pieces that have the same left and right into one strip.
 pub fn merge_stacked(pieces: [Rect]) -> List<Rect> {
   claim every x: Int, y: Int { cover(result, x, y) == cover(pieces, x, y) }
+  claim if is_disjoint(pieces) and is_wide(pieces) { is_well_shaped(result) }
 
-  merge_runs(pieces.sorted_by(piece => (piece.left, piece.right, piece.bottom)), :stacked)
+  sorted = pieces.sorted_by(piece => (piece.left, piece.right, piece.bottom))
+  proof layout.stays_disjoint(pieces, sorted)
+  merged = merge_runs(sorted, :stacked)
+  proof layout.stays_disjoint(pieces, merged)
+  merged
 }
 
 type Joint = side_by_side | stacked
 
+// Pieces can only join if they're in one lane: the same rows, or the same columns. This says that
+// `a` is in an earlier lane than `b`, or ends at least `gap` before it in the same one.
+spec fn precedes(a: Rect, b: Rect, joint: Joint, gap: Int) -> Bool {
+  match joint {
+    :side_by_side => (a.bottom, a.top, a.right + gap) <= (b.bottom, b.top, b.left)
+    :stacked => (a.left, a.right, a.top + gap) <= (b.left, b.right, b.bottom)
+  }
+}
+
+spec fn is_lined_up(pieces: [Rect], joint: Joint, gap: Int) -> Bool {
+  every j in 0..pieces.size {
+    every i in 0..j { precedes(pieces[i], pieces[j], joint, gap) }
+  }
+}
+
 // Merges each piece with the one before it in the list, if the two make a rectangle in that way.
 fn merge_runs(pieces: [Rect], joint: Joint) -> List<Rect> {
   claim every x: Int, y: Int { cover(result, x, y) == cover(pieces, x, y) }
+  claim if is_lined_up(pieces, joint, 0) { is_lined_up(result, joint, 1) }
+  claim if joint is :side_by_side and is_in_bands(pieces) { is_in_bands(result) }
+  claim if joint is :stacked and is_wide(pieces) { is_wide(result) }
 
   var merged = List<Rect>()
-  for piece in pieces {
+  for at, piece in pieces {
+    invariant if is_lined_up(pieces, joint, 0) {
+      is_lined_up(merged, joint, 1) and every done in merged {
+        every j in at..pieces.size { precedes(done, pieces[j], joint, 0) }
+      }
+    }
+
+    invariant if joint is :side_by_side {
+      every done in merged {
+        any other in pieces { done.bottom == other.bottom and done.top == other.top }
+      }
+    }
+
+    invariant if joint is :stacked and is_wide(pieces) {
+      is_wide(merged) and every done in merged {
+        every other in pieces { not is_beside(done, other) }
+      }
+    }
+
     if merged.last() is some(last) and can_join(last, piece, joint) {
       merged[merged.size - 1] = Rect { ..last, right: piece.right, top: piece.top }
     } else {
