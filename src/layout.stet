@@ -95,3 +95,62 @@ pub proof fn stays_disjoint(before: [Rect], after: [Rect]) {
     covered_once_is_disjoint(after)
   }
 }
+
+spec fn have_same_cells(these: [Rect], those: [Rect]) -> Bool {
+  every x: Int, y: Int { cover(these, x, y) == cover(those, x, y) }
+}
+
+// The same suites leave the same cells vacant, so they give the same strips: there's only one way
+// to cut those cells into strips that are well shaped.
+pub proof fn the_cells_decide_the_strips(these: [Rect], those: [Rect]) {
+  require is_well_shaped(these), is_well_shaped(those), have_same_cells(these, those)
+  claim every strip: Rect { these.has(strip) == those.has(strip) }
+
+  prove every strip in these { those.has(strip) } by { is_in_both(these, those, strip) }
+  prove every strip in those { these.has(strip) } by { is_in_both(those, these, strip) }
+}
+
+proof fn is_in_both(these: [Rect], those: [Rect], strip: Rect) {
+  require is_well_shaped(these), is_well_shaped(those), have_same_cells(these, those)
+  require these.has(strip)
+  claim those.has(strip)
+
+  cover_counts(these, strip.left, strip.bottom)
+  cover_counts(those, strip.left, strip.bottom)
+  if those.first_where(other => has_cell(other, strip.left, strip.bottom)) is some(twin) {
+    is_no_wider(these, those, strip, twin)
+    is_no_wider(those, these, twin, strip)
+    is_no_taller(these, those, strip, twin)
+    is_no_taller(those, these, twin, strip)
+  }
+}
+
+// If `strip` stuck out of `twin`'s side, whatever holds that cell in `those` would be beside
+// `twin`.
+proof fn is_no_wider(these: [Rect], those: [Rect], strip: Rect, twin: Rect) {
+  require is_well_shaped(those), have_same_cells(these, those)
+  require these.has(strip), those.has(twin), overlap(strip, twin)
+  claim twin.left <= strip.left and strip.right <= twin.right
+
+  y = max(strip.bottom, twin.bottom)
+  x = if strip.left < twin.left { twin.left - 1 } else { Int(twin.right) }
+  cover_counts(these, x, y)
+  cover_counts(those, x, y)
+}
+
+// If it stuck out of the top or the bottom, whatever holds that cell would be stacked with `twin`.
+proof fn is_no_taller(these: [Rect], those: [Rect], strip: Rect, twin: Rect) {
+  require is_well_shaped(these), is_well_shaped(those), have_same_cells(these, those)
+  require these.has(strip), those.has(twin), overlap(strip, twin)
+  require strip.left == twin.left, strip.right == twin.right
+  claim twin.bottom <= strip.bottom and strip.top <= twin.top
+
+  y = if strip.bottom < twin.bottom { twin.bottom - 1 } else { Int(twin.top) }
+  cover_counts(these, strip.left, y)
+  cover_counts(those, strip.left, y)
+  if has_cell(strip, strip.left, y)
+      and those.first_where(other => has_cell(other, strip.left, y)) is some(next) {
+    is_no_wider(these, those, strip, next)
+    is_no_wider(those, these, next, strip)
+  }
+}
