@@ -3,18 +3,21 @@ import random
 import system { FakeDisk }
 import ./model { Axis, Block, Model }
 import ./records
+import ./snapshot { Snapshot }
 
 with Fs, Disk, FileInfo, FileControl = FakeDisk.new()
 
 type Pair { store: Store, model: Model, rng: random.Rng, longest_side: Int }
 
-fn Pair.new(seed: u64) -> Pair {
+fn Pair.new(seed: u64, may_stretch: Bool = true) -> Pair {
   var rng = random.new(seed)
   (width, height) = (1 + rng.below(14), 1 + rng.below(14))
-  model = each(
-    Model { columns: Axis.plain(width), rows: Axis.plain(height) },
-    Model { columns: Axis.stretched(width, edit rng), rows: Axis.stretched(height, edit rng) },
-  )
+  model = if may_stretch and each(false, true) {
+    Model { columns: Axis.stretched(width, edit rng), rows: Axis.stretched(height, edit rng) }
+  } else {
+    Model { columns: Axis.plain(width), rows: Axis.plain(height) }
+  }
+
   longest_side = 1 + rng.below(7)
   records.create("plan")
 
@@ -46,8 +49,8 @@ fn Pair.edit_at_random(edit self) {
   expect @ask("add f {name} {@model.place(suite)}") == (@model.add(suite) else "")
 }
 
-fn Pair.drawn(seed: u64) -> Pair {
-  var pair = Pair(seed)
+fn Pair.drawn(seed: u64, may_stretch: Bool = true) -> Pair {
+  var pair = Pair(seed, may_stretch)
   for _ in 0..pair.rng.below(120) { pair.edit_at_random() }
   pair
 }
@@ -66,6 +69,20 @@ fn Pair.expect_right_links(edit self) {
       expect tile.links[index] == all.first_where(other => other.rect.holds(x, y))?.id
     }
   }
+}
+
+// The proofs about walks suppose that this is true of real floors.
+fn take_snapshot(edit store: Store) -> Snapshot {
+  tested claim if succeeds { snapshot.is_reading(result) }
+
+  floor = plan.floor_named(edit store, "f")
+  Snapshot { bounds: floor.bounds, tiles: floor.all_tiles(edit store) }
+}
+
+test "a real floor is one that the proofs apply to" (seed: u64) {
+  // The claim looks at every cell, and a stretched floor has too many.
+  var pair = Pair.drawn(seed, may_stretch: false)
+  expect take_snapshot(edit pair.store).tiles.size == pair.model.blocks().size
 }
 
 test "after each edit, the tiles are the model's and every link is right" (seed: u64) {

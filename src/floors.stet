@@ -1,9 +1,11 @@
 // A floor is a rectangle that its tiles cover exactly once.
 import ./directory { Directory, Entry }
+import ./layout { has_cell, overlap }
 import ./names { Name }
 import ./rect { Length, Rect }
 import ./records { Id, Store, damaged, link }
 import ./refusal { Refusal }
+import ./snapshot { Snapshot, is_first_obstacle, is_reading, is_suite, is_vacant }
 import ./stitching { Shape }
 import ./strips
 import ./tiles { Scan, Tile }
@@ -64,6 +66,22 @@ pub fn Floor.all_tiles(self, edit store: Store) -> List<Tile> {
 }
 
 pub fn Floor.add_suite(edit self, edit store: Store, name: Name, rect: Rect) {
+  // A suite is only drawn where it's on the floor, and overlaps no other.
+  claim before stitching.replace_tiles(_, _, _) {
+    every floor: Snapshot {
+      if is_reading(floor) and floor.bounds == old @bounds { is_vacant(floor, rect) }
+    }
+  }
+
+  // The obstacle that's named is a suite that really is in the way, and no record has changed.
+  claim every floor: Snapshot {
+    if is_reading(floor) and fails Refusal.overlaps(named, obstacle) {
+      is_first_obstacle(floor, obstacle, rect) and is_suite(floor, named, obstacle)
+    }
+  }
+
+  claim if fails Refusal { Store.write never called }
+
   if @suites.find(edit store, name) is not none { fail Refusal.suite_exists(name) }
   if not @bounds.encloses(rect) { fail Refusal.off_floor }
   crossed = @strips_under(edit store, rect)
@@ -92,9 +110,29 @@ pub fn Floor.remove_suite(edit self, edit store: Store, name: Name) {
 // of the rectangle is vacant, one strip holds all of it.
 pub fn Floor.strips_under(self, edit store: Store, rect: Rect) -> List<Tile> {
   require @bounds.encloses(rect)
+  claim every floor: Snapshot {
+    if succeeds and is_reading(floor) and floor.bounds == @bounds { is_vacant(floor, rect) }
+  }
+
+  claim every floor: Snapshot {
+    if is_reading(floor) and fails Refusal.overlaps(name, obstacle) {
+      is_first_obstacle(floor, obstacle, rect) and is_suite(floor, name, obstacle)
+    }
+  }
 
   var crossed = List<Tile>(), row = rect.bottom, tile = @tile_at(edit store, rect.left, row)
   loop {
+    invariant has_cell(tile.rect, rect.left, row) and rect.bottom <= row < rect.top
+    invariant every floor: Snapshot {
+      if is_reading(floor) {
+        floor.tiles.has(tile) and every suite in floor.tiles {
+          if suite.name is not none and overlap(suite.rect, rect) {
+            max(suite.rect.bottom, rect.bottom) >= row
+          }
+        }
+      }
+    }
+
     if not tile.is_vacant() { fail overlap_with(edit store, tile) }
     if tile.rect.right < rect.right {
       fail overlap_with(edit store, tile.walk_to(edit store, tile.rect.right, row))

@@ -9,8 +9,10 @@
 //              +|-----------+
 //               v
 //             below
+import ./layout { has_cell }
 import ./rect { Coordinate, Rect }
 import ./records { Id, Store, damaged, link }
+import ./snapshot { Snapshot, is_reading }
 
 // A tile's links are saved in this order.
 pub type Side = left | right | below | above
@@ -99,6 +101,10 @@ pub fn Tile.follow(self, edit store: Store, side: Side) -> Tile? {
 
 // Like `follow`, where the floor is known to go on.
 pub fn Tile.step(self, edit store: Store, side: Side) -> Tile {
+  claim every floor: Snapshot {
+    if succeeds and is_reading(floor) { floor.tiles.has(result) }
+  }
+
   @follow(edit store, side) else fail damaged(@id, "has no {side.name} link")
 }
 
@@ -117,6 +123,11 @@ pub fn Tile.neighbors(self, edit store: Store, side: Side) -> List<Tile> {
 // Walks to the tile that holds a cell of the floor. Moving sideways can leave the cell's row, so it
 // may take several rounds.
 pub fn Tile.walk_to(self, edit store: Store, x: Int, y: Int) -> Tile {
+  claim if succeeds { has_cell(result.rect, x, y) }
+  claim every floor: Snapshot {
+    if succeeds and is_reading(floor) and floor.tiles.has(self) { floor.tiles.has(result) }
+  }
+
   var tile = self
   for _ in 0..store.count() {
     while y < tile.rect.bottom { tile = tile.step(edit store, :below) }

@@ -1,0 +1,94 @@
+// A proof can't know what a file holds. So a claim about a walk is made for every Snapshot that
+// keeps the rules, and that agrees with each tile that the walk has read. None of this runs.
+//
+// That condition would be false, and the claim empty, if a tile were read both before and after it
+// was changed. So such a claim is only about calls that haven't yet written a tile.
+import ./layout { has_cell, is_beside, is_stacked, overlap, share_a_row }
+import ./names { Name }
+import ./rect { Rect }
+import ./tiles { Side, Tile }
+
+// One floor, as it is between edits.
+pub data Snapshot { bounds: Rect, tiles: List<Tile> }
+
+// The floor keeps the rules, and every tile that's been read so far is one of its tiles.
+pub spec fn is_reading(floor: Snapshot) -> Bool {
+  is_sound(floor) and every tiles.read(_, _) returned tile { floor.tiles.has(tile) }
+}
+
+// Rules 1, 3 and 4 of NOTES.md.
+pub spec fn is_sound(floor: Snapshot) -> Bool {
+  floor.bounds.left == 0
+    and floor.bounds.bottom == 0
+    and is_covered(floor)
+    and is_linked(floor)
+    and every a in floor.tiles {
+      is_inside(a.rect, floor.bounds) and every b in floor.tiles { a == b or can_coexist(a, b) }
+    }
+}
+
+pub spec fn is_inside(inner: Rect, outer: Rect) -> Bool {
+  outer.left <= inner.left
+    and inner.right <= outer.right
+    and outer.bottom <= inner.bottom
+    and inner.top <= outer.top
+}
+
+spec fn can_coexist(a: Tile, b: Tile) -> Bool {
+  a.id != b.id
+    and not overlap(a.rect, b.rect)
+    and if a.name is none and b.name is none { not could_merge(a.rect, b.rect) }
+}
+
+pub spec fn could_merge(a: Rect, b: Rect) -> Bool { is_beside(a, b) or is_stacked(a, b) }
+
+pub spec fn tile_at(floor: Snapshot, x: Int, y: Int) -> Tile? {
+  floor.tiles.first_where(tile => has_cell(tile.rect, x, y))
+}
+
+spec fn is_covered(floor: Snapshot) -> Bool {
+  opaque
+  every x in floor.bounds.left..floor.bounds.right {
+    every y in floor.bounds.bottom..floor.bounds.top { tile_at(floor, x, y) is not none }
+  }
+}
+
+spec fn is_linked(floor: Snapshot) -> Bool {
+  opaque
+  every tile in floor.tiles { has_right_links(floor, tile) }
+}
+
+pub spec fn has_right_links(floor: Snapshot, tile: Tile) -> Bool {
+  Rect { left, bottom, right, top } = tile.rect
+  tile.links[0] == tile_at(floor, left - 1, bottom)?.id
+    and tile.links[1] == tile_at(floor, right, top - 1)?.id
+    and tile.links[2] == tile_at(floor, left, bottom - 1)?.id
+    and tile.links[3] == tile_at(floor, right - 1, top)?.id
+}
+
+// The rectangle is on the floor, and overlaps no suite.
+pub spec fn is_vacant(floor: Snapshot, rect: Rect) -> Bool {
+  is_inside(rect, floor.bounds)
+    and every tile in floor.tiles { tile.name is none or not overlap(tile.rect, rect) }
+}
+
+// The floor has a suite with this outline, and reading its name gave this one.
+pub spec fn is_suite(floor: Snapshot, name: Name, outline: Rect) -> Bool {
+  any names.load(_, saved) returned loaded {
+    loaded == name and any tile in floor.tiles { tile.rect == outline and tile.name == saved }
+  }
+}
+
+// `suite` holds the lowest, and then leftmost, cell of `rect` that's in any suite.
+pub spec fn is_first_obstacle(floor: Snapshot, suite: Rect, rect: Rect) -> Bool {
+  overlap(suite, rect) and every other in floor.tiles {
+    if other.name is not none and overlap(other.rect, rect) {
+      first_shared_cell(suite, rect) <= first_shared_cell(other.rect, rect)
+    }
+  }
+}
+
+// Its row, and then its column.
+spec fn first_shared_cell(a: Rect, b: Rect) -> (Int, Int) {
+  (max(a.bottom, b.bottom), max(a.left, b.left))
+}
