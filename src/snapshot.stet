@@ -92,3 +92,45 @@ pub spec fn is_first_obstacle(floor: Snapshot, suite: Rect, rect: Rect) -> Bool 
 spec fn first_shared_cell(a: Rect, b: Rect) -> (Int, Int) {
   (max(a.bottom, b.bottom), max(a.left, b.left))
 }
+
+// `other` shares some of this side of `rect`.
+pub spec fn adjoins(rect: Rect, side: Side, other: Rect) -> Bool {
+  share_a_column = rect.left < other.right and other.left < rect.right
+  match side {
+    :left => other.right == rect.left and share_a_row(rect, other)
+    :right => other.left == rect.right and share_a_row(rect, other)
+    :below => other.top == rect.bottom and share_a_column
+    :above => other.bottom == rect.top and share_a_column
+  }
+}
+
+// Where a rectangle begins and ends, for a walk along this side of a tile that starts at its link.
+pub spec fn span(rect: Rect, side: Side) -> (Int, Int) {
+  match side {
+    :left => (rect.bottom, rect.top)
+    :right => (-rect.top, -rect.bottom)
+    :below => (rect.left, rect.right)
+    :above => (-rect.right, -rect.left)
+  }
+}
+
+pub spec fn are_in_line(found: [Tile], side: Side) -> Bool {
+  every j in 0..found.size {
+    every i in 0..j { span(found[i].rect, side).1 <= span(found[j].rect, side).0 }
+  }
+}
+
+// `found` has just the tiles that share some of this side of `tile`, in order.
+pub spec fn are_neighbors(floor: Snapshot, tile: Tile, side: Side, found: [Tile]) -> Bool {
+  are_in_line(found, side)
+    and (every other in found {
+      floor.tiles.has(other) and adjoins(tile.rect, side, other.rect)
+    })
+    and every other in floor.tiles {
+      if adjoins(tile.rect, side, other.rect) { found.has(other) }
+    }
+}
+
+pub proof fn links_are_right(floor: Snapshot, tile: Tile) {
+  claim if is_sound(floor) and floor.tiles.has(tile) { has_right_links(floor, tile) }
+}

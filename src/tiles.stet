@@ -12,7 +12,7 @@
 import ./layout { has_cell }
 import ./rect { Coordinate, Rect }
 import ./records { Id, Store, damaged, link }
-import ./snapshot { Snapshot, is_reading }
+import ./snapshot { Snapshot, adjoins, are_neighbors, is_reading }
 
 // A tile's links are saved in this order.
 pub type Side = left | right | below | above
@@ -101,6 +101,10 @@ pub fn Tile.follow(self, edit store: Store, side: Side) -> Tile? {
 
 // Like `follow`, where the floor is known to go on.
 pub fn Tile.step(self, edit store: Store, side: Side) -> Tile {
+  claim if succeeds {
+    has_cell(result.rect, side.corner(@rect).0, side.corner(@rect).1)
+  }
+
   claim every floor: Snapshot {
     if succeeds and is_reading(floor) { floor.tiles.has(result) }
   }
@@ -110,9 +114,35 @@ pub fn Tile.step(self, edit store: Store, side: Side) -> Tile {
 
 // Lists the tiles that share some of this side, starting at the link.
 pub fn Tile.neighbors(self, edit store: Store, side: Side) -> List<Tile> {
+  claim every floor: Snapshot {
+    if succeeds and is_reading(floor) and floor.tiles.has(self) {
+      are_neighbors(floor, self, side, result)
+    }
+  }
+
+  prove every floor: Snapshot {
+    if snapshot.is_sound(floor) and floor.tiles.has(self) { snapshot.has_right_links(floor, self) }
+  } by {
+    snapshot.links_are_right(floor, self)
+  }
+
   var neighbor = @follow(edit store, side) else return []
   var found: List<Tile> = [neighbor]
   while not side.ends_at(@rect, neighbor.rect) {
+    invariant found.last() == neighbor
+    invariant every floor: Snapshot {
+      if is_reading(floor) and floor.tiles.has(self) {
+        snapshot.are_in_line(found, side)
+          and (every tile in found { floor.tiles.has(tile) and adjoins(@rect, side, tile.rect) })
+          and every tile in floor.tiles {
+            if adjoins(@rect, side, tile.rect)
+                and snapshot.span(tile.rect, side).0 < snapshot.span(neighbor.rect, side).1 {
+              found.has(tile)
+            }
+          }
+      }
+    }
+
     neighbor = neighbor.step(edit store, side.onward())
     found.push(neighbor)
   }
