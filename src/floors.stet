@@ -2,7 +2,7 @@
 import ./directory { Directory, Entry }
 import ./layout { has_cell, overlap }
 import ./names { Name }
-import ./rect { Length, Rect }
+import ./rect { Length, Rect, max_coordinate }
 import ./records { Id, Store, damaged, link }
 import ./refusal { Refusal }
 import ./snapshot { Snapshot, is_first_obstacle, is_reading, is_suite, is_vacant }
@@ -60,8 +60,23 @@ pub fn Floor.scan(self, edit store: Store) -> Scan { Scan.from(@tile_at(edit sto
 
 // Lists every tile, the lowest first and then the leftmost.
 pub fn Floor.all_tiles(self, edit store: Store) -> List<Tile> {
+  claim every floor: Snapshot {
+    if succeeds and is_reading(floor) {
+      snapshot.is_listed_up_to(floor, result, (max_coordinate, 0))
+    }
+  }
+
   var scan = @scan(edit store), found = List<Tile>()
-  while scan.next(edit store) is some(tile) { found.push(tile) }
+  while scan.next(edit store) is some(tile) {
+    invariant every floor: Snapshot {
+      if is_reading(floor) {
+        scan.is_on(floor) and snapshot.is_listed_up_to(floor, found, scan.reached)
+      }
+    }
+
+    found.push(tile)
+  }
+
   found
 }
 

@@ -134,3 +134,26 @@ pub spec fn are_neighbors(floor: Snapshot, tile: Tile, side: Side, found: [Tile]
 pub proof fn links_are_right(floor: Snapshot, tile: Tile) {
   claim if is_sound(floor) and floor.tiles.has(tile) { has_right_links(floor, tile) }
 }
+
+pub proof fn cell_has_a_tile(floor: Snapshot, x: Int, y: Int) {
+  claim if is_sound(floor) and has_cell(floor.bounds, x, y) { tile_at(floor, x, y) is not none }
+}
+
+// Tiles are listed in this order: the lowest first, and then the leftmost.
+pub spec fn position(tile: Tile) -> (Int, Int) { (tile.rect.bottom, tile.rect.left) }
+
+// `tile` is the first of the floor's tiles that comes after this position.
+pub spec fn is_next(floor: Snapshot, reached: (Int, Int), tile: Tile) -> Bool {
+  floor.tiles.has(tile) and position(tile) > reached and every other in floor.tiles {
+    position(other) <= reached or other == tile or position(other) > position(tile)
+  }
+}
+
+// `listed` has just the floor's tiles up to this position, each once and in order.
+pub spec fn is_listed_up_to(floor: Snapshot, listed: [Tile], reached: (Int, Int)) -> Bool {
+  (every tile in listed { floor.tiles.has(tile) and position(tile) <= reached })
+    and (every tile in floor.tiles { position(tile) > reached or listed.has(tile) })
+    and every j in 0..listed.size {
+      every i in 0..j { position(listed[i]) < position(listed[j]) }
+    }
+}

@@ -12,7 +12,7 @@
 import ./layout { has_cell }
 import ./rect { Coordinate, Rect }
 import ./records { Id, Store, damaged, link }
-import ./snapshot { Snapshot, adjoins, are_neighbors, is_reading }
+import ./snapshot { Snapshot, adjoins, are_neighbors, is_reading, is_sound, position }
 
 // A tile's links are saved in this order.
 pub type Side = left | right | below | above
@@ -172,20 +172,122 @@ pub fn Tile.walk_to(self, edit store: Store, x: Int, y: Int) -> Tile {
 
 // Visits all of a floor's tiles, the lowest first and then the leftmost. It holds only the tiles
 // just above those it has visited, so a search that stops early doesn't read the rest of the floor.
-pub type Scan { frontier: Heap<Tile> }
+pub type Scan {
+  frontier: Heap<Tile>,
+  // The position of the latest tile that's been visited.
+  pub readonly reached: ProofOnly<(Int, Int)> = proof_only((-1, -1)),
+}
+
+// The frontier has every tile that's yet to be visited, and that a visited one leads to.
+pub spec fn Scan.is_on(self, floor: Snapshot) -> Bool {
+  waiting = @frontier.items()
+  is_heap(waiting, comes_before)
+    and (every tile in waiting { floor.tiles.has(tile) and position(tile) > @reached })
+    and every tile in floor.tiles {
+      if position(tile) > @reached and not waiting.has(tile) {
+        position(tile) != (0, 0) and every parent in floor.tiles {
+          if leads_to(parent, tile) { position(parent) > @reached }
+        }
+      }
+    }
+}
+
+spec fn leads_to(parent: Tile, tile: Tile) -> Bool {
+  if tile.rect.bottom > 0 {
+    has_cell(parent.rect, tile.rect.left, tile.rect.bottom - 1)
+  } else {
+    has_cell(parent.rect, tile.rect.left - 1, 0)
+  }
+}
+
+// A tile that's yet to be visited is in the frontier, or comes after one that is.
+proof fn Scan.will_reach(self, floor: Snapshot, tile: Tile) {
+  claim if is_sound(floor)
+      and @is_on(floor)
+      and floor.tiles.has(tile)
+      and position(tile) > @reached {
+    any waiting in @frontier.items() { position(waiting) <= position(tile) }
+  }
+
+  decreases (tile.rect.bottom, tile.rect.left)
+
+  (x, y) = if tile.rect.bottom > 0 {
+    (Int(tile.rect.left), tile.rect.bottom - 1)
+  } else {
+    (tile.rect.left - 1, 0)
+  }
+
+  snapshot.cell_has_a_tile(floor, x, y)
+  if snapshot.tile_at(floor, x, y) is some(parent) { @will_reach(floor, parent) }
+}
 
 fn comes_before(a: Tile, b: Tile) -> Bool { a.rect.order() < b.rect.order() }
 
 pub fn Scan.from(bottom_left: Tile) -> Scan {
+  claim result.reached == (-1, -1)
+  claim every floor: Snapshot {
+    if is_sound(floor) and floor.tiles.has(bottom_left) and has_cell(bottom_left.rect, 0, 0) {
+      result.is_on(floor)
+    }
+  }
+
   Scan { frontier: Heap.of([bottom_left], comes_before) }
 }
 
 pub fn Scan.next(edit self, edit store: Store) -> Tile? {
+  // It skips no tile, and ends only after the last.
+  claim every floor: Snapshot {
+    if succeeds and is_reading(floor) and (old self).is_on(floor) {
+      @is_on(floor) and match result {
+        some(tile) => snapshot.is_next(floor, old @reached, tile) and @reached == position(tile)
+        none => every tile in floor.tiles { position(tile) <= old @reached }
+      }
+    }
+  }
+
+  spec before = self
+  prove every floor: Snapshot {
+    every other in floor.tiles {
+      if is_sound(floor) and before.is_on(floor) and position(other) > before.reached {
+        any waiting in before.frontier.items() { position(waiting) <= position(other) }
+      }
+    }
+  } by {
+    before.will_reach(floor, other)
+  }
+
   tile = try @frontier.pop(comes_before)
+  @reached = proof_only(position(tile))
+  prove every floor: Snapshot {
+    if is_sound(floor) and before.is_on(floor) { snapshot.is_next(floor, before.reached, tile) }
+  }
+
+  spec rest = @frontier.items()
 
   // A tile is added just once: by the one that its `below` link leads to, or else, along the bottom
   // of the floor, by the one to its left.
-  for upper in tile.neighbors(edit store, :above) {
+  above = tile.neighbors(edit store, :above)
+  prove every floor: Snapshot {
+    every upper in floor.tiles {
+      if is_sound(floor)
+          and floor.tiles.has(tile)
+          and upper.rect.bottom > 0
+          and leads_to(tile, upper) {
+        upper.links[2] == tile.id
+      }
+    }
+  } by {
+    snapshot.links_are_right(floor, upper)
+  }
+
+  for at, upper in above {
+    invariant if is_heap(rest, comes_before) { is_heap(@frontier.items(), comes_before) }
+    invariant every waiting in rest { @frontier.items().has(waiting) }
+    invariant every waiting in @frontier.items() { rest.has(waiting) or above.has(waiting) }
+    invariant every done in above[..at] {
+      if done.links[2] == tile.id { @frontier.items().has(done) }
+    }
+
     if upper.links[Int(Side.below)] == tile.id { @frontier.push(upper, comes_before) }
   }
 
