@@ -4,11 +4,14 @@
 // x, is vacant in that row. Strips open ranges of x and suites close them, and the first x to stay
 // open for the rectangle's whole height is the answer. That takes O(n log n) for n tiles, where
 // trying each strip in turn would take O(n²) on a floor with many thin ones.
+part proofs/fit
+
 import sorted { SortedMap }
 import ./floors { Floor }
 import ./rect { Length, Rect }
 import ./records { Store }
 import ./refusal { Refusal }
+import ./snapshot { Snapshot, is_next, is_reading, is_sound, is_vacant, position }
 import ./tiles { Tile }
 
 // Each x in start..end has been open in every row from `since` on.
@@ -20,53 +23,284 @@ type OpenRuns {
   by_age: SortedMap<(Int, Int), Run> = SortedMap.new(),
 }
 
+spec fn OpenRuns.has(self, run: Run) -> Bool { @by_end.get(run.end) == run }
+
+spec fn OpenRuns.is_open(self, x: Int, since: Int) -> Bool {
+  any run: Run {
+    @has(run) and run.start <= x < run.end and run.since == since
+  }
+}
+
+spec fn OpenRuns.is_consistent(self) -> Bool {
+  @by_end.is_valid()
+    and @by_age.is_valid()
+    and (every end: Int {
+      if @by_end.get(end) is some(run) {
+        run.start < run.end and run.end == end and @by_age.get((run.since, run.start)) == run
+      }
+    })
+    and (every key: (Int, Int) {
+      if @by_age.get(key) is some(run) { key == (run.since, run.start) and @has(run) }
+    })
+    and every a: Run, b: Run {
+      if @has(a) and @has(b) { a == b or a.end <= b.start or b.end <= a.start }
+    }
+}
+
+spec fn OpenRuns.has_room_for(self, run: Run) -> Bool {
+  every x: Int, since: Int { not (run.start <= x < run.end and @is_open(x, since)) }
+}
+
 // An empty run is ignored.
 fn OpenRuns.open(edit self, run: Run) {
+  claim if (old self).is_consistent() and (old self).has_room_for(run) {
+    @is_consistent() and every x: Int, since: Int {
+      @is_open(x, since)
+        == ((old self).is_open(x, since) or (run.start <= x < run.end and since == run.since))
+    }
+  }
+
+  prove every other: Run {
+    if @is_consistent() and @has(other) {
+      @is_open(max(other.start, run.start), other.since) or other.end <= run.start
+    }
+  }
+
   if run.start >= run.end { return }
   _ = @by_end.put(run.end, run)
   _ = @by_age.put((run.since, run.start), run)
 }
 
+fn OpenRuns.forget(edit self, run: Run) {
+  claim if (old self).is_consistent() and (old self).has(run) {
+    @is_consistent() and @has_room_for(run) and every x: Int, since: Int {
+      (old self).is_open(x, since)
+        == (@is_open(x, since) or (run.start <= x < run.end and since == run.since))
+    }
+  }
+
+  _ = @by_end.remove(run.end)
+  _ = @by_age.remove((run.since, run.start))
+}
+
 fn OpenRuns.close(edit self, start: Int, end: Int) {
+  claim if (old self).is_consistent() and start < end {
+    @is_consistent() and every x: Int, since: Int {
+      @is_open(x, since) == ((old self).is_open(x, since) and not start <= x < end)
+    }
+  }
+
   while @first_ending_after(start) is some(run) and run.start < end {
-    _ = @by_end.remove(run.end)
-    _ = @by_age.remove((run.since, run.start))
+    invariant if (old self).is_consistent() and start < end {
+      @is_consistent() and every x: Int, since: Int {
+        start <= x < end or @is_open(x, since) == (old self).is_open(x, since)
+      }
+    }
+
+    @forget(run)
     @open(Run { ..run, end: start })
     @open(Run { ..run, start: end })
   }
 }
 
 fn OpenRuns.first_ending_after(self, x: Int) -> Run? {
-  @by_end.iter().greater_than(x).first()?.value
+  claim if @is_consistent() {
+    (if result is some(run) { @has(run) and run.end > x }) and every other: Run {
+      if @has(other) and other.end > x { result is some(run) and run.end <= other.end }
+    }
+  }
+
+  later = @by_end.iter().greater_than(x)
+  spec entries = later.entries()
+  prove if @by_end.is_valid() {
+    every entry in entries { @by_end.get(entry.key) == entry.value and entry.key > x }
+  }
+
+  prove every end: Int {
+    if @by_end.is_valid() and @by_end.has(end) and end > x {
+      any entry in entries { entry.key == end }
+    }
+  }
+
+  prove if @by_end.is_valid() {
+    every entry in entries { entries[0].key <= entry.key }
+  }
+
+  first = later.first()
+  prove if @by_end.is_valid() {
+    if first is some(entry) {
+      entries.size > 0 and entry.value == entries[0].value
+    } else {
+      entries.size == 0
+    }
+  }
+
+  first?.value
 }
 
 // Opens the part of a strip's range that the strips under it hadn't opened already.
 fn OpenRuns.enter_strip(edit self, edit store: Store, strip: Tile, width: Length) {
+  claim every floor: Snapshot, reached: (Int, Int) {
+    if succeeds
+        and is_reading(floor)
+        and (old self).is_up_to(floor, reached, width)
+        and is_next(floor, reached, strip)
+        and strip.name is none {
+      @is_up_to(floor, position(strip), width)
+    }
+  }
+
+  below = strip.neighbors(edit store, :below)
+  spec before = self
+  @open_above(below, strip, width)
+  prove every floor: Snapshot, reached: (Int, Int) {
+    if is_sound(floor)
+        and before.is_up_to(floor, reached, width)
+        and is_next(floor, reached, strip)
+        and strip.name is none
+        and snapshot.are_neighbors(floor, strip, :below, below) {
+      @is_up_to(floor, position(strip), width)
+    }
+  } by {
+    prove every x: Int {
+      is_new(strip, below, x, width) == opens(floor, strip, x, width)
+    }
+
+    prove every x: Int, since: Int {
+      if is_new(strip, below, x, width) { not before.is_open(x, since) }
+    } by {
+      opens_only_what_is_closed(floor, reached, strip, x, width, since)
+    }
+
+    prove every x: Int, since: Int {
+      should_be_open(floor, position(strip), x, width, since)
+        == (should_be_open(floor, reached, x, width, since)
+          or (since == strip.rect.bottom and opens(floor, strip, x, width)))
+    }
+  }
+}
+
+fn OpenRuns.open_above(edit self, below: [Tile], strip: Tile, width: Length) {
+  spec is_ready = (old self).is_consistent()
+    and snapshot.are_in_line(below, :below)
+    and every x: Int, since: Int {
+      if is_new(strip, below, x, width) { not (old self).is_open(x, since) }
+    }
+
+  claim if is_ready {
+    @is_consistent() and every x: Int, since: Int {
+      @is_open(x, since)
+        == ((old self).is_open(x, since)
+          or (since == strip.rect.bottom and is_new(strip, below, x, width)))
+    }
+  }
+
   var rest = Run {
     start: strip.rect.left,
     end: strip.rect.right - width + 1,
     since: strip.rect.bottom,
   }
 
-  for lower in strip.neighbors(edit store, :below) {
+  for at, lower in below {
+    invariant rest.end == strip.rect.right - width + 1
+      and rest.since == strip.rect.bottom
+      and rest.start >= strip.rect.left
+    invariant every i in 0..at {
+      if below[i].name is none and below[i].rect.right - below[i].rect.left >= width {
+        below[i].rect.right - width < rest.start
+      }
+    }
+
+    invariant if is_ready {
+      every j in at..below.size { rest.start <= max(below[j].rect.left, strip.rect.left) }
+    }
+
+    invariant if is_ready { @is_consistent() }
+    invariant if is_ready {
+      every x: Int, since: Int {
+        @is_open(x, since)
+          == ((old self).is_open(x, since)
+            or (x < rest.start and since == rest.since and is_new(strip, below, x, width)))
+      }
+    }
+
     if not lower.is_vacant() or lower.rect.width() < width { continue }
+    prove if is_ready {
+      every x in rest.start..min(rest.end, lower.rect.left) { is_new(strip, below, x, width) }
+    }
+
     @open(Run { ..rest, end: min(rest.end, lower.rect.left) })
     rest.start = max(rest.start, lower.rect.right - width + 1)
   }
 
+  prove every x in rest.start..rest.end { is_new(strip, below, x, width) }
   @open(rest)
 }
 
 // Returns the best place that lies wholly below `row`, once the sweep has come that far.
 fn OpenRuns.place_below(self, row: Int, width: Length, height: Length) -> Rect? {
+  claim every floor: Snapshot, reached: (Int, Int) {
+    if is_sound(floor)
+        and @is_up_to(floor, reached, width)
+        and is_swept_below(floor, reached, row)
+        and row <= floor.bounds.top
+        and has_no_place_below(floor, reached.0, width, height) {
+      match result {
+        some(place) => is_first_place(floor, place, width, height)
+        none => has_no_place_below(floor, row, width, height)
+      }
+    }
+  }
+
+  prove every floor: Snapshot, reached: (Int, Int), place: Rect {
+    if is_sound(floor)
+        and is_place(floor, place, width, height)
+        and is_swept_below(floor, reached, row)
+        and place.bottom < row
+        and reached.0 < place.top {
+      any since: Int {
+        since <= place.bottom and should_be_open(floor, reached, place.left, width, since)
+      }
+    }
+  } by {
+    place_is_open(floor, reached, place)
+  }
+
+  prove every x: Int, since: Int {
+    if @is_consistent() and @is_open(x, since) {
+      @by_age.first() is some(entry) and (entry.value.since, entry.value.start) <= (since, x)
+    }
+  }
+
+  prove if @is_consistent() and @by_age.first() is some(entry) {
+    @is_open(entry.value.start, entry.value.since)
+  }
+
   oldest = (try @by_age.first()).value
   if oldest.since + height > row { return none }
   Rect.sized(oldest.start, oldest.since, width, height)
 }
 
 fn sweep(edit store: Store, floor: Floor, width: Length, height: Length) -> Rect? {
+  claim every seen: Snapshot {
+    if succeeds and is_reading(seen) and seen.bounds == floor.bounds {
+      match result {
+        some(place) => is_first_place(seen, place, width, height)
+        none => every rect: Rect { not is_place(seen, rect, width, height) }
+      }
+    }
+  }
+
   var runs = OpenRuns {}, scan = floor.scan(edit store)
   while scan.next(edit store) is some(tile) {
+    invariant every seen: Snapshot {
+      if is_reading(seen) {
+        scan.is_on(seen)
+          and runs.is_up_to(seen, scan.reached, width)
+          and has_no_place_below(seen, scan.reached.0, width, height)
+      }
+    }
+
     if runs.place_below(tile.rect.bottom, width, height) is some(place) { return place }
     if not tile.is_vacant() {
       runs.close(tile.rect.left - width + 1, tile.rect.right)
@@ -79,9 +313,30 @@ fn sweep(edit store: Store, floor: Floor, width: Length, height: Length) -> Rect
 }
 
 pub fn find_place(edit store: Store, floor: Floor, width: Length, height: Length) -> Rect? {
+  claim every seen: Snapshot {
+    if succeeds and is_reading(seen) and seen.bounds == floor.bounds {
+      match result {
+        some(place) => is_first_place(seen, place, width, height)
+        none => every rect: Rect { not is_place(seen, rect, width, height) }
+      }
+    }
+  }
+
   place = try sweep(edit store, floor, width, height)
 
   // The sweep only proposes. This is the test that adding a suite there would have to pass.
   _ = floor.strips_under(edit store, place) catch Refusal(_) { panic("the place isn't vacant") }
   place
+}
+
+spec fn is_place(floor: Snapshot, rect: Rect, width: Int, height: Int) -> Bool {
+  rect.right - rect.left == width and rect.top - rect.bottom == height and is_vacant(floor, rect)
+}
+
+spec fn is_first_place(floor: Snapshot, place: Rect, width: Int, height: Int) -> Bool {
+  is_place(floor, place, width, height) and every other: Rect {
+    if is_place(floor, other, width, height) {
+      (place.bottom, place.left) <= (other.bottom, other.left)
+    }
+  }
 }
