@@ -1,11 +1,16 @@
 // A floor is a rectangle that its tiles cover exactly once.
+part proofs/floors
+
 import ./directory { Directory, Entry }
-import ./layout { has_cell, overlap }
+import ./layout { cover, covers, has_cell, is_beside, is_disjoint, is_stacked, is_wide, overlap }
 import ./names { Name }
 import ./rect { Length, Rect, max_coordinate }
 import ./records { Id, Store, damaged, link }
 import ./refusal { Refusal }
-import ./snapshot { Snapshot, is_first_obstacle, is_reading, is_suite, is_vacant }
+import ./snapshot {
+  Snapshot, is_first_obstacle, is_part_of, is_reading, is_sound, is_suite, is_vacant,
+  keeps_the_rules, outlines,
+}
 import ./stitching { Shape }
 import ./strips
 import ./tiles { Scan, Tile }
@@ -88,6 +93,16 @@ pub fn Floor.add_suite(edit self, edit store: Store, name: Name, rect: Rect) {
     }
   }
 
+  // The floor keeps its rules, gains just this suite, and loses none.
+  claim before stitching.replace_tiles(_, leaving, shapes) {
+    (every tile in leaving { tile.name is none })
+      and (every shape in shapes { shape.name is none or shape.rect == rect })
+      and (any shape in shapes { shape.name is not none })
+      and every floor: Snapshot {
+        if is_reading(floor) { keeps_the_rules(floor, leaving, shapes) }
+      }
+  }
+
   // The obstacle that's named is a suite that really is in the way, and no record has changed.
   claim every floor: Snapshot {
     if is_reading(floor) and fails Refusal.overlaps(named, obstacle) {
@@ -110,14 +125,47 @@ pub fn Floor.add_suite(edit self, edit store: Store, name: Name, rect: Rect) {
 }
 
 pub fn Floor.remove_suite(edit self, edit store: Store, name: Name) {
+  // The floor keeps its rules, loses no other suite, and gains none.
+  claim before stitching.replace_tiles(_, leaving, shapes) {
+    (every shape in shapes { shape.name is none })
+      and (every a in leaving {
+        every b in leaving { a.name is none or b.name is none or a == b }
+      })
+      and every floor: Snapshot {
+        if is_reading(floor) { keeps_the_rules(floor, leaving, shapes) }
+      }
+  }
+
   id = @suites.remove(edit store, name) else fail Refusal.no_suite(name)
   suite = tiles.read(edit store, id)
-  beside = suite.neighbors(edit store, :left) + suite.neighbors(edit store, :right)
-
-  var freed = beside.filter(tile => tile.is_vacant())
-  freed.push(suite)
+  freed = with_strips_beside(edit store, suite)
   @start = retile(edit store, freed, strips.heal(freed.map(tile => tile.rect)))
   @write(edit store)
+}
+
+fn with_strips_beside(edit store: Store, suite: Tile) -> List<Tile> {
+  claim if succeeds {
+    result.has(suite) and every tile in result { tile == suite or tile.name is none }
+  }
+
+  claim every floor: Snapshot {
+    if succeeds and is_reading(floor) and floor.tiles.has(suite) {
+      is_part_of(floor, result) and is_closed(floor, result)
+    }
+  }
+
+  beside = suite.neighbors(edit store, :left) + suite.neighbors(edit store, :right)
+  prove every floor: Snapshot {
+    if is_reading(floor) and floor.tiles.has(suite) { beside.all_distinct(tile => tile) }
+  }
+
+  var group = beside.filter(tile => tile.is_vacant())
+  group.push(suite)
+  prove every floor: Snapshot {
+    if is_reading(floor) and floor.tiles.has(suite) { group.all_distinct(tile => tile) }
+  }
+
+  group
 }
 
 // Lists the strips that a rectangle lies on, from the bottom up, or fails with the suite that holds
@@ -125,6 +173,18 @@ pub fn Floor.remove_suite(edit self, edit store: Store, name: Name) {
 // of the rectangle is vacant, one strip holds all of it.
 pub fn Floor.strips_under(self, edit store: Store, rect: Rect) -> List<Tile> {
   require @bounds.encloses(rect)
+  claim if succeeds {
+    (every tile in result { tile.name is none }) and every x: Int, y: Int {
+      if has_cell(rect, x, y) {
+        any tile in result { has_cell(tile.rect, x, y) }
+      }
+    }
+  }
+
+  claim every floor: Snapshot {
+    if succeeds and is_reading(floor) { is_part_of(floor, result) }
+  }
+
   claim every floor: Snapshot {
     if succeeds and is_reading(floor) and floor.bounds == @bounds { is_vacant(floor, rect) }
   }
@@ -138,6 +198,17 @@ pub fn Floor.strips_under(self, edit store: Store, rect: Rect) -> List<Tile> {
   var crossed = List<Tile>(), row = rect.bottom, tile = @tile_at(edit store, rect.left, row)
   loop {
     invariant has_cell(tile.rect, rect.left, row) and rect.bottom <= row < rect.top
+    invariant every done in crossed { done.name is none and done.rect.top <= row }
+    invariant every x: Int, y: Int {
+      if has_cell(rect, x, y) and y < row {
+        any done in crossed { has_cell(done.rect, x, y) }
+      }
+    }
+
+    invariant every floor: Snapshot {
+      if is_reading(floor) { is_part_of(floor, crossed) }
+    }
+
     invariant every floor: Snapshot {
       if is_reading(floor) {
         floor.tiles.has(tile) and every suite in floor.tiles {
@@ -169,29 +240,102 @@ fn overlap_with(edit store: Store, obstacle: Tile) -> Refusal {
 // above or below the old tiles merges with it. Returns one of the new tiles, which is the suite if
 // there is one.
 fn retile(edit store: Store, outgoing: [Tile], vacant: [Rect], suite: Shape? = none) -> Id {
+  (leaving, shapes) = plan_swap(edit store, outgoing, vacant, suite)
+  incoming = stitching.replace_tiles(edit store, leaving, shapes)
+  (incoming.first_where(tile => not tile.is_vacant()) else incoming[0]).id
+}
+
+// Returns all the tiles that have to go, and the shapes that take their place.
+fn plan_swap(
+  edit store: Store,
+  outgoing: [Tile],
+  vacant: [Rect],
+  suite: Shape?,
+) -> (List<Tile>, List<Shape>) {
+  claim every floor: Snapshot {
+    if succeeds and is_reading(floor) and is_fair_start(floor, outgoing, vacant, suite) {
+      keeps_the_rules(floor, result.0, result.1)
+    }
+  }
+
+  claim if succeeds {
+    (every tile in result.0 { tile.name is none or outgoing.has(tile) })
+      and outgoing.is_prefix_of(result.0)
+      and (every shape in result.1 { shape.name is none or shape == suite })
+      and if suite is some(shape) { result.1.has(shape) }
+  }
+
   absorbed = strips_in_line(edit store, outgoing, vacant)
   merged = strips.merge_stacked(vacant + absorbed.map(tile => tile.rect))
 
   var shapes = merged.map(rect => Shape { rect })
   if suite is some(shape) { shapes.push(shape) }
-  incoming = stitching.replace_tiles(edit store, outgoing + absorbed, shapes)
-  (incoming.first_where(tile => not tile.is_vacant()) else incoming[0]).id
+  prove every x: Int, y: Int {
+    cover(shapes.map(shape => shape.rect), x, y) == cover(merged, x, y) + suite_cover(suite, x, y)
+  }
+
+  prove every floor: Snapshot {
+    if is_reading(floor) and is_fair_start(floor, outgoing, vacant, suite) {
+      keeps_the_rules(floor, outgoing + absorbed, shapes)
+    }
+  } by {
+    absorbed_strips_fit_in(floor, outgoing, vacant, absorbed)
+    has_no_strip_beside(floor, outgoing + absorbed, merged)
+  }
+
+  (outgoing + absorbed, shapes)
 }
 
 // Lists the strips around `outgoing` whose whole top or bottom is that of one of the new strips.
 fn strips_in_line(edit store: Store, outgoing: [Tile], vacant: [Rect]) -> List<Tile> {
+  claim if succeeds {
+    every tile in result { tile.name is none }
+  }
+
+  claim every floor: Snapshot {
+    if succeeds and is_reading(floor) and is_part_of(floor, outgoing) {
+      are_absorbed(floor, outgoing, vacant, result)
+    }
+  }
+
   bottoms = Set.of(vacant.map(rect => (rect.left, rect.right, rect.bottom)))
   tops = Set.of(vacant.map(rect => (rect.left, rect.right, rect.top)))
   around =
     stitching.border(edit store, outgoing, :below) + stitching.border(edit store, outgoing, :above)
 
   var found = Map<Id, Tile>()
-  for tile in around {
+  for at, tile in around {
+    invariant every id, strip in found {
+      strip.id == id and strip.name is none and around.has(strip)
+    }
+
+    invariant every done in around[..at] {
+      every rect in vacant {
+        if done.name is none and is_stacked(rect, done.rect) { found.has(done.id) }
+      }
+    }
+
     Rect { left, bottom, right, top } = tile.rect
     if tile.is_vacant() and (bottoms.has((left, right, top)) or tops.has((left, right, bottom))) {
       found[tile.id] = tile
     }
   }
 
-  found.values()
+  absorbed = found.values()
+  prove every tile in absorbed { around.has(tile) and found.get(tile.id) == tile }
+  prove every j in 0..absorbed.size {
+    every i in 0..j { absorbed[i].id != absorbed[j].id }
+  }
+
+  prove every _, strip in found { absorbed.has(strip) }
+  prove every floor: Snapshot {
+    if is_reading(floor) and is_part_of(floor, outgoing) {
+      (every tile in around { floor.tiles.has(tile) and not outgoing.has(tile) })
+        and every other in floor.tiles {
+          if is_above_or_below(outgoing, other) and not outgoing.has(other) { around.has(other) }
+        }
+    }
+  }
+
+  absorbed
 }

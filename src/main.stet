@@ -12,6 +12,9 @@ import ./page { Damaged }
 import ./pager { NoPlan }
 import ./records { OtherVersion, OutOfRecords }
 import ./refusal { Refusal }
+import ./tiles
+import ./floors
+import ./stitching
 
 // Only `write_back` writes pages in place or removes the journal, so its claims cover the program.
 claim never uses io.File.write_at except [pager.Pager.write_back, io.save_with, io.save_new]
@@ -25,6 +28,10 @@ claim before pager.Pager.write_back(_) {
 }
 
 claim before io.File.resize(_, _) { last journal.load returned some(_) }
+
+// Once a floor has been made, its tiles change only in the two edits whose claims keep its rules.
+claim never uses tiles.Tile.write except [floors.create, stitching.replace_tiles]
+claim never uses stitching.replace_tiles except [floors.Floor.add_suite, floors.Floor.remove_suite]
 
 // Keeps floor plans of suites and vacant space in the folder PLAN. X and Y count from a floor's
 // bottom left corner.

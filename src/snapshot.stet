@@ -3,9 +3,10 @@
 //
 // That condition would be false, and the claim empty, if a tile were read both before and after it
 // was changed. So such a claim is only about calls that haven't yet written a tile.
-import ./layout { has_cell, is_beside, is_stacked, overlap, share_a_row }
+import ./layout { cover, has_cell, is_beside, is_disjoint, is_stacked, overlap, share_a_row }
 import ./names { Name }
 import ./rect { Rect }
+import ./stitching { Shape }
 import ./tiles { Side, Tile }
 
 // One floor, as it is between edits.
@@ -155,5 +156,33 @@ pub spec fn is_listed_up_to(floor: Snapshot, listed: [Tile], reached: (Int, Int)
     and (every tile in floor.tiles { position(tile) > reached or listed.has(tile) })
     and every j in 0..listed.size {
       every i in 0..j { position(listed[i]) < position(listed[j]) }
+    }
+}
+
+pub spec fn outlines(group: [Tile]) -> [Rect] { group.map(tile => tile.rect) }
+
+// These are tiles of the floor, and none is listed twice.
+pub spec fn is_part_of(floor: Snapshot, group: [Tile]) -> Bool {
+  is_disjoint(outlines(group)) and every tile in group { floor.tiles.has(tile) }
+}
+
+// Swapping these tiles for these shapes keeps rules 1 and 3. The shapes cover just the cells that
+// the tiles did, and no new strip could merge with another new one, or with one that stays.
+pub spec fn keeps_the_rules(floor: Snapshot, leaving: [Tile], shapes: [Shape]) -> Bool {
+  is_part_of(floor, leaving)
+    and (every x: Int, y: Int {
+      cover(shapes.map(shape => shape.rect), x, y) == cover(outlines(leaving), x, y)
+    })
+    and every strip in shapes {
+      if strip.name is none {
+        (every other in shapes {
+          if other.name is none { not could_merge(strip.rect, other.rect) }
+        })
+          and every other in floor.tiles {
+            if other.name is none and not leaving.has(other) {
+              not could_merge(strip.rect, other.rect)
+            }
+          }
+      }
     }
 }

@@ -2,6 +2,7 @@
 // edit comes down to this, and it reads only the old tiles and their neighbors.
 import ./rect { Rect }
 import ./records { Id, Store }
+import ./snapshot { Snapshot, adjoins, is_reading }
 import ./tiles { Side, Tile }
 
 // A tile that has no record or links yet.
@@ -9,9 +10,33 @@ pub data Shape { rect: Rect, name: Id? = none }
 
 // Lists the tiles outside a group that adjoin it on one side. One may be listed more than once.
 pub fn border(edit store: Store, group: [Tile], side: Side) -> List<Tile> {
+  claim every floor: Snapshot {
+    if succeeds and is_reading(floor) and every tile in group { floor.tiles.has(tile) } {
+      (every other in result { floor.tiles.has(other) and not group.has(other) })
+        and every other in floor.tiles {
+          every tile in group {
+            if adjoins(tile.rect, side, other.rect) { group.has(other) or result.has(other) }
+          }
+        }
+    }
+  }
+
   members = Set.of(group.map(tile => tile.id))
   var found = List<Tile>()
-  for tile in group { found.append(tile.neighbors(edit store, side)) }
+  for at, tile in group {
+    invariant every floor: Snapshot {
+      if is_reading(floor) and every member in group { floor.tiles.has(member) } {
+        (every other in found { floor.tiles.has(other) }) and every other in floor.tiles {
+          every done in group[..at] {
+            if adjoins(done.rect, side, other.rect) { found.has(other) }
+          }
+        }
+      }
+    }
+
+    found.append(tile.neighbors(edit store, side))
+  }
+
   found.retain(tile => not members.has(tile.id))
   found
 }

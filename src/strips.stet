@@ -1,7 +1,7 @@
 // Works out how vacant strips split and merge when a suite comes or goes. This is only geometry,
 // and knows nothing of links or pages.
 import ./layout {
-  cover, covers, is_beside, is_disjoint, is_tall, is_well_shaped, is_wide, share_a_row,
+  cover, covers, is_beside, is_disjoint, is_stacked, is_well_shaped, is_wide, share_a_row,
 }
 import ./rect { Rect }
 
@@ -132,6 +132,11 @@ fn merge_side_by_side(pieces: [Rect]) -> List<Rect> {
 pub fn merge_stacked(pieces: [Rect]) -> List<Rect> {
   claim every x: Int, y: Int { cover(result, x, y) == cover(pieces, x, y) }
   claim if is_disjoint(pieces) and is_wide(pieces) { is_well_shaped(result) }
+  claim every other: Rect {
+    if every piece in pieces { not is_stacked(piece, other) } {
+      every strip in result { not is_stacked(strip, other) }
+    }
+  }
 
   sorted = pieces.sorted_by(piece => (piece.left, piece.right, piece.bottom))
   proof layout.stays_disjoint(pieces, sorted)
@@ -163,6 +168,11 @@ fn merge_runs(pieces: [Rect], joint: Joint) -> List<Rect> {
   claim if is_lined_up(pieces, joint, 0) { is_lined_up(result, joint, 1) }
   claim if joint is :side_by_side and is_in_bands(pieces) { is_in_bands(result) }
   claim if joint is :stacked and is_wide(pieces) { is_wide(result) }
+  claim every other: Rect {
+    if joint is :stacked and every piece in pieces { not is_stacked(piece, other) } {
+      every strip in result { not is_stacked(strip, other) }
+    }
+  }
 
   var merged = List<Rect>()
   for at, piece in pieces {
@@ -175,6 +185,12 @@ fn merge_runs(pieces: [Rect], joint: Joint) -> List<Rect> {
     invariant if joint is :side_by_side {
       every done in merged {
         any other in pieces { done.bottom == other.bottom and done.top == other.top }
+      }
+    }
+
+    invariant every other: Rect {
+      if joint is :stacked and every each_piece in pieces { not is_stacked(each_piece, other) } {
+        every done in merged { not is_stacked(done, other) }
       }
     }
 
