@@ -63,6 +63,9 @@ pub fn Command.access(self) -> Access {
 // Carries out a command on an open plan, and adds its answer to `out`. If it fails, the store may
 // hold half of its work, and mustn't be committed.
 pub fn Command.run(self, edit store: Store, edit out: Text) {
+  // A query's store is never committed, so an edit that was taken for one would be lost.
+  claim if @access() is :query { Store.write never called and Store.set_root never called }
+
   match self {
     :create | :batch => panic("this isn't a command for an open plan")
     :add_floor(floor, width, height) => plan.add_floor(edit store, floor, width, height)

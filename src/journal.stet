@@ -24,6 +24,9 @@ pub fn save(folder: Path, pages: Pages) {
 // Returns the pages of the change that an earlier run saved and didn't finish, if there is one.
 pub fn load(folder: Path) -> Pages? {
   claim if succeeds and result is not none { io.sync(folder) returned _ }
+  claim if succeeds and result is some(pages) {
+    every number, bytes in pages { page.is_intact(bytes, number) }
+  }
 
   saved = io.read(path_in(folder)) catch io.Error { reason: :missing, .. } { return none }
   pages = parse(saved) else fail Damaged { what: "the journal isn't intact" }

@@ -29,6 +29,9 @@ claim before pager.Pager.write_back(_) {
 
 claim before io.File.resize(_, _) { last journal.load returned some(_) }
 
+// Pages are read from the file only by the function that checks them.
+claim never uses io.File.read_exact except [pager.Pager.read_page]
+
 // Once a floor has been made, its tiles change only in the two edits whose claims keep its rules.
 claim never uses tiles.Tile.write except [floors.create, stitching.replace_tiles]
 claim never uses stitching.replace_tiles except [floors.Floor.add_suite, floors.Floor.remove_suite]
@@ -55,6 +58,11 @@ data OutputLost { cause: io.Error }
 fn transact(folder: Path, steps: [Step], stats: Bool) -> Text {
   // Nothing is saved once a command has been refused, or has met damage.
   claim before journal.save(_, _) { Command.run never failed }
+
+  // A change is only reported as done once it's been committed.
+  claim if succeeds and steps.any(step => step.command.access() is :change) {
+    journal.save returned _
+  }
 
   // Queries change no file.
   claim if steps.all(step => step.command.access() is :query) {

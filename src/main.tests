@@ -257,6 +257,47 @@ fn with_busy_floor(scene: fn()) {
 
 const whole_state: List<Text> = ["plan floors", "plan tiles f", "plan check"]
 
+test "damage to any page is reported, or makes no difference to the answer" (
+  position: u16,
+  flipped: u8,
+) with scenarios {
+  with_busy_floor(() => {
+    queries = ["tiles f", "at f 0 0", "at f 19 9", "neighbors f s22", "vacancies f", "fit f 1 10"]
+    answers = queries.map(query => ask(query))
+
+    var saved = read_file_bytes("plan/pages") else panic("the plan exists")
+    number = each(1, 2)
+    saved[number * page.page_size + Int(position) % page.page_size] ^= max(flipped, 1)
+    write_file("plan/pages", saved)
+
+    reported = CommandResult {
+      exit_code: 3,
+      stderr: "floorspace: the plan is damaged: page {number} isn't intact\n",
+    }
+
+    expect run_command("plan check") == reported
+    for index, query in queries {
+      result = run_command("plan {query}")
+      expect result == reported or result == CommandResult { stdout: answers[index] }
+    }
+  })
+}
+
+test "check notices a page that's been put back to an older version" with scenarios {
+  with_busy_floor(() => {
+    older = read_file_bytes("plan/pages") else panic("the plan exists")
+    tell("add f hall 1 0 1 10")
+
+    var saved = read_file_bytes("plan/pages") else panic("the plan exists")
+    start = each(0..3) * page.page_size
+    end = start + page.page_size
+    expect saved[start..end] != older[start..end]
+    saved[start..end].copy_from(older[start..end])
+    write_file("plan/pages", saved)
+    expect run_command("plan check").exit_code == 3
+  })
+}
+
 table Edit  | arguments: Str {
   add       | "plan add f hall 1 0 1 10"
   rival     | "plan add f rival 0 5 20 1"

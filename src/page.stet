@@ -11,6 +11,11 @@ const checksum_at = body_size + 4
 // The failure for a plan whose files don't hold what this program would have written.
 pub data Damaged { what: Text }
 
+// The page has this number, and the checksum of all that comes before the checksum.
+pub spec fn is_intact(page: [u8], number: u32) -> Bool {
+  page.size == 4096 and page.le32(4088) == number and page.le32(4092) == crc.crc32c(0, page[..4092])
+}
+
 // Fills in the last bytes of a page, once its body is final.
 pub fn seal(edit page: [u8], number: u32) {
   require page.size == page_size

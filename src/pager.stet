@@ -75,6 +75,7 @@ pub fn Pager.with_page<T: Owned>(edit self, number: u32, look: fn([u8]) -> T) ->
 // Changes some of a page's body, in memory.
 pub fn Pager.write(edit self, number: u32, at: Size, bytes: [u8]) {
   require at + bytes.size <= page.body_size
+  claim if succeeds { @pages_changed() > 0 }
 
   if not @changed.has(number) {
     current = @cached.swap_remove(number) else @read_page(number)
@@ -91,6 +92,8 @@ pub fn Pager.add_page(edit self, number: u32) { @changed[number] = List.filled(p
 pub fn Pager.pages_changed(self) -> Size { @changed.size }
 
 fn Pager.read_page(edit self, number: u32) -> List<u8> {
+  claim if succeeds { page.is_intact(result, number) }
+
   @pages_read += 1
   bytes = @file.read_exact(Int(number) * page_size, page_size)
     else fail Damaged { what: "page {number} is missing" }

@@ -2,6 +2,7 @@
 //
 // A record is ten little-endian u32s: its kind, and nine fields whose meaning depends on the kind.
 // Record 0 is the header, so a field that links to a record holds 0 for "none".
+import ./journal
 import ./page { Damaged }
 import ./pager { Access, Committed, Pager }
 
@@ -80,6 +81,8 @@ pub fn open(folder: Path, access: Access) -> Store {
 }
 
 pub fn Store.commit(take self) -> Committed {
+  claim if succeeds { journal.save returned _ }
+
   @write(0, :header, @header.fields())
   (take @pager).commit()
 }
