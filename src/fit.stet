@@ -116,26 +116,7 @@ fn OpenRuns.first_ending_after(self, x: Int) -> Run? {
     every entry in entries { @by_end.get(entry.key) == entry.value and entry.key > x }
   }
 
-  prove every end: Int {
-    if @by_end.is_valid() and @by_end.has(end) and end > x {
-      any entry in entries { entry.key == end }
-    }
-  }
-
-  prove if @by_end.is_valid() {
-    every entry in entries { entries[0].key <= entry.key }
-  }
-
-  first = later.first()
-  prove if @by_end.is_valid() {
-    if first is some(entry) {
-      entries.size > 0 and entry.value == entries[0].value
-    } else {
-      entries.size == 0
-    }
-  }
-
-  first?.value
+  later.first()?.value
 }
 
 // Opens the part of a strip's range that the strips under it hadn't opened already.
@@ -211,10 +192,6 @@ fn OpenRuns.open_above(edit self, below: [Tile], strip: Tile, width: Length) {
       }
     }
 
-    invariant if is_ready {
-      every j in at..below.size { rest.start <= max(below[j].rect.left, strip.rect.left) }
-    }
-
     invariant if is_ready { @is_consistent() }
     invariant if is_ready {
       every x: Int, since: Int {
@@ -233,7 +210,6 @@ fn OpenRuns.open_above(edit self, below: [Tile], strip: Tile, width: Length) {
     rest.start = max(rest.start, lower.rect.right - width + 1)
   }
 
-  prove every x in rest.start..rest.end { is_new(strip, below, x, width) }
   @open(rest)
 }
 

@@ -206,10 +206,6 @@ pub fn Floor.strips_under(self, edit store: Store, rect: Rect) -> List<Tile> {
     }
 
     invariant every floor: Snapshot {
-      if is_reading(floor) { is_part_of(floor, crossed) }
-    }
-
-    invariant every floor: Snapshot {
       if is_reading(floor) {
         floor.tiles.has(tile) and every suite in floor.tiles {
           if suite.name is not none and overlap(suite.rect, rect) {
@@ -327,7 +323,6 @@ fn strips_in_line(edit store: Store, outgoing: [Tile], vacant: [Rect]) -> List<T
     every i in 0..j { absorbed[i].id != absorbed[j].id }
   }
 
-  prove every _, strip in found { absorbed.has(strip) }
   prove every floor: Snapshot {
     if is_reading(floor) and is_part_of(floor, outgoing) {
       (every tile in around { floor.tiles.has(tile) and not outgoing.has(tile) })

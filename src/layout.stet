@@ -64,7 +64,6 @@ pub proof fn disjoint_covers_once(rects: [Rect], x: Int, y: Int) {
   if rects.size > 0 {
     rest = rects[..rects.size - 1]
     disjoint_covers_once(rest, x, y)
-    cover_counts(rest, x, y)
   }
 }
 
@@ -76,9 +75,10 @@ pub proof fn covered_once_is_disjoint(rects: [Rect]) {
     every j in 0..i { not overlap(rects[i], rects[j]) }
   } by {
     (x, y) = (max(rects[i].left, rects[j].left), max(rects[i].bottom, rects[j].bottom))
+
+    // Two that overlapped would both hold this cell, and one is in each half of the list.
     cover_counts(rects[..i], x, y)
     cover_counts(rects[i..], x, y)
-    prove cover(rects, x, y) == cover(rects[..i], x, y) + cover(rects[i..], x, y)
   }
 }
 
@@ -88,6 +88,7 @@ pub proof fn stays_disjoint(before: [Rect], after: [Rect]) {
       and every x: Int, y: Int { cover(after, x, y) <= cover(before, x, y) } {
     is_disjoint(after)
   } by {
+    // No cell was covered twice, so none is now.
     prove every x: Int, y: Int { cover(before, x, y) <= 1 } by {
       disjoint_covers_once(before, x, y)
     }
@@ -106,6 +107,7 @@ pub proof fn the_cells_decide_the_strips(these: [Rect], those: [Rect]) {
   require is_well_shaped(these), is_well_shaped(those), have_same_cells(these, those)
   claim every strip: Rect { these.has(strip) == those.has(strip) }
 
+  // The same argument runs both ways.
   prove every strip in these { those.has(strip) } by { is_in_both(these, those, strip) }
   prove every strip in those { these.has(strip) } by { is_in_both(those, these, strip) }
 }
@@ -115,7 +117,6 @@ proof fn is_in_both(these: [Rect], those: [Rect], strip: Rect) {
   require these.has(strip)
   claim those.has(strip)
 
-  cover_counts(these, strip.left, strip.bottom)
   cover_counts(those, strip.left, strip.bottom)
   if those.first_where(other => has_cell(other, strip.left, strip.bottom)) is some(twin) {
     is_no_wider(these, those, strip, twin)
@@ -134,7 +135,6 @@ proof fn is_no_wider(these: [Rect], those: [Rect], strip: Rect, twin: Rect) {
 
   y = max(strip.bottom, twin.bottom)
   x = if strip.left < twin.left { twin.left - 1 } else { Int(twin.right) }
-  cover_counts(these, x, y)
   cover_counts(those, x, y)
 }
 
@@ -147,7 +147,6 @@ proof fn is_no_taller(these: [Rect], those: [Rect], strip: Rect, twin: Rect) {
 
   y = if strip.bottom < twin.bottom { twin.bottom - 1 } else { Int(twin.top) }
   cover_counts(these, strip.left, y)
-  cover_counts(those, strip.left, y)
   if has_cell(strip, strip.left, y)
       and those.first_where(other => has_cell(other, strip.left, y)) is some(next) {
     is_no_wider(these, those, strip, next)

@@ -26,7 +26,6 @@ pub fn carve(crossed: [Rect], suite: Rect) -> List<Rect> {
     pieces.append(cut_out(strip, suite))
   }
 
-  prove every x: Int, y: Int { cover(crossed, x, y) >= 0 } by { layout.cover_counts(crossed, x, y) }
   proof layout.stays_disjoint(crossed, pieces)
   merge_stacked(pieces)
 }
@@ -121,11 +120,7 @@ fn merge_side_by_side(pieces: [Rect]) -> List<Rect> {
   claim every x: Int, y: Int { cover(result, x, y) == cover(pieces, x, y) }
   claim if is_disjoint(pieces) and is_in_bands(pieces) { is_disjoint(result) and is_wide(result) }
 
-  sorted = pieces.sorted_by(piece => (piece.bottom, piece.top, piece.left))
-  proof layout.stays_disjoint(pieces, sorted)
-  merged = merge_runs(sorted, :side_by_side)
-  proof layout.stays_disjoint(pieces, merged)
-  merged
+  merge_runs(pieces.sorted_by(piece => (piece.bottom, piece.top, piece.left)), :side_by_side)
 }
 
 // Merges each pile of pieces that have the same left and right into one strip.
@@ -138,9 +133,7 @@ pub fn merge_stacked(pieces: [Rect]) -> List<Rect> {
     }
   }
 
-  sorted = pieces.sorted_by(piece => (piece.left, piece.right, piece.bottom))
-  proof layout.stays_disjoint(pieces, sorted)
-  merged = merge_runs(sorted, :stacked)
+  merged = merge_runs(pieces.sorted_by(piece => (piece.left, piece.right, piece.bottom)), :stacked)
   proof layout.stays_disjoint(pieces, merged)
   merged
 }
@@ -185,12 +178,6 @@ fn merge_runs(pieces: [Rect], joint: Joint) -> List<Rect> {
     invariant if joint is :side_by_side {
       every done in merged {
         any other in pieces { done.bottom == other.bottom and done.top == other.top }
-      }
-    }
-
-    invariant every other: Rect {
-      if joint is :stacked and every each_piece in pieces { not is_stacked(each_piece, other) } {
-        every done in merged { not is_stacked(done, other) }
       }
     }
 

@@ -120,12 +120,6 @@ pub fn Tile.neighbors(self, edit store: Store, side: Side) -> List<Tile> {
     }
   }
 
-  prove every floor: Snapshot {
-    if snapshot.is_sound(floor) and floor.tiles.has(self) { snapshot.has_right_links(floor, self) }
-  } by {
-    snapshot.links_are_right(floor, self)
-  }
-
   var neighbor = @follow(edit store, side) else return []
   var found: List<Tile> = [neighbor]
   while not side.ends_at(@rect, neighbor.rect) {
@@ -217,6 +211,7 @@ proof fn Scan.will_reach(self, floor: Snapshot, tile: Tile) {
     (tile.rect.left - 1, 0)
   }
 
+  // The floor has no gaps, so some earlier tile leads to this one.
   snapshot.cell_has_a_tile(floor, x, y)
   if snapshot.tile_at(floor, x, y) is some(parent) { @will_reach(floor, parent) }
 }

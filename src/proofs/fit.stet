@@ -61,7 +61,6 @@ proof fn vacant_row_is_in_one_strip(floor: Snapshot, x: Int, width: Int, row: In
     strip.name is none and spans(strip, x, width) and strip.rect.bottom <= row < strip.rect.top
   }
 
-  snapshot.cell_has_a_tile(floor, x, row)
   if snapshot.tile_at(floor, x, row) is some(strip) {
     snapshot.cell_has_a_tile(floor, strip.rect.right, row)
   }
@@ -83,7 +82,6 @@ proof fn opens_only_what_is_closed(
     not should_be_open(floor, reached, x, width, since)
   } by {
     if should_be_open(floor, reached, x, width, since) {
-      prove since < strip.rect.bottom
       vacant_row_is_in_one_strip(floor, x, width, strip.rect.bottom - 1)
     }
   }
@@ -104,8 +102,6 @@ proof fn was_opened(floor: Snapshot, reached: (Int, Int), strip: Tile, x: Int, w
     tile => tile.name is none and tile.rect.top == strip.rect.bottom and spans(tile, x, width)
   ) is some(lower) {
     was_opened(floor, reached, lower, x, width)
-  } else {
-    prove should_be_open(floor, reached, x, width, strip.rect.bottom)
   }
 }
 

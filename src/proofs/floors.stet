@@ -59,7 +59,6 @@ proof fn cell_is_in_group(group: [Tile], rects: [Rect], rect: Rect, x: Int, y: I
   }
 
   layout.cover_counts(rects, x, y)
-  layout.cover_counts(outlines(group), x, y)
 }
 
 proof fn has_no_strip_beside(floor: Snapshot, group: [Tile], rects: [Rect]) {
@@ -117,7 +116,6 @@ proof fn absorbed_strips_fit_in(
     stacked_strip_adjoins(floor, outgoing, vacant, other)
   }
 
-  prove is_part_of(floor, leaving)
   layout.stays_disjoint(outlines(leaving), pieces)
   has_no_strip_beside(floor, outgoing, vacant)
 }
