@@ -23,34 +23,6 @@ type OpenRuns {
   by_age: SortedMap<(Int, Int), Run> = SortedMap.new(),
 }
 
-spec fn OpenRuns.has(self, run: Run) -> Bool { @by_end.get(run.end) == run }
-
-spec fn OpenRuns.is_open(self, x: Int, since: Int) -> Bool {
-  any run: Run {
-    @has(run) and run.start <= x < run.end and run.since == since
-  }
-}
-
-spec fn OpenRuns.is_consistent(self) -> Bool {
-  @by_end.is_valid()
-    and @by_age.is_valid()
-    and (every end: Int {
-      if @by_end.get(end) is some(run) {
-        run.start < run.end and run.end == end and @by_age.get((run.since, run.start)) == run
-      }
-    })
-    and (every key: (Int, Int) {
-      if @by_age.get(key) is some(run) { key == (run.since, run.start) and @has(run) }
-    })
-    and every a: Run, b: Run {
-      if @has(a) and @has(b) { a == b or a.end <= b.start or b.end <= a.start }
-    }
-}
-
-spec fn OpenRuns.has_room_for(self, run: Run) -> Bool {
-  every x: Int, since: Int { not (run.start <= x < run.end and @is_open(x, since)) }
-}
-
 // An empty run is ignored.
 fn OpenRuns.open(edit self, run: Run) {
   claim if (old self).is_consistent() and (old self).has_room_for(run) {
@@ -161,6 +133,7 @@ fn OpenRuns.enter_strip(edit self, edit store: Store, strip: Tile, width: Length
   }
 }
 
+// `below` has the tiles just under the strip, from left to right.
 fn OpenRuns.open_above(edit self, below: [Tile], strip: Tile, width: Length) {
   spec is_ready = (old self).is_consistent()
     and snapshot.are_in_line(below, :below)
@@ -289,6 +262,7 @@ fn sweep(edit store: Store, floor: Floor, width: Length, height: Length) -> Rect
 }
 
 pub fn find_place(edit store: Store, floor: Floor, width: Length, height: Length) -> Rect? {
+  // The place is vacant and none comes before it, and "no place" means that there is none.
   claim every seen: Snapshot {
     if succeeds and is_reading(seen) and seen.bounds == floor.bounds {
       match result {

@@ -7,19 +7,18 @@ import io
 import system
 import ./batch { BadLine, Step }
 import ./commands { Command }
+import ./floors
 import ./journal
 import ./page { Damaged }
 import ./pager { NoPlan }
 import ./records { OtherVersion, OutOfRecords }
 import ./refusal { Refusal }
-import ./tiles
-import ./floors
 import ./stitching
+import ./tiles
 
 // Only `write_back` writes pages in place or removes the journal, so its claims cover the program.
 claim never uses io.File.write_at except [pager.Pager.write_back, io.save_with, io.save_new]
 claim never uses io.remove except [pager.Pager.write_back]
-claim never uses io.File.resize except [pager.Pager.cut_journaled_tail]
 
 // No page is written in place until there's a durable journal, whether this run saved it or found
 // it.
@@ -27,6 +26,8 @@ claim before pager.Pager.write_back(_) {
   journal.save returned _ or last journal.load returned some(_)
 }
 
+// The file is cut only in recovery, and only of pages that the journal holds.
+claim never uses io.File.resize except [pager.Pager.cut_journaled_tail]
 claim before io.File.resize(_, _) { last journal.load returned some(_) }
 
 // Pages are read from the file only by the function that checks them.

@@ -119,6 +119,10 @@ pub fn Pager.commit(take self) -> Committed {
 // An earlier run's sync may have failed. Space that the file had just gained then stays lost, even
 // if it's written and synced again, until it has been cut off. All of it is in the journal.
 fn Pager.cut_journaled_tail(self) {
+  claim before io.File.resize(_, kept) {
+    last io.File.size returned size and kept == size_before_tail(size, @changed)
+  }
+
   size = @file.size()
   kept = size_before_tail(size, @changed)
   if kept < size { @file.resize(kept) }

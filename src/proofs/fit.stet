@@ -1,6 +1,35 @@
 // Why the sweep's answer is the first place, and why there's no place if it has no answer.
 part of fit
 
+spec fn OpenRuns.has(self, run: Run) -> Bool { @by_end.get(run.end) == run }
+
+spec fn OpenRuns.is_open(self, x: Int, since: Int) -> Bool {
+  any run: Run {
+    @has(run) and run.start <= x < run.end and run.since == since
+  }
+}
+
+// The two indexes agree, and no two runs overlap.
+spec fn OpenRuns.is_consistent(self) -> Bool {
+  @by_end.is_valid()
+    and @by_age.is_valid()
+    and (every end: Int {
+      if @by_end.get(end) is some(run) {
+        run.start < run.end and run.end == end and @by_age.get((run.since, run.start)) == run
+      }
+    })
+    and (every key: (Int, Int) {
+      if @by_age.get(key) is some(run) { key == (run.since, run.start) and @has(run) }
+    })
+    and every a: Run, b: Run {
+      if @has(a) and @has(b) { a == b or a.end <= b.start or b.end <= a.start }
+    }
+}
+
+spec fn OpenRuns.has_room_for(self, run: Run) -> Bool {
+  every x: Int, since: Int { not (run.start <= x < run.end and @is_open(x, since)) }
+}
+
 // The columns from x to x + width are all within the tile's.
 spec fn spans(tile: Tile, x: Int, width: Int) -> Bool {
   tile.rect.left <= x and x + width <= tile.rect.right
