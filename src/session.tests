@@ -1,5 +1,4 @@
 // Makes up a leasing team's commands on several floors, and works out each answer from the model.
-import arrays
 import random
 import ./model { Axis, Block, Model }
 
@@ -52,7 +51,8 @@ fn random_block(model: Model, edit rng: random.Rng) -> Block {
 
 // Moves each wall by a cell at most, so that the new outline mostly overlaps the old.
 fn nudged(block: Block, edit rng: random.Rng) -> Block {
-  [dx, dy, wider, taller] = arrays.map([0; 4], _ => rng.below(3) - 1)
+  (dx, dy) = (rng.below(3) - 1, rng.below(3) - 1)
+  (wider, taller) = (rng.below(3) - 1, rng.below(3) - 1)
   Block {
     ..block,
     x: max(block.x + dx, 0),
