@@ -166,6 +166,22 @@ test "a damaged journal is refused" {
   expect marks(each(:query, :change)) fails Damaged { what: "the journal isn't intact" }
 }
 
+test "a journal that has an intact page in place of one of its own is refused, and is kept" {
+  create_blank()
+  _ = marked(1).commit()
+  leave_journal(2)
+
+  // Its second page becomes a copy of its first, or the same page from before the change.
+  before = io.read("plan/pages")
+  var saved = io.read("plan/journal")
+  stray = each(copy saved[..page_size], copy before[2 * page_size..])
+  saved[page_size..2 * page_size].copy_from(stray)
+  io.save("plan/journal", saved)
+
+  expect marks(each(:query, :change)) fails Damaged { what: "the journal isn't intact" }
+  expect io.read("plan/journal") == saved and io.read("plan/pages") == before
+}
+
 test "a page that's in the wrong place, or cut off, is refused" {
   create_blank()
   _ = marked(1).commit()
