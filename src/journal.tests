@@ -1,0 +1,81 @@
+import system { FakeDisk }
+
+with Fs, Disk, FileInfo, FileControl = FakeDisk.new()
+
+// A change to three pages, which fills them with a mark.
+fn change(mark: u8) -> Pages {
+  var pages = Pages()
+  for number in [u32(2), 0, 5] {
+    var bytes = List.filled(page_size, mark)
+    page.seal(edit bytes, number)
+    pages[number] = bytes
+  }
+
+  pages
+}
+
+fn saved_bytes(pages: Pages) -> List<u8> {
+  io.make_folders("plan")
+  save("plan", pages)
+  io.read("plan/journal")
+}
+
+// The ways in which a disk can spoil a file. `from` picks a page of this journal or an earlier one.
+type Mishap =
+  | flip(at: u16, bits: u8)
+  | cut(at: u16)
+  | overwrite(slot: u8, from: u8)
+  | insert(slot: u8, from: u8)
+  | drop(slot: u8)
+  | end_like_earlier(slot: u8)
+
+fn Mishap.spoil(self, bytes: [u8], earlier: [u8], sealed: [List<u8>]) -> List<u8> {
+  if bytes.size < page_size { return [] }
+
+  starts = List.filled_by(bytes.size / page_size, slot => slot * page_size)
+  match self {
+    :flip(at, bits) => {
+      // This counts from the end, so that small numbers reach what follows the pages.
+      var flipped = copy bytes
+      flipped[bytes.size - 1 - Int(at) % bytes.size] ^= bits
+      flipped
+    }
+    :cut(at) => copy bytes[..bytes.size - Int(at) % bytes.size]
+    :overwrite(slot, from) => {
+      at = pick(starts, slot)
+      concat([bytes[..at], pick(sealed, from), bytes[at + page_size..]])
+    }
+    :insert(slot, from) => {
+      at = pick(starts, slot)
+      concat([bytes[..at], pick(sealed, from), bytes[at..]])
+    }
+    :drop(slot) => {
+      at = pick(starts, slot)
+      concat([bytes[..at], bytes[at + page_size..]])
+    }
+    :end_like_earlier(slot) => {
+      at = pick(starts, slot) + page_size
+      concat([bytes[..at], earlier[min(at, earlier.size)..]])
+    }
+  }
+}
+
+fn pick<T: Copy>(items: [T], choice: u8) -> T { items[Int(choice) % items.size] }
+
+test "a journal gives back just the change that was saved, or is refused" (mishaps: List<Mishap>) {
+  (earlier, latest) = (saved_bytes(change(1)), saved_bytes(change(2)))
+  sealed = change(2).values() + change(1).values()
+
+  var bytes = copy latest
+  for mishap in mishaps {
+    bytes = mishap.spoil(bytes, earlier, sealed)
+    io.save("plan/journal", bytes)
+    if bytes == latest {
+      expect load("plan") == change(2)
+    } else if bytes == earlier {
+      expect load("plan") == change(1)
+    } else {
+      expect load("plan") fails Damaged { what: "the journal isn't intact" }
+    }
+  }
+}
