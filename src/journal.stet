@@ -1,8 +1,10 @@
-// The journal holds the new version of every page that one change touches, and then their count.
+// The journal holds the new version of every page that one change touches, then a checksum of them
+// all, and then their count.
 //
 // It gets its name only once it's whole and synced, and that is the moment when the change happens.
 // So a journal that isn't intact was damaged later, and is never mistaken for an unfinished one.
 import io
+import xxh
 import ./page { Damaged, page_size }
 
 // Sealed pages, by number.
@@ -17,8 +19,17 @@ pub fn save(folder: Path, pages: Pages) {
 
   io.save_with(path_in(folder), add => {
     for _, bytes in pages { add(bytes) }
+    add(checksum(pages).le_bytes())
     add(u32(pages.size).le_bytes())
   })
+}
+
+// Any intact page passes its own check, so this is what shows that these pages belong together. It
+// can't be a CRC, which comes out the same for every page that ends with its own.
+fn checksum(pages: Pages) -> u32 {
+  var hash = xxh.Xxh32.new()
+  for _, bytes in pages { hash.add(bytes) }
+  hash.digest()
 }
 
 // Returns the pages of the change that an earlier run saved and didn't finish, if there is one.
@@ -38,13 +49,18 @@ pub fn load(folder: Path) -> Pages? {
 
 fn parse(saved: [u8]) -> Pages? {
   count = try saved.le32(saved.size - count_size)
-  if saved.size != Int(count) * page_size + count_size { return none }
+  pages_end = Int(count) * page_size
+  saved_checksum = try saved.slice(pages_end, saved.size - count_size)
 
   var pages = Pages()
-  for bytes in saved[..saved.size - count_size].chunks(page_size) {
+  for bytes in saved[..pages_end].chunks(page_size) {
     pages[try page.sealed_number(bytes)] = copy bytes
   }
 
+  if pages.size != count { return none }
+
+  // Earlier builds saved no checksum, and their changes still have to be finished.
+  if not saved_checksum.is_empty() and saved_checksum != checksum(pages).le_bytes() { return none }
   pages
 }
 

@@ -79,3 +79,20 @@ test "a journal gives back just the change that was saved, or is refused" (misha
     }
   }
 }
+
+test "a journal whose pages have changed places is refused" {
+  saved = saved_bytes(change(1))
+  (first, second) = (saved[..page_size], saved[page_size..2 * page_size])
+  io.save("plan/journal", concat([second, first, saved[2 * page_size..]]))
+  expect load("plan") fails Damaged { what: "the journal isn't intact" }
+}
+
+test "an earlier build's journal, which has no checksum, is read unless it has a page twice" {
+  io.make_folders("plan")
+  [first, second, third] = change(1).values() else panic("there are three")
+  io.save("plan/journal", concat([first, second, third, u32(3).le_bytes()]))
+  expect load("plan") == change(1)
+
+  io.save("plan/journal", concat([first, first, third, u32(3).le_bytes()]))
+  expect load("plan") fails Damaged { what: "the journal isn't intact" }
+}
