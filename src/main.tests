@@ -298,6 +298,21 @@ test "check notices a page that's been put back to an older version" with scenar
   })
 }
 
+test "fit reports damage if an older page leads it to a place that isn't vacant" with scenarios {
+  with_busy_floor(() => {
+    older = read_file_bytes("plan/pages") else panic("the plan exists")
+    tell("add f hall 3 4 1 2")
+
+    var saved = read_file_bytes("plan/pages") else panic("the plan exists")
+    (start, end) = (page.page_size, 2 * page.page_size)
+    saved[start..end].copy_from(older[start..end])
+    write_file("plan/pages", saved)
+
+    result = run_command("plan fit f 2 2")
+    expect result.exit_code == 3 and result.stderr.starts_with("floorspace: the plan is damaged: ")
+  })
+}
+
 table Edit  | arguments: Str {
   add       | "plan add f hall 1 0 1 10"
   rival     | "plan add f rival 0 5 20 1"
