@@ -2,7 +2,9 @@
 import random
 import system { FakeDisk }
 import ./model { Axis, Block, Model }
-import ./records
+import ./page { Damaged }
+import ./records { Fields, Kind }
+import ./session { Session }
 import ./snapshot { Snapshot }
 
 with Fs, Disk, FileInfo, FileControl = FakeDisk.new()
@@ -157,5 +159,60 @@ test "the place for each size is the model's" (seed: u64) {
       expect pair.ask("fit f {width} {height}")
         == (pair.model.fit(width, height) else "the floor has no place of that size")
     }
+  }
+}
+
+fn run_line(edit store: Store, line: Str) {
+  var out = ""
+  cli.parse<Command>("test", line.words().list()).run(edit store, edit out)
+}
+
+// Runs a session's next commands, apart from those that would be refused.
+fn run_accepted(edit store: Store, edit session: Session, count: Int) {
+  for _ in 0..count {
+    turn = session.next()
+    if turn.answer is :prints(_) { run_line(edit store, turn.line) }
+  }
+}
+
+fn every_record(edit store: Store) -> List<(Kind, Fields)> {
+  var found = List<(Kind, Fields)>()
+  for id in 0..u32(store.count()) {
+    for kind in Kind.all {
+      fields = store.read(id, kind) catch Damaged(_) { continue }
+      found.push((kind, fields))
+    }
+  }
+
+  found
+}
+
+// A page that's an older version of itself has a good checksum. In a large plan any record may be
+// the only one on its page that has changed, so this puts back records, and not pages.
+test "no command panics on a plan in which some records are older than the rest" (seed: u64) {
+  set_time_limit(120s)
+  records.create("plan")
+
+  var store = records.open("plan", :change), session = Session { rng: random.new(seed) }
+  run_accepted(edit store, edit session, 10 + session.rng.below(100))
+  older = every_record(edit store)
+  for line in session.clear_floor() { run_line(edit store, line) }
+  run_accepted(edit store, edit session, 1 + session.rng.below(30))
+  newer = every_record(edit store)
+  _ = store.commit()
+
+  changed = List.filled_by(older.size, id => id).filter(id => id > 0 and older[id] != newer[id])
+  for _ in 0..100 {
+    var damaged = records.open("plan", :change), asked = copy session
+    for _ in 0..=asked.rng.below(4) {
+      id = asked.rng.choice(changed) else continue
+      damaged.write(u32(id), older[id].0, older[id].1)
+    }
+
+    for line in [asked.next().line, "vacancies 1", "fit 2 1 1", "check"] {
+      run_line(edit damaged, line) catch e { expect e is Refusal(_) | Damaged(_) }
+    }
+
+    session.rng = asked.rng
   }
 }
