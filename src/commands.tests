@@ -189,8 +189,7 @@ fn every_record(edit store: Store) -> List<(Kind, Fields)> {
 
 // A page that's an older version of itself has a good checksum. In a large plan any record may be
 // the only one on its page that has changed, so this puts back records, and not pages.
-test "no command panics on a plan in which some records are older than the rest" (seed: u64) {
-  set_time_limit(120s)
+fn run_on_older_records(seed: u64) {
   records.create("plan")
 
   var store = records.open("plan", :change), session = Session { rng: random.new(seed) }
@@ -215,4 +214,14 @@ test "no command panics on a plan in which some records are older than the rest"
 
     session.rng = asked.rng
   }
+}
+
+test "no command panics on a plan in which some records are older than the rest" (seed: u64) {
+  set_time_limit(120s)
+  run_on_older_records(seed)
+}
+
+// With the first, `add` meets strips that overlap. With the second, `fit` is led off the floor.
+test "older records that break an edit's area, or a place's bounds, cause no panic" {
+  run_on_older_records(each(1966088, 4294967327))
 }

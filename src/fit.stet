@@ -9,7 +9,7 @@ part proofs/fit
 import sorted { SortedMap }
 import ./floors { Floor }
 import ./rect { Length, Rect }
-import ./records { Store }
+import ./records { Store, damaged }
 import ./refusal { Refusal }
 import ./snapshot { Snapshot, is_next, is_reading, is_sound, is_vacant, position }
 import ./tiles { Tile }
@@ -274,8 +274,11 @@ pub fn find_place(edit store: Store, floor: Floor, width: Length, height: Length
 
   place = try sweep(edit store, floor, width, height)
 
-  // The sweep only proposes. This is the test that adding a suite there would have to pass.
-  _ = floor.strips_under(edit store, place) catch Refusal(_) { panic("the place isn't vacant") }
+  // This is the test that adding a suite there would have to pass. Only a damaged floor fails it.
+  _ = floor.strips_under(edit store, place) catch Refusal(_) {
+    fail damaged(floor.id, "is a floor whose tiles disagree")
+  }
+
   place
 }
 

@@ -113,7 +113,6 @@ pub fn Floor.add_suite(edit self, edit store: Store, name: Name, rect: Rect) {
   claim if fails Refusal { Store.write never called }
 
   if @suites.find(edit store, name) is not none { fail Refusal.suite_exists(name) }
-  if not @bounds.encloses(rect) { fail Refusal.off_floor }
   crossed = @strips_under(edit store, rect)
 
   saved_name = names.save(edit store, name)
@@ -168,11 +167,10 @@ fn with_strips_beside(edit store: Store, suite: Tile) -> List<Tile> {
   group
 }
 
-// Lists the strips that a rectangle lies on, from the bottom up, or fails with the suite that holds
-// the lowest and then leftmost cell of the overlap. Strips are as wide as possible, so where a row
-// of the rectangle is vacant, one strip holds all of it.
+// Lists the strips that a rectangle lies on, from the bottom up. Fails if it leaves the floor, or
+// else with the suite that holds the lowest and then leftmost cell of an overlap. Strips are as
+// wide as possible, so where a row of the rectangle is vacant, one strip holds all of it.
 pub fn Floor.strips_under(self, edit store: Store, rect: Rect) -> List<Tile> {
-  require @bounds.encloses(rect)
   claim if succeeds {
     (every tile in result { tile.name is none }) and every x: Int, y: Int {
       if has_cell(rect, x, y) {
@@ -194,6 +192,8 @@ pub fn Floor.strips_under(self, edit store: Store, rect: Rect) -> List<Tile> {
       is_first_obstacle(floor, obstacle, rect) and is_suite(floor, name, obstacle)
     }
   }
+
+  if not @bounds.encloses(rect) { fail Refusal.off_floor }
 
   var crossed = List<Tile>(), row = rect.bottom, tile = @tile_at(edit store, rect.left, row)
   loop {

@@ -1,7 +1,7 @@
 // Swaps some of a floor's tiles for others that cover the same cells, and repairs the links. Every
 // edit comes down to this, and it reads only the old tiles and their neighbors.
 import ./rect { Rect }
-import ./records { Id, Store }
+import ./records { Id, Store, damaged }
 import ./snapshot { Snapshot, adjoins, is_reading }
 import ./tiles { Side, Tile }
 
@@ -43,7 +43,10 @@ pub fn border(edit store: Store, group: [Tile], side: Side) -> List<Tile> {
 
 // Returns the new tiles.
 pub fn replace_tiles(edit store: Store, outgoing: [Tile], shapes: [Shape]) -> List<Tile> {
-  require outgoing.sum(tile => tile.rect.area()) == shapes.sum(shape => shape.rect.area())
+  // On a sound floor it's proved that these agree, so if they don't, the old tiles are wrong.
+  if outgoing.sum(tile => tile.rect.area()) != shapes.sum(shape => shape.rect.area()) {
+    fail damaged(outgoing[0].id, "is among tiles that overlap")
+  }
 
   // The old links are needed to find the borders, so this comes before any change.
   borders = Side.all.map(side => border(edit store, outgoing, side))
