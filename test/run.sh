@@ -16,3 +16,15 @@ if [ -w /dev/full ]; then
   test "$code" = 4
   test "$("$PROGRAM" plan at 12 0 0)" = "suite acme 0 0 40 25"
 fi
+
+# The same goes for a reader that has gone, as `head` does, but that needs no message. The listing is
+# more than a pipe holds, so it's lost however soon the reader ends.
+awk 'BEGIN { print "add 12 birch 70 10 30 50"; for (n = 0; n < 30000; n++) print "tiles 12" }' > in
+{
+  code=0
+  "$PROGRAM" plan batch < in 2> err || code=$?
+  echo "$code" > code
+} | true
+test "$("$PROGRAM" plan at 12 70 10)" = "suite birch 70 10 30 50"
+test "$(cat code)" = 4
+test ! -s err
