@@ -98,7 +98,7 @@ fn run(folder: Path, command: Command, stats: Bool) {
   // A batch is read before the plan is locked, since it may be piped from a query of the same plan.
   steps = if command is :batch { batch.parse(io.read_stdin()) } else { [Step { command }] }
   out = transact(folder, steps, stats)
-  io.with_stdout(add => add(out)) catch cause { fail OutputLost { cause } }
+  io.write_stdout(out) catch cause { fail OutputLost { cause } }
 }
 
 fn warn(message: Str) { Log.line("floorspace: {system.unquoted_line(message)}") }
@@ -121,6 +121,8 @@ fn main() -> u8 {
       Damaged(damage) => report(exit_storage, "the plan is damaged: {damage.what}")
       OtherVersion(other) => report(exit_storage, "the plan is in unknown format {other.version}")
       OutOfRecords(_) => report(exit_storage, "the plan has as many records as it can hold")
+      // A reader such as `head` has stopped on purpose, so that needs no message.
+      OutputLost(lost) if lost.cause.reason is :closed => exit_output_lost
       OutputLost(lost) => report(exit_output_lost, "done, but the output was lost: {lost.cause}")
       io.Error(e) => report(exit_storage, "{e}")
     }
