@@ -52,6 +52,16 @@ test "a wrong command line exits with 2, and a missing or existing plan with 3" 
   })
 }
 
+test "a plan is the same however its folder is spelled" with scenarios {
+  folder = each("plan/", "./plan", "plan/.", "plan/./", "./plan/./.", "plan//.")
+  scenarios.run(main, autostart: false, () => {
+    expect run_command("{folder} create") == CommandResult {}
+    expect run_command("{folder} add-floor f 20 10") == CommandResult {}
+    expect run_command("{folder} floors") == CommandResult { stdout: "f 20 10\n" }
+    expect ask("floors") == "f 20 10\n"
+  })
+}
+
 test "a suite splits the strip that it's put in" with scenarios {
   with_floor(() => {
     tell("add f a 5 2 4 3")
