@@ -101,6 +101,13 @@ fn run(folder: Path, command: Command, stats: Bool) {
   io.write_stdout(out) catch cause { fail OutputLost { cause } }
 }
 
+// Nothing can be added to a Path that ends in `/.`, since a Path uses `/./` as a marker.
+fn folder_path(plan: cli.File) -> Path {
+  if not plan.text().ends_with("/.") { return plan.path() }
+  with_slash: system.Setting = "{plan.setting()}/"
+  "{with_slash}"
+}
+
 fn warn(message: Str) { Log.line("floorspace: {system.unquoted_line(message)}") }
 
 fn report(exit_code: u8, message: Str) -> u8 {
@@ -110,7 +117,7 @@ fn report(exit_code: u8, message: Str) -> u8 {
 
 fn main() -> u8 {
   options = cli.read<Options>("floorspace") catch e { return cli.report(e) }
-  run(options.plan.path(), options.command, options.stats) catch failure {
+  run(folder_path(options.plan), options.command, options.stats) catch failure {
     return match failure {
       Refused(refused) => {
         place = refused.line.map(line => "line {line}: ") else ""
