@@ -1,7 +1,22 @@
 # Notes
 
 ## Open questions
-None.
+1. **Should the plan record which version of each page is current?** A page that goes back to an
+   older version of itself, as when a disk drops a write that it had confirmed, has a good checksum.
+   Commands can then give old answers with exit code 0, or accept a suite on top of a lost one.
+   `check` nearly always notices, but not if what's left is a sound older plan. Likewise nothing
+   ties a journal to its file, so one that's left in a folder is applied to a backup that's copied
+   in, and damages it. Catching both needs a new file format, and more reads and writes for each
+   edit.
+2. **Should a batch have to mark its end?** If the program that's piping it dies, the part that
+   arrived is saved with exit code 0, even if `add f b 20 0 40 25` was cut to `add f b 20 0 40 2`.
+   Requiring a final newline would catch a cut line, and a last line of `end` would catch any cut.
+   Either would refuse batches that work today.
+3. **Should a waiting change go ahead of later queries?** Today queries that keep overlapping keep
+   it out: four loops of `fit` on 100,000 suites held up an `add` for all 24 s that they ran. The
+   other way, new queries would wait behind the change, and so behind the slowest running query.
+4. **Should a journal take the permissions of `pages`?** It gets the user's default ones, so making
+   only `pages` private doesn't hide a change. Today the folder's permissions have to do that.
 
 ## Rules that must always hold
 1. Every spot on a floor is in exactly one rectangle, a suite or a vacant strip.
@@ -15,7 +30,8 @@ None.
 5. After a kill, a power cut or a disk failure, a change is all there or not there at all, and one
    that was reported as done is there.
 6. A place that's offered is really vacant, and "no place" means that there is none.
-7. A damaged page is reported, and never taken for part of the plan.
+7. A damaged page or journal is reported, and never taken for part of the plan. Question 1 is the
+   exception.
 
 ## Other rules
 - Vacancies that meet only at a corner aren't contiguous, and neighbors have to share some wall.
@@ -26,12 +42,13 @@ None.
   overlap. So repeating an `add` that was killed after it took effect is refused, and does no harm.
 - `create` refuses a folder that already has a plan or a journal.
 - A batch skips blank lines and lines that begin with `#`, has no quoting, and can't hold `create`
-  or `batch`. Its queries see its earlier edits. If any line is refused, even a `fit` with no place,
-  the batch prints nothing and saves nothing, and the message gives the line's number.
+  or `batch`. It has to be UTF-8, with no byte-order mark. Its queries see its earlier edits. If any
+  line is refused, even a `fit` with no place, the batch prints nothing and saves nothing, and the
+  message gives the line's number.
 - If the disk fails after the journal is saved, the change counts as done: the command warns, and
   exits with 0. Queries see it, and later changes fail until its pages can be written.
 - Queries run side by side. A change waits, with no time limit, until it has the plan to itself.
-- A page that's been put back to an older version of itself has a good checksum, so it's noticed
-  only if it no longer agrees with the rest. `check` looks at all of it.
+- A journal from a build that gave it no overall checksum is still finished. Such a build takes
+  today's journals for damaged, so let a change finish before going back to one.
 - Freed records are used again, but the file never shrinks. A plan holds up to 2^32 - 1 records, and
   a suite takes about five.
