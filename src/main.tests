@@ -1,6 +1,7 @@
 // These tests run the real main on a simulated machine.
 import server/scenarios {
-  CommandResult, check_all_or_nothing, check_concurrent, read_file_bytes, run_command, write_file,
+  CommandResult, check_all_or_nothing, check_concurrent, read_file_bytes, remove_file, run_command,
+  set_disk_fault, write_file,
 }
 import random
 import ./page
@@ -352,6 +353,50 @@ test "an edit and another command at once act as if one ran after the other" wit
   other = each(Edit.rival.arguments, Edit.remove.arguments, "plan tiles f")
   (first, second) = each((one, other), (other, one))
   with_busy_floor(() => check_concurrent(first, second, reads: whole_state))
+}
+
+fn plan_file(file: Str) -> List<u8> { read_file_bytes("plan/{file}") else panic("it exists") }
+
+// Makes a change on a disk that fails once the journal is saved, and returns that journal.
+fn leave_journal(command: Str) -> List<u8> {
+  set_disk_fault(:error_after(2), checks_next_run: false)
+  result = run_command("plan {command}")
+  set_disk_fault(:ok)
+  expect result.exit_code == 0 and result.stderr.contains("stays in the journal")
+  plan_file("journal")
+}
+
+// Expects queries and changes to refuse the plan's journal, and to leave its files as they are.
+fn expect_stray() {
+  files = (plan_file("pages"), plan_file("journal"))
+  refused = CommandResult {
+    exit_code: 3,
+    stderr: "floorspace: the journal doesn't belong to these pages; "
+      + "if they're a backup, move the journal away\n",
+  }
+
+  for command in ["tiles f", "check", "add-floor new 1 1", "batch"] {
+    expect run_command("plan {command}") == refused
+  }
+
+  expect (plan_file("pages"), plan_file("journal")) == files
+}
+
+test "a backup that's restored beside a journal is refused, until that's moved away"
+    with scenarios {
+  with_busy_floor(() => {
+    (backup, listed) = (plan_file("pages"), ask("tiles f"))
+    tell("redraw f s0 19 0 1 10")
+    _ = leave_journal("redraw f s49 1 9 2 1")
+
+    write_file("plan/pages", backup)
+    expect_stray()
+
+    remove_file("plan/journal")
+    expect ask("tiles f") == listed
+    tell("remove f s0")
+    expect ask("check").starts_with("ok: floors 1, suites 49, ")
+  })
 }
 
 // The file was saved when format 1 was new. It mustn't be made again to get this to pass.
