@@ -399,6 +399,100 @@ test "a backup that's restored beside a journal is refused, until that's moved a
   })
 }
 
+// A plan's file at some time, with what it lists, and the change that made it from an earlier one.
+data Version { pages: List<u8>, listing: Text, parent: Int? = none, journal: List<u8> = [] }
+
+fn listing() -> Text {
+  result = run_command("plan batch", input: "floors\ntiles f\ntiles g\ncheck\n")
+  expect result.exit_code == 0
+  result.stdout
+}
+
+// Starts a plan with two floors, whose tiles are mostly on different pages.
+fn first_version() -> Version {
+  tell("create")
+  for floor in ["f", "g"] {
+    adds = List.filled_by(40, n => "add {floor} s{n} {n % 10 * 2} {n / 10 * 2} 1 1\n").join("")
+    expect run_command("plan batch", input: "add-floor {floor} 20 10\n{adds}") == CommandResult {}
+  }
+
+  Version { pages: plan_file("pages"), listing: listing() }
+}
+
+// A journal is finished as the plan is opened for a change, even one that's then refused.
+fn finish_journal() {
+  expect_refusal("remove f nobody", "the floor has no suite nobody")
+  expect read_file_bytes("plan/journal") is none
+}
+
+// Makes a random change to a copy of an earlier version. A floor's long name makes the file grow.
+fn next_version(versions: [Version], edit rng: random.Rng) -> Version {
+  parent = rng.below(versions.size)
+  write_file("plan/pages", versions[parent].pages)
+
+  (floor, n) = (["f", "g"][rng.below(2)], rng.below(40))
+  journal = leave_journal(
+    if rng.below(4) == 0 {
+      "add-floor {"x".repeat(4000)}{versions.size} 1 1"
+    } else {
+      "redraw {floor} s{n} {n % 10 * 2} {n / 10 * 2} {1 + rng.below(2)} {1 + rng.below(2)}"
+    }
+  )
+
+  finish_journal()
+  Version { pages: plan_file("pages"), listing: listing(), parent, journal }
+}
+
+// Returns what a crash may leave of a change. Each page that it writes is old, new, part of each,
+// or spoiled, and the file may end anywhere in what it adds.
+fn partly_written(before: [u8], after: [u8], edit rng: random.Rng) -> List<u8> {
+  var bytes = copy before
+  bytes.grow_to(after.size, 0)
+  for start in 0..after.size by page.page_size {
+    end = start + page.page_size
+    if bytes[start..end] == after[start..end] { continue }
+
+    written = start + [0, page.page_size, 512 * rng.below(8)][rng.below(3)]
+    bytes[start..written].copy_from(after[start..written])
+    if rng.below(4) == 0 { bytes[start + rng.below(page.page_size)] ^= 0xff }
+  }
+
+  bytes.truncate(before.size + rng.below(after.size - before.size + 1))
+  bytes
+}
+
+test "a journal is finished beside its own pages, however torn, and refused beside any others" (
+  seed: u64,
+) with scenarios {
+  set_time_limit(120s)
+  scenarios.run(main, autostart: false, () => {
+    var rng = random.new(seed), versions: List<Version> = [first_version()]
+    remove_file("plan/pages")
+    versions.push(first_version())
+    for _ in 0..5 { versions.push(next_version(versions, edit rng)) }
+
+    chosen = 2 + rng.below(5)
+    changed = versions[chosen]
+    parent = changed.parent else panic("only the first two have none")
+    write_file("plan/journal", changed.journal)
+    for index, other in versions {
+      if index == chosen or index == parent { continue }
+      write_file("plan/pages", other.pages)
+      expect_stray()
+    }
+
+    before = versions[parent].pages
+    torn = List.filled_by(3, _ => partly_written(before, changed.pages, edit rng))
+    for pages in torn + [before, changed.pages] {
+      write_file("plan/pages", pages)
+      write_file("plan/journal", changed.journal)
+      expect listing() == changed.listing
+      finish_journal()
+      expect plan_file("pages") == changed.pages
+    }
+  })
+}
+
 // The file was saved when format 1 was new. It mustn't be made again to get this to pass.
 const format_1: [u8] = embed "../test/format-1.pages"
 
