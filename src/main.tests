@@ -504,3 +504,33 @@ test "a plan that was saved in format 1 can still be read and changed" with scen
     expect ask("check") == "ok: floors 2, suites 1, strips 3\n"
   })
 }
+
+// A build that wrote format 1 left these, with none of `redraw f s0 0 0 2 2` written. The plan is
+// `first_version`'s. They mustn't be made again either.
+const unfinished_pages: [u8] = embed "../test/unfinished-1.pages"
+const unfinished_journal: [u8] = embed "../test/unfinished-1.journal"
+
+// Runs a test on the format 1 plan, with its change finished.
+fn with_old_plan(scene: fn()) {
+  files = [("plan/pages", unfinished_pages), ("plan/journal", unfinished_journal)]
+  scenarios.run(main, autostart: false, files: files, () => {
+    finish_journal()
+    scene()
+  })
+}
+
+test "a journal that was saved in format 1 is still finished, however its pages were torn" (
+  seed: u64,
+) with scenarios {
+  with_old_plan(() => {
+    var rng = random.new(seed)
+    after = plan_file("pages")
+    write_file("plan/pages", partly_written(unfinished_pages, after, edit rng))
+    write_file("plan/journal", unfinished_journal)
+
+    expect ask("at f 1 1") == "suite s0 0 0 2 2\n"
+    finish_journal()
+    expect plan_file("pages") == after
+    expect ask("check") == "ok: floors 2, suites 80, strips 87\n"
+  })
+}
