@@ -4,10 +4,8 @@
 1. **Should the plan record which version of each page is current?** A page that goes back to an
    older version of itself, as when a disk drops a write that it had confirmed, has a good checksum.
    Commands can then give old answers with exit code 0, or accept a suite on top of a lost one.
-   `check` nearly always notices, but not if what's left is a sound older plan. Likewise nothing
-   ties a journal to its file, so one that's left in a folder is applied to a backup that's copied
-   in, and damages it. Catching both needs a new file format, and more reads and writes for each
-   edit.
+   `check` nearly always notices, but not if what's left is a sound older plan. Catching that
+   needs more reads and writes for each edit.
 2. **Should a batch have to mark its end?** If the program that's piping it dies, the part that
    arrived is saved with exit code 0, even if `add f b 20 0 40 25` was cut to `add f b 20 0 40 2`.
    Requiring a final newline would catch a cut line, and a last line of `end` would catch any cut.
@@ -28,10 +26,12 @@
    same strips.
 4. Each of a rectangle's four links leads to the rectangle that adjoins that corner.
 5. After a kill, a power cut or a disk failure, a change is all there or not there at all, and one
-   that was reported as done is there.
+   that was reported as done is there. The plan opens without help.
 6. A place that's offered is really vacant, and "no place" means that there is none.
 7. A damaged page or journal is reported, and never taken for part of the plan. Question 1 is the
    exception.
+8. A stray journal is reported, and is never read as part of the plan or written into it. README.md
+   lists the cases in which the files can't tell.
 
 ## Other rules
 - Vacancies that meet only at a corner aren't contiguous, and neighbors have to share some wall.
@@ -48,7 +48,11 @@
 - If the disk fails after the journal is saved, the change counts as done: the command warns, and
   exits with 0. Queries see it, and later changes fail until its pages can be written.
 - Queries run side by side. A change waits, with no time limit, until it has the plan to itself.
-- A journal from a build that gave it no overall checksum is still finished. Such a build takes
-  today's journals for damaged, so let a change finish before going back to one.
+- A journal in format 1 is still finished, even one with no overall checksum. Earlier builds take
+  today's journals for damaged.
+- A copy that has been given the same change separately is another version, so the original's
+  journal is a stray beside it. So is a journal beside another plan that was made in the same way.
+- If the disk can't read a page that would show whether a journal belongs, the command exits with 3
+  and changes nothing.
 - Freed records are used again, but the file never shrinks. A plan holds up to 2^32 - 1 records, and
   a suite takes about five.

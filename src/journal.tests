@@ -3,20 +3,26 @@ import system { FakeDisk }
 with Fs, Disk, FileInfo, FileControl = FakeDisk.new()
 
 // A change to three pages, which fills them with a mark.
-fn change(mark: u8) -> Pages {
+fn marked_pages(mark: u8, stamp: u64) -> Pages {
   var pages = Pages()
   for number in [u32(2), 0, 5] {
     var bytes = List.filled(page_size, mark)
-    page.seal(edit bytes, number)
+    page.seal(edit bytes, number, stamp)
     pages[number] = bytes
   }
 
   pages
 }
 
-fn saved_bytes(pages: Pages) -> List<u8> {
+fn change(mark: u8) -> Journal {
+  seals = marked_pages(mark + 10, stamp: 99).values().map(bytes => page.seal_of(bytes))
+  origin = Origin { file_size: (6 + Int(mark)) * page_size, seals }
+  Journal { pages: marked_pages(mark, stamp: u64(mark)), origin }
+}
+
+fn saved_bytes(saved: Journal) -> List<u8> {
   io.make_folders("plan")
-  save("plan", pages)
+  save("plan", saved.pages, saved.origin else panic("a new change has one"))
   io.read("plan/journal")
 }
 
@@ -64,7 +70,7 @@ fn pick<T: Copy>(items: [T], choice: u8) -> T { items[Int(choice) % items.size] 
 
 test "a journal gives back just the change that was saved, or is refused" (mishaps: List<Mishap>) {
   (earlier, latest) = (saved_bytes(change(1)), saved_bytes(change(2)))
-  sealed = change(2).values() + change(1).values()
+  sealed = change(2).pages.values() + change(1).pages.values()
 
   var bytes = copy latest
   for mishap in mishaps {
@@ -87,11 +93,18 @@ test "a journal whose pages have changed places is refused" {
   expect load("plan") fails Damaged { what: "the journal isn't intact" }
 }
 
+test "a journal that's cut where it looks like an earlier build's is refused" {
+  io.make_folders("plan")
+  io.save("plan/journal", concat([saved_bytes(change(1))[..page_size], u32(1).le_bytes()]))
+  expect load("plan") fails Damaged { what: "the journal isn't intact" }
+}
+
 test "an earlier build's journal, which has no checksum, is read unless it has a page twice" {
   io.make_folders("plan")
-  [first, second, third] = change(1).values() else panic("there are three")
+  pages = marked_pages(1, no_stamp)
+  [first, second, third] = pages.values() else panic("there are three")
   io.save("plan/journal", concat([first, second, third, u32(3).le_bytes()]))
-  expect load("plan") == change(1)
+  expect load("plan") == Journal { pages, origin: none }
 
   io.save("plan/journal", concat([first, first, third, u32(3).le_bytes()]))
   expect load("plan") fails Damaged { what: "the journal isn't intact" }

@@ -10,7 +10,7 @@ import ./commands { Command }
 import ./floors
 import ./journal
 import ./page { Damaged }
-import ./pager { NoPlan }
+import ./pager { NoPlan, StrayJournal }
 import ./records { OtherVersion, OutOfRecords }
 import ./refusal { Refusal }
 import ./stitching
@@ -25,6 +25,10 @@ claim never uses io.remove except [pager.Pager.write_back]
 claim before pager.Pager.write_back(_) {
   journal.save returned _ or last journal.load returned some(_)
 }
+
+// A journal that this run found changes the file only if it belongs to it.
+claim before pager.Pager.write_back(_) { journal.save returned _ or pager.Pager.owns returned true }
+claim before io.File.resize(_, _) { pager.Pager.owns returned true }
 
 // The file is cut only in recovery, and only of pages that the journal holds.
 claim never uses io.File.resize except [pager.Pager.cut_journaled_tail]
@@ -126,6 +130,10 @@ fn main() -> u8 {
       BadLine(bad) => report(exit_usage, "line {bad.line}: {bad.problem}")
       NoPlan(_) => report(exit_storage, "there's no plan in that folder; make one with create")
       Damaged(damage) => report(exit_storage, "the plan is damaged: {damage.what}")
+      StrayJournal(_) => report(
+        exit_storage,
+        "the journal doesn't belong to these pages; if they're a backup, move the journal away",
+      )
       OtherVersion(other) => report(exit_storage, "the plan is in unknown format {other.version}")
       OutOfRecords(_) => report(exit_storage, "the plan has as many records as it can hold")
       // A reader such as `head` has stopped on purpose, so that needs no message.

@@ -534,3 +534,32 @@ test "a journal that was saved in format 1 is still finished, however its pages 
     expect ask("check") == "ok: floors 2, suites 80, strips 87\n"
   })
 }
+
+test "a journal in format 1 is a stray beside pages that have been changed since" with scenarios {
+  with_old_plan(() => {
+    tell("remove g s39")
+    write_file("plan/journal", unfinished_journal)
+    expect_stray()
+  })
+}
+
+test "the first change to a plan in format 1 is finished beside just its own pages" (seed: u64)
+    with scenarios {
+  with_old_plan(() => {
+    var rng = random.new(seed)
+    before = plan_file("pages")
+    journal = leave_journal("remove f s1")
+    finish_journal()
+    after = plan_file("pages")
+
+    write_file("plan/journal", journal)
+    for other in [unfinished_pages, format_1] {
+      write_file("plan/pages", other)
+      expect_stray()
+    }
+
+    write_file("plan/pages", partly_written(before, after, edit rng))
+    finish_journal()
+    expect plan_file("pages") == after
+  })
+}

@@ -1,7 +1,7 @@
 // Reads a plan's pages on demand, and saves the changed ones all together or not at all.
 import io
-import ./journal { Pages }
-import ./page { Damaged, page_size }
+import ./journal { Journal, Origin, Pages }
+import ./page { Damaged, Seal, no_stamp, page_size }
 
 const default_cache_pages = 16_384  // 64 MiB
 
@@ -9,6 +9,9 @@ pub type Access = query | change
 
 // The folder is missing, or `create` didn't get as far as saving a page in it.
 pub data NoPlan {}
+
+// The folder's journal is of a change to some other file, or to another version of this one.
+pub data StrayJournal {}
 
 pub type Pager {
   _lock: io.Lock,
@@ -19,6 +22,8 @@ pub type Pager {
   // Copies of some of the file's other pages.
   cached: Pages = Map(),
   cache_pages: Int,
+  // The seals of the pages that have been read since the file was last written, for the journal.
+  seals_read: Map<u32, Seal> = Map(),
   pub readonly pages_read: Int = 0,
 }
 
@@ -32,14 +37,17 @@ pub fn create(folder: Path, take first_page: List<u8>) {
   // Another plan's journal would be replayed into this one.
   if io.exists(journal.path_in(folder)) { fail io.error(journal.path_in(folder), :exists) }
 
-  page.seal(edit first_page, 0)
+  page.seal(edit first_page, 0, page.new_stamp())
   io.save_new(pages_path(folder), first_page)
 }
 
 // Waits its turn: queries share a plan, and a change has it alone. If an earlier run left a
 // journal, a change finishes its work first, and a query reads the journal's pages in place of the
-// file's.
+// file's. Both fail if it's a stray.
 pub fn open(folder: Path, access: Access, cache_pages: Int = default_cache_pages) -> Pager {
+  // No command gets a plan that has a journal, unless that belongs to it.
+  claim if succeeds { journal.load returned none or Pager.owns returned true }
+
   if not io.exists(pages_path(folder)) { fail NoPlan {} }
 
   lock = io.lock("{folder}/", shared: access is :query)
@@ -49,8 +57,10 @@ pub fn open(folder: Path, access: Access, cache_pages: Int = default_cache_pages
   }
 
   var pager = Pager { _lock: lock, folder, file, cache_pages }
-  if journal.load(folder) is some(pages) {
-    pager.changed = pages
+  if journal.load(folder) is some(found) {
+    if not pager.owns(found) { fail StrayJournal {} }
+
+    pager.changed = take found.pages
     if access is :change {
       pager.cut_journaled_tail()
       pager.write_back()
@@ -58,6 +68,33 @@ pub fn open(folder: Path, access: Access, cache_pages: Int = default_cache_pages
   }
 
   pager
+}
+
+// Whether the file may be the one that this change began from, with any part of it written. Every
+// change stamps page 0, so that page settles it if it's intact and was stamped before. The other
+// pages and the size are for when it's torn, or is in format 1.
+fn Pager.owns(edit self, found: Journal) -> Bool {
+  // A build that wrote format 1 can't have begun from a stamped page.
+  origin = found.origin else return not found.pages.keys().any(number => @is_stamped(number))
+
+  // The change and its recovery move the file's end only within the journal's pages.
+  untouched_size = size_before_tail(origin.file_size, found.pages)
+  if size_before_tail(@file.size(), found.pages) != untouched_size { return false }
+
+  origin.seals.all(before => {
+    after = found.pages.get(before.number).map(bytes => page.seal_of(bytes))
+    now = @intact_seal(before.number)
+    now is none or now == before or now == after
+  })
+}
+
+fn Pager.is_stamped(edit self, number: u32) -> Bool {
+  @intact_seal(number) is some(seal) and seal.stamp != no_stamp
+}
+
+// Returns none if the file's page is torn or missing, since it may then have been any version.
+fn Pager.intact_seal(edit self, number: u32) -> Seal? {
+  page.seal_of(@read_page(number) catch Damaged(_) { return none })
 }
 
 // Passes a page's bytes to `look`, and returns its answer.
@@ -98,6 +135,7 @@ fn Pager.read_page(edit self, number: u32) -> List<u8> {
   bytes = @file.read_exact(Int(number) * page_size, page_size)
     else fail Damaged { what: "page {number} is missing" }
   if page.sealed_number(bytes) != number { fail Damaged { what: "page {number} isn't intact" } }
+  @seals_read[number] = page.seal_of(bytes)
   bytes
 }
 
@@ -110,10 +148,18 @@ pub fn Pager.commit(take self) -> Committed {
   claim if succeeds and not (old @changed).is_empty() { journal.save returned _ }
 
   if @changed.is_empty() { return :written }
-  for number, edit bytes in @changed { page.seal(edit bytes, number) }
-  journal.save(@folder, @changed)
+  @save_journal()
   @write_back() catch e { return :only_in_journal(e) }
   :written
+}
+
+fn Pager.save_journal(edit self) {
+  // Page 0 is part of every change, so that its stamp stands for the whole file.
+  @write(0, 0, [])
+
+  stamp = page.new_stamp()
+  for number, edit bytes in @changed { page.seal(edit bytes, number, stamp) }
+  journal.save(@folder, @changed, Origin { file_size: @file.size(), seals: @seals_read.values() })
 }
 
 // An earlier run's sync may have failed. Space that the file had just gained then stays lost, even
@@ -149,8 +195,13 @@ fn Pager.write_back(edit self) {
   claim before io.remove(_, _) { io.File.write_at never failed and io.File.sync returned _ }
   claim before io.File.write_at(_, _, _) { io.File.sync never called }
 
-  for number, bytes in @changed { @file.write_at(Int(number) * page_size, bytes) }
+  // Page 0 goes first, so that a file that a kill leaves half written has this change's stamp.
+  for number in @changed.keys().sorted() {
+    @file.write_at(Int(number) * page_size, @changed.get(number) else panic("it's a key"))
+  }
+
   @file.sync()
   journal.discard(@folder)
   @changed.clear()
+  @seals_read.clear()
 }

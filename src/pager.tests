@@ -21,8 +21,7 @@ fn marks(access: Access) -> List<u8> {
 // Leaves things as a run does that dies right after it has saved its journal.
 fn leave_journal(mark: u8) {
   var pager = marked(mark)
-  for number, edit bytes in pager.changed { page.seal(edit bytes, number) }
-  journal.save("plan", pager.changed)
+  pager.save_journal()
 }
 
 // The same, but the run dies a moment sooner: the journal has its name, and that isn't durable yet.
@@ -54,6 +53,7 @@ test "a power cut leaves every page old or every page new" {
   create_blank()
   _ = marked(1).commit()
 
+  Disk.garbles_torn_writes = each(false, true)
   Disk.power_loss_after = each(0..14)
   is_committed = {
     _ = marked(2).commit()
@@ -74,6 +74,7 @@ test "a kill, and then a power cut during recovery, leave every page old or ever
   _ = marked(1).commit()
   leave_unsynced_journal(2)
 
+  Disk.garbles_torn_writes = each(false, true)
   Disk.power_loss_after = each(0..8)
   _ = marks(:change) catch io.Error(_) { [] }
   Disk.restart(each(0..10))
@@ -135,6 +136,7 @@ test "a commit whose last sync failed survives a power cut at any point of its r
   expect pager.commit() is :only_in_journal(_)
   Disk.syncs_before_failure = none
 
+  Disk.shows_freed_blocks = each(false, true)
   Disk.power_loss_after = each(0..9)
   _ = marks(:change) catch io.Error(_) { [] }
   Disk.restart(each(0..10))
@@ -180,6 +182,65 @@ test "a journal that has an intact page in place of one of its own is refused, a
 
   expect marks(each(:query, :change)) fails Damaged { what: "the journal isn't intact" }
   expect io.read("plan/journal") == saved and io.read("plan/pages") == before
+}
+
+// Saves the journal of a change to one page, and returns it.
+fn journal_for(number: u32) -> List<u8> {
+  var pager = open("plan", :change)
+  pager.write(number, 9, [7])
+  pager.save_journal()
+
+  saved = io.read("plan/journal")
+  io.remove("plan/journal")
+  saved
+}
+
+fn expect_stray(stray: [u8]) {
+  io.save("plan/journal", stray)
+  before = io.read("plan/pages")
+  for access in Access.all { expect marks(access) fails StrayJournal {} }
+  expect io.read("plan/journal") == stray and io.read("plan/pages") == before
+}
+
+test "a new plan's journal is a stray beside another new plan" {
+  create_blank()
+  stray = journal_for(0)
+  io.remove("plan/pages")
+  create_blank()
+  expect_stray(stray)
+}
+
+test "a journal is a stray beside any part of a change to other pages" {
+  create_blank()
+  _ = marked(1).commit()
+  (stray, before) = (journal_for(1), io.read("plan/pages"))
+
+  var pager = open("plan", :change)
+  pager.write(2, 9, [2])
+  Disk.failing_changes = [each(0..12)]
+  _ = pager.commit() catch io.Error(_) { :written }
+  Disk.failing_changes = []
+  if io.read("plan/pages") != before { expect_stray(stray) }
+}
+
+test "if page 0 is torn, another page or the file's size can still show up a stray" {
+  create_blank()
+  _ = marked(1).commit()
+  (stray, own) = (journal_for(1), io.read("plan/pages"))
+  _ = marked(2).commit()
+
+  var pages = each(io.read("plan/pages"), copy own[..2 * page_size], own + own)
+  pages[9] ^= 0xff
+  io.save("plan/pages", pages)
+  expect_stray(stray)
+}
+
+test "a journal is a stray beside the empty file that a failed copy leaves" {
+  create_blank()
+  _ = marked(1).commit()
+  stray = journal_for(1)
+  io.save("plan/pages", [])
+  expect_stray(stray)
 }
 
 test "a page that's in the wrong place, or cut off, is refused" {

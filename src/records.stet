@@ -22,7 +22,10 @@ pub table Kind | code: u32 {
 pub const field_count = 9
 const record_size = 4 * (1 + field_count)
 const records_per_page = page.body_size / record_size
-const format_version = 1
+
+// Format 2 gave pages their stamps. A plan in format 1 moves to it with its next change, which
+// keeps out the builds that wouldn't renew them.
+const format_version = 2
 
 pub data OtherVersion { version: u32 }
 pub data OutOfRecords {}
@@ -73,7 +76,7 @@ pub fn create(folder: Path) {
 pub fn open(folder: Path, access: Access) -> Store {
   var store = Store { pager: pager.open(folder, access), header: Header {} }
   fields = store.read(0, :header)
-  if fields[0] != format_version { fail OtherVersion { version: fields[0] } }
+  if not (1 <= fields[0] <= format_version) { fail OtherVersion { version: fields[0] } }
 
   count = Id.of(fields[1]) else fail damaged(0, "says that there are no records")
   store.header = Header { count, first_free: Id.of(fields[2]), root: Id.of(fields[3]) }

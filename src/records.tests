@@ -48,7 +48,7 @@ test "a plan in another version of the format is refused" {
   create("plan")
 
   var pages = pager.open("plan", :change)
-  pages.write(0, 4, [2])
+  pages.write(0, 4, [3])
   _ = pages.commit()
-  expect open("plan", :query) fails OtherVersion { version: 2 }
+  expect open("plan", :query) fails OtherVersion { version: 3 }
 }
