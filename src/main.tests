@@ -200,6 +200,26 @@ test "a batch is done whole or not at all" with scenarios {
   })
 }
 
+fn cut_short(line: Int) -> CommandResult {
+  CommandResult {
+    exit_code: 2,
+    stderr: "floorspace: line {line}: it has no newline, so the batch may have been cut short\n",
+  }
+}
+
+test "a batch with no final newline is refused, ahead of any other problem" with scenarios {
+  with_floor(() => {
+    tell("add f a 0 0 5 10")
+    expect run_command("plan batch", input: "tiles f\nremove f a\nadd f b 5 0 4 1") == cut_short(3)
+    expect run_command("plan batch", input: "add f c 7 4 1 1\n# the suites on the") == cut_short(2)
+    expect run_command("plan batch", input: "tiles nowhere\nbogus\nadd f b 20") == cut_short(3)
+    expect run_command("plan batch", input: concat([[u8(0xff)], "\nfloors"])) == cut_short(2)
+    expect run_command("nowhere batch", input: "floors") == cut_short(1)
+    expect run_command("plan batch", input: "") == CommandResult {}
+    expect ask("tiles f") == "suite a 0 0 5 10\nvacant 5 0 15 10\n"
+  })
+}
+
 fn run_batch(lines: [Text]) -> CommandResult { run_command("plan batch", input: lines.join("\n")) }
 
 fn run_alone(edit session: Session) {
