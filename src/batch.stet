@@ -9,6 +9,9 @@ pub data BadLine { line: Int, problem: Text }
 
 // Blank lines, and those that begin with #, are skipped.
 pub fn parse(input: [u8]) -> List<Step> {
+  // No command comes from a line whose end didn't arrive.
+  claim if succeeds and not result.is_empty() { input.last() == '\n' }
+
   var steps = List<Step>()
   for index, bytes in input.lines() {
     line = index + 1

@@ -220,6 +220,36 @@ test "a batch with no final newline is refused, ahead of any other problem" with
   })
 }
 
+// Draws a batch that would succeed, with every kind of line, and both kinds of line ending.
+fn random_batch(seed: u64) -> Text {
+  var session = Session { rng: random.new(seed) }, input = ""
+  for _ in 0..5 {
+    turn = session.next()
+    if turn.answer is :prints(_) { input.add("{turn.line}\n") }
+    input.add(["", "\n", "  \r\n", "# café\n", "floors\r\n"][session.rng.below(5)])
+  }
+
+  input
+}
+
+test "a batch that's cut in the middle of any line changes nothing" (seed: u64) with scenarios {
+  set_time_limit(120s)
+  with_floor(() => {
+    (input, before) = (random_batch(seed), plan_file("pages"))
+    var line = 1
+    for index, byte in input.bytes {
+      if byte == '\n' {
+        line += 1
+      } else {
+        expect run_command("plan batch", input: input.bytes[..index + 1]) == cut_short(line)
+      }
+    }
+
+    expect plan_file("pages") == before and read_file_bytes("plan/journal") is none
+    expect run_command("plan batch", input: input).exit_code == 0
+  })
+}
+
 fn run_batch(lines: [Text]) -> CommandResult { run_command("plan batch", input: lines.join("\n")) }
 
 fn run_alone(edit session: Session) {
