@@ -6,14 +6,10 @@
    Commands can then give old answers with exit code 0, or accept a suite on top of a lost one.
    `check` nearly always notices, but not if what's left is a sound older plan. Catching that
    needs more reads and writes for each edit.
-2. **Should a batch have to mark its end?** If the program that's piping it dies, the part that
-   arrived is saved with exit code 0, even if `add f b 20 0 40 25` was cut to `add f b 20 0 40 2`.
-   Requiring a final newline would catch a cut line, and a last line of `end` would catch any cut.
-   Either would refuse batches that work today.
-3. **Should a waiting change go ahead of later queries?** Today queries that keep overlapping keep
+2. **Should a waiting change go ahead of later queries?** Today queries that keep overlapping keep
    it out: four loops of `fit` on 100,000 suites held up an `add` for all 24 s that they ran. The
    other way, new queries would wait behind the change, and so behind the slowest running query.
-4. **Should a journal take the permissions of `pages`?** It gets the user's default ones, so making
+3. **Should a journal take the permissions of `pages`?** It gets the user's default ones, so making
    only `pages` private doesn't hide a change. Today the folder's permissions have to do that.
 
 ## Rules that must always hold
@@ -32,6 +28,7 @@
    exception.
 8. A stray journal is reported, and is never read as part of the plan or written into it. README.md
    lists the cases in which the files can't tell.
+9. A batch that's cut in the middle of a line changes nothing.
 
 ## Other rules
 - Vacancies that meet only at a corner aren't contiguous, and neighbors have to share some wall.
@@ -45,6 +42,8 @@
   or `batch`. It has to be UTF-8, with no byte-order mark. Its queries see its earlier edits. If any
   line is refused, even a `fit` with no place, the batch prints nothing and saves nothing, and the
   message gives the line's number.
+- A batch's last line needs its newline even if it's a query, a comment or only spaces. A missing
+  one is reported ahead of any other problem, with that line's number.
 - If the disk fails after the journal is saved, the change counts as done: the command warns, and
   exits with 0. Queries see it, and later changes fail until its pages can be written.
 - Queries run side by side. A change waits, with no time limit, until it has the plan to itself.

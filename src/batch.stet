@@ -12,8 +12,14 @@ pub fn parse(input: [u8]) -> List<Step> {
   // No command comes from a line whose end didn't arrive.
   claim if succeeds and not result.is_empty() { input.last() == '\n' }
 
+  lines = input.lines()
+  if not input.is_empty() and input.last() != '\n' {
+    problem = "it has no newline, so the batch may have been cut short"
+    fail BadLine { line: lines.size, problem }
+  }
+
   var steps = List<Step>()
-  for index, bytes in input.lines() {
+  for index, bytes in lines {
     line = index + 1
     text = bytes.utf8() else fail BadLine { line, problem: "it isn't UTF-8" }
     if text.is_blank() or text.trim_start().starts_with("#") { continue }
@@ -29,9 +35,9 @@ pub fn parse(input: [u8]) -> List<Step> {
   steps
 }
 
-expect parse("# all of them\r\n\r\n  floors\r\ncheck")
+expect parse("# all of them\r\n\r\n  floors\r\ncheck\n")
   == [Step { command: :floors, line: 3 }, Step { command: :check, line: 4 }]
 
-expect parse("floors\nbatch") fails BadLine { line: 2, .. }
-expect parse("tiles") fails BadLine { line: 1, .. }
-expect parse([0xff]) fails BadLine { line: 1, .. }
+expect parse("floors\nbatch\n") fails BadLine { line: 2, problem: "that can't be in a batch" }
+expect parse("tiles\n") fails BadLine { line: 1, .. }
+expect parse([0xff, '\n']) fails BadLine { line: 1, problem: "it isn't UTF-8" }

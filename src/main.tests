@@ -250,7 +250,9 @@ test "a batch that's cut in the middle of any line changes nothing" (seed: u64) 
   })
 }
 
-fn run_batch(lines: [Text]) -> CommandResult { run_command("plan batch", input: lines.join("\n")) }
+fn run_batch(lines: [Text]) -> CommandResult {
+  run_command("plan batch", input: lines.map(line => "{line}\n").join(""))
+}
 
 fn run_alone(edit session: Session) {
   turn = session.next()
@@ -310,7 +312,7 @@ test "a long session on several floors agrees with the model" (seed: u64) with s
 fn with_busy_floor(scene: fn()) {
   with_floor(() => {
     adds = List.filled_by(50, n => "add f s{n} {n % 10 * 2} {n / 10 * 2} 1 1")
-    expect run_command("plan batch", input: adds.join("\n")) == CommandResult {}
+    expect run_batch(adds) == CommandResult {}
     expect read_file_bytes("plan/pages") is some(saved) and saved.size >= 3 * page.page_size
     scene()
   })
@@ -388,7 +390,7 @@ test "whatever fails, an edit is all there or not there at all" with scenarios {
 }
 
 test "whatever fails, a batch that grows the file is all there or not there at all" with scenarios {
-  adds = List.filled_by(40, n => "add f t{n} {n % 10 * 2 + 1} {n / 10 * 2 + 1} 1 1").join("\n")
+  adds = List.filled_by(40, n => "add f t{n} {n % 10 * 2 + 1} {n / 10 * 2 + 1} 1 1\n").join("")
   with_busy_floor(() => check_all_or_nothing("plan batch", input: adds, reads: whole_state))
 }
 
