@@ -220,6 +220,20 @@ test "a batch with no final newline is refused, ahead of any other problem" with
   })
 }
 
+const mark: [u8] = [0xef, 0xbb, 0xbf]
+
+test "one byte-order mark at the very start of a batch is ignored" with scenarios {
+  with_floor(() => {
+    expect run_command("plan batch", input: concat([mark, "add f b 0 0 5 10\r\ntiles f\r\n"]))
+      == CommandResult { stdout: "suite b 0 0 5 10\nvacant 5 0 15 10\n" }
+    expect run_command("plan batch", input: mark) == CommandResult {}
+    expect run_command("plan batch", input: mark[..2]) == cut_short(1)
+    for start in [concat([mark, mark]), concat(["\n", mark]), concat([" ", mark])] {
+      expect run_command("plan batch", input: concat([start, "floors\n"])).exit_code == 2
+    }
+  })
+}
+
 // Draws a batch that would succeed, with every kind of line, and both kinds of line ending.
 fn random_batch(seed: u64) -> Text {
   var session = Session { rng: random.new(seed) }, input = ""
