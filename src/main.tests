@@ -264,6 +264,19 @@ test "a batch that's cut in the middle of any line changes nothing" (seed: u64) 
   })
 }
 
+test "a byte-order mark makes no difference to any batch, whole or cut" (seed: u64, cut: u8)
+    with scenarios {
+  with_floor(() => {
+    (whole, before) = (random_batch(seed), plan_file("pages"))
+    input = each(whole.bytes, whole.bytes.first_items(cut), concat(["# notes\n", whole, "bogus\n"]))
+    plain = (run_command("plan batch", input: input), ask("floors"), ask("check"))
+
+    write_file("plan/pages", before)
+    marked = run_command("plan batch", input: concat([mark, input]))
+    expect (marked, ask("floors"), ask("check")) == plain
+  })
+}
+
 fn run_batch(lines: [Text]) -> CommandResult {
   run_command("plan batch", input: lines.map(line => "{line}\n").join(""))
 }
