@@ -39,9 +39,10 @@
   overlap. So repeating an `add` that was killed after it took effect is refused, and does no harm.
 - `create` refuses a folder that already has a plan or a journal.
 - A batch skips blank lines and lines that begin with `#`, has no quoting, and can't hold `create`
-  or `batch`. It has to be UTF-8, with no byte-order mark. Its queries see its earlier edits. If any
-  line is refused, even a `fit` with no place, the batch prints nothing and saves nothing, and the
-  message gives the line's number.
+  or `batch`. It has to be UTF-8. Its queries see its earlier edits. If any line is refused, even a
+  `fit` with no place, the batch prints nothing and saves nothing, and the message gives the line's
+  number.
+- One byte-order mark at the very start of a batch is ignored, so a batch of only a mark is empty.
 - A batch's last line needs its newline even if it's a query, a comment or only spaces. A missing
   one is reported ahead of any other problem, with that line's number.
 - If the disk fails after the journal is saved, the change counts as done: the command warns, and

@@ -7,13 +7,17 @@ pub data Step { command: Command, line: Int? = none }
 
 pub data BadLine { line: Int, problem: Text }
 
+// Spreadsheets put this at the start of a file.
+const byte_order_mark = "\u{feff}"
+
 // Blank lines, and those that begin with #, are skipped.
 pub fn parse(input: [u8]) -> List<Step> {
   // No command comes from a line whose end didn't arrive.
   claim if succeeds and not result.is_empty() { input.last() == '\n' }
 
-  lines = input.lines()
-  if not input.is_empty() and input.last() != '\n' {
+  unmarked = input.strip_prefix(byte_order_mark) else input
+  lines = unmarked.lines()
+  if not unmarked.is_empty() and unmarked.last() != '\n' {
     problem = "it has no newline, so the batch may have been cut short"
     fail BadLine { line: lines.size, problem }
   }

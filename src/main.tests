@@ -234,6 +234,23 @@ test "one byte-order mark at the very start of a batch is ignored" with scenario
   })
 }
 
+test "cut batches leave a plan ready for the whole one" with scenarios {
+  scenarios.run(main, autostart: false, () => {
+    tell("create")
+    expect run_batch(["add-floor f 100 60", "add f a 0 0 20 25"]) == CommandResult {}
+    expect run_command("plan batch", input: "tiles f\nremove f a\nadd f b 20 0 40 2")
+      == cut_short(3)
+    expect run_command("plan batch", input: "add f c 70 40 10 10\n# the suites on the east si")
+      == cut_short(2)
+    expect run_command("plan batch", input: concat([mark, "add f b 20 0 40 25\r\ntiles f\r\n"]))
+      == CommandResult {
+        stdout: "suite a 0 0 20 25\nsuite b 20 0 40 25\nvacant 60 0 40 25\nvacant 0 25 100 35\n",
+      }
+
+    expect ask("check") == "ok: floors 1, suites 2, strips 2\n"
+  })
+}
+
 // Draws a batch that would succeed, with every kind of line, and both kinds of line ending.
 fn random_batch(seed: u64) -> Text {
   var session = Session { rng: random.new(seed) }, input = ""
