@@ -1,16 +1,7 @@
 # Notes
 
 ## Open questions
-1. **Should the plan record which version of each page is current?** A page that goes back to an
-   older version of itself, as when a disk drops a write that it had confirmed, has a good checksum.
-   Commands can then give old answers with exit code 0, or accept a suite on top of a lost one.
-   `check` nearly always notices, but not if what's left is a sound older plan. Catching that
-   needs more reads and writes for each edit.
-2. **Should a waiting change go ahead of later queries?** Today queries that keep overlapping keep
-   it out: four loops of `fit` on 100,000 suites held up an `add` for all 24 s that they ran. The
-   other way, new queries would wait behind the change, and so behind the slowest running query.
-3. **Should a journal take the permissions of `pages`?** It gets the user's default ones, so making
-   only `pages` private doesn't hide a change. Today the folder's permissions have to do that.
+None.
 
 ## Rules that must always hold
 1. Every spot on a floor is in exactly one rectangle, a suite or a vacant strip.
@@ -24,8 +15,8 @@
 5. After a kill, a power cut or a disk failure, a change is all there or not there at all, and one
    that was reported as done is there. The plan opens without help.
 6. A place that's offered is really vacant, and "no place" means that there is none.
-7. A damaged page or journal is reported, and never taken for part of the plan. Question 1 is the
-   exception.
+7. A damaged page or journal is reported, and never taken for part of the plan. The one limit is that
+   a single page that a disk takes back to an older version needn't be noticed.
 8. A stray journal is reported, and is never read as part of the plan or written into it. README.md
    lists the cases in which the files can't tell.
 9. A batch that's cut in the middle of a line changes nothing.
@@ -47,7 +38,8 @@
   one is reported ahead of any other problem, with that line's number.
 - If the disk fails after the journal is saved, the change counts as done: the command warns, and
   exits with 0. Queries see it, and later changes fail until its pages can be written.
-- Queries run side by side. A change waits, with no time limit, until it has the plan to itself.
+- Queries run side by side. A change waits, with no time limit, until it has the plan to itself, and
+  later queries don't wait behind it.
 - A journal in format 1 is still finished, even one with no overall checksum. Earlier builds take
   today's journals for damaged.
 - A copy that has been given the same change separately is another version, so the original's
