@@ -659,3 +659,27 @@ test "the first change to a plan in format 1 is finished beside just its own pag
     expect plan_file("pages") == after
   })
 }
+
+// A build that wrote format 2 left these, with none of `redraw h s39 18 6 2 2` written. The floors
+// f, g and h have 40 suites each. They mustn't be made again either.
+const format_2_pages: [u8] = embed "../test/unfinished-2.pages"
+const format_2_journal: [u8] = embed "../test/unfinished-2.journal"
+
+test "a plan and a journal that were saved in format 2 still open, however they were torn" (
+  seed: u64,
+) with scenarios {
+  files = [("plan/pages", format_2_pages), ("plan/journal", format_2_journal)]
+  scenarios.run(main, autostart: false, files: files, () => {
+    var rng = random.new(seed)
+    finish_journal()
+    after = plan_file("pages")
+    write_file("plan/pages", partly_written(format_2_pages, after, edit rng))
+    write_file("plan/journal", format_2_journal)
+
+    expect ask("at h 19 7") == "suite s39 18 6 2 2\n"
+    finish_journal()
+    expect plan_file("pages") == after
+    tell("remove h s39")
+    expect ask("check") == "ok: floors 3, suites 119, strips 131\n"
+  })
+}
