@@ -22,7 +22,7 @@ pub fn check(edit store: Store) -> Totals {
     check_links(edit store, floor, all)
     strips = all.filter(tile => tile.is_vacant())
     for strip in strips { check_strip(edit store, strip) }
-    check_suites(floor, all, check_directory(edit store, floor.suites, edit reached))
+    check_occupants(floor, all, check_directory(edit store, floor.occupants, edit reached))
 
     reached.push(floor.id)
     reached.append(all.map(tile => tile.id))
@@ -84,8 +84,9 @@ fn check_strip(edit store: Store, strip: Tile) {
   }
 }
 
-fn check_suites(floor: Floor, all: [Tile], entries: [Entry]) {
-  drawn = all.filter_map(tile => tile.name.map(name => Entry { name, target: tile.id }))
+fn check_occupants(floor: Floor, all: [Tile], entries: [Entry]) {
+  drawn =
+    all.filter_map(tile => tile.occupant.map(held => Entry { name: held.name, target: tile.id }))
   if Set.of(drawn) != Set.of(entries) {
     fail damaged(floor.id, "is a floor whose suites aren't those in its directory")
   }

@@ -18,8 +18,8 @@ fn sample() -> Store {
   plan.add_floor(edit store, "f", 9, 9)
 
   var floor = plan.floor_named(edit store, "f")
-  floor.add_suite(edit store, "a", box(3, 3, 6, 6))
-  floor.add_suite(edit store, "b", box(8, 8, 9, 9))
+  floor.add_occupant(edit store, "a", box(3, 3, 6, 6))
+  floor.add_occupant(edit store, "b", box(8, 8, 9, 9))
   store
 }
 
@@ -90,7 +90,7 @@ fn copy_name(edit store: Store, listed: Directory) {
 
 test "two suites of one name are found" {
   var store = sample()
-  suites = plan.floor_named(edit store, "f").suites
+  suites = plan.floor_named(edit store, "f").occupants
   copy_name(edit store, suites)
   expect problem(edit store).ends_with("can't be found by its name")
 }
@@ -104,7 +104,7 @@ test "two floors of one name are found" {
 
 test "a name that has changed since it was listed is found" {
   var store = sample()
-  name = tile_at(edit store, 3, 3).name else panic("it's a suite")
+  name = tile_at(edit store, 3, 3).occupant?.name else panic("it's a suite")
   store.write(name, :text, [0, u32('z'), 0, 0, 0, 0, 0, 0, 0])
   expect problem(edit store).ends_with("can't be found by its name")
 }
@@ -114,7 +114,7 @@ test "a record that's used twice is found, even if a lost one makes up the count
   plan.add_floor(edit store, "a", 1, 1)
 
   // The floor takes the text record of the suite that has the same name, and its own is lost.
-  shared_name = tile_at(edit store, 3, 3).name else panic("it's a suite")
+  shared_name = tile_at(edit store, 3, 3).occupant?.name else panic("it's a suite")
   for (id, entry) in plan.floor_directory(store).entries(edit store) {
     if names.load(edit store, entry.name) != "a" { continue }
     var fields = store.read(id, :entry)

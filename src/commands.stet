@@ -72,16 +72,16 @@ pub fn Command.run(self, edit store: Store, edit out: Text) {
     :remove_floor(floor) => plan.remove_floor(edit store, floor)
     :add(floor, suite, x, y, width, height) => {
       var edited = plan.floor_named(edit store, floor)
-      edited.add_suite(edit store, suite, outline(x, y, width, height))
+      edited.add_occupant(edit store, suite, outline(x, y, width, height))
     }
     :redraw(floor, suite, x, y, width, height) => {
       var edited = plan.floor_named(edit store, floor)
-      edited.remove_suite(edit store, suite)
-      edited.add_suite(edit store, suite, outline(x, y, width, height))
+      edited.remove_occupant(edit store, suite)
+      edited.add_occupant(edit store, suite, outline(x, y, width, height))
     }
     :remove(floor, suite) => {
       var edited = plan.floor_named(edit store, floor)
-      edited.remove_suite(edit store, suite)
+      edited.remove_occupant(edit store, suite)
     }
     :floors => for (name, floor) in plan.all_floors(edit store) {
       out.add("{name} {floor.bounds.width()} {floor.bounds.height()}\n")
@@ -94,13 +94,13 @@ pub fn Command.run(self, edit store: Store, edit out: Text) {
       out.add("{describe(edit store, tile)}\n")
     }
     :neighbors(floor, suite) => {
-      tile = plan.floor_named(edit store, floor).suite_named(edit store, suite)
+      tile = plan.floor_named(edit store, floor).occupant_named(edit store, suite)
       list_neighbors(edit store, tile, edit out)
     }
     :vacancy(floor, x, y) => {
       tile = tile_at(edit store, floor, x, y)
-      if tile.name is some(name) {
-        fail Refusal.occupied(names.load(edit store, name), tile.rect)
+      if tile.occupant is some(occupant) {
+        fail Refusal.occupied(names.load(edit store, occupant.name), tile.rect)
       }
 
       list_vacancy(vacancies.around(edit store, tile), edit out)
@@ -145,6 +145,6 @@ fn list_vacancy(vacancy: Vacancy, edit out: Text) {
 }
 
 fn describe(edit store: Store, tile: Tile) -> Text {
-  name = tile.name else return "vacant {tile.rect}"
-  "suite {names.load(edit store, name)} {tile.rect}"
+  occupant = tile.occupant else return "vacant {tile.rect}"
+  "suite {names.load(edit store, occupant.name)} {tile.rect}"
 }

@@ -1,4 +1,4 @@
-// Finds a floor or a suite by its name, without a scan.
+// Finds a floor or an occupant by its name, without a scan.
 //
 // A directory is a digital search tree. Each node is an entry, and at each level one more bit of
 // the name's hash chooses between its two children. That keeps it about log2(n) deep with no

@@ -1,9 +1,9 @@
 // Finds the lowest, and then leftmost, place for a rectangle. A place may lie across many strips.
 //
 // The search sweeps up the floor. Call an x "open" at a row if the rectangle's width, starting at
-// x, is vacant in that row. Strips open ranges of x and suites close them, and the first x to stay
-// open for the rectangle's whole height is the answer. That takes O(n log n) for n tiles, where
-// trying each strip in turn would take O(n²) on a floor with many thin ones.
+// x, is vacant in that row. Strips open ranges of x and occupants close them, and the first x to
+// stay open for the rectangle's whole height is the answer. That takes O(n log n) for n tiles,
+// where trying each strip in turn would take O(n²) on a floor with many thin ones.
 part proofs/fit
 
 import sorted { SortedMap }
@@ -98,7 +98,7 @@ fn OpenRuns.enter_strip(edit self, edit store: Store, strip: Tile, width: Length
         and is_reading(floor)
         and (old self).is_up_to(floor, reached, width)
         and is_next(floor, reached, strip)
-        and strip.name is none {
+        and strip.occupant is none {
       @is_up_to(floor, position(strip), width)
     }
   }
@@ -110,7 +110,7 @@ fn OpenRuns.enter_strip(edit self, edit store: Store, strip: Tile, width: Length
     if is_sound(floor)
         and before.is_up_to(floor, reached, width)
         and is_next(floor, reached, strip)
-        and strip.name is none
+        and strip.occupant is none
         and snapshot.are_neighbors(floor, strip, :below, below) {
       @is_up_to(floor, position(strip), width)
     }
@@ -160,7 +160,7 @@ fn OpenRuns.open_above(edit self, below: [Tile], strip: Tile, width: Length) {
       and rest.since == strip.rect.bottom
       and rest.start >= strip.rect.left
     invariant every i in 0..at {
-      if below[i].name is none and below[i].rect.right - below[i].rect.left >= width {
+      if below[i].occupant is none and below[i].rect.right - below[i].rect.left >= width {
         below[i].rect.right - width < rest.start
       }
     }

@@ -4,11 +4,12 @@ part proofs/floors
 import ./directory { Directory, Entry }
 import ./layout { cover, covers, has_cell, is_beside, is_disjoint, is_stacked, is_wide, overlap }
 import ./names { Name }
+import ./occupants { Occupant }
 import ./rect { Length, Rect, max_coordinate }
 import ./records { Id, Store, damaged, link }
 import ./refusal { Refusal }
 import ./snapshot {
-  Snapshot, is_first_obstacle, is_part_of, is_reading, is_sound, is_suite, is_vacant,
+  Snapshot, is_first_obstacle, is_part_of, is_reading, is_sound, is_occupant, is_vacant,
   keeps_the_rules, outlines,
 }
 import ./stitching { Shape }
@@ -18,7 +19,7 @@ import ./tiles { Scan, Tile }
 pub type Floor {
   pub readonly id: Id,
   pub readonly bounds: Rect,
-  pub readonly suites: Directory = Directory {},
+  pub readonly occupants: Directory = Directory {},
   // A tile from the latest edit. Walks start there, since the next edit is likely to be near it.
   start: Id,
 }
@@ -42,12 +43,12 @@ pub fn read(edit store: Store, id: Id) -> Floor {
     Id.of(fields[2]),
   ) else fail damaged(id, "isn't a floor")
   bounds = Rect { left: 0, bottom: 0, right, top }
-  Floor { id, bounds, suites: Directory { root: Id.of(fields[3]) }, start }
+  Floor { id, bounds, occupants: Directory { root: Id.of(fields[3]) }, start }
 }
 
 fn Floor.write(self, edit store: Store) {
   (width, height) = (u32(@bounds.right), u32(@bounds.top))
-  store.write(@id, :floor, [width, height, @start, link(@suites.root), 0, 0, 0, 0, 0])
+  store.write(@id, :floor, [width, height, @start, link(@occupants.root), 0, 0, 0, 0, 0])
 }
 
 pub fn Floor.tile_at(self, edit store: Store, x: Int, y: Int) -> Tile {
@@ -56,8 +57,8 @@ pub fn Floor.tile_at(self, edit store: Store, x: Int, y: Int) -> Tile {
   tiles.read(edit store, @start).walk_to(edit store, x, y)
 }
 
-pub fn Floor.suite_named(self, edit store: Store, name: Name) -> Tile {
-  entry = @suites.find(edit store, name) else fail Refusal.no_suite(name)
+pub fn Floor.occupant_named(self, edit store: Store, name: Name) -> Tile {
+  entry = @occupants.find(edit store, name) else fail Refusal.no_occupant(name)
   tiles.read(edit store, entry.target)
 }
 
@@ -85,94 +86,94 @@ pub fn Floor.all_tiles(self, edit store: Store) -> List<Tile> {
   found
 }
 
-pub fn Floor.add_suite(edit self, edit store: Store, name: Name, rect: Rect) {
-  // A suite is only drawn where it's on the floor, and overlaps no other.
+pub fn Floor.add_occupant(edit self, edit store: Store, name: Name, rect: Rect) {
+  // An occupant is only drawn where it's on the floor, and overlaps no other.
   claim before stitching.replace_tiles(_, _, _) {
     every floor: Snapshot {
       if is_reading(floor) and floor.bounds == old @bounds { is_vacant(floor, rect) }
     }
   }
 
-  // The floor keeps its rules, gains just this suite, and loses none.
+  // The floor keeps its rules, gains just this occupant, and loses none.
   claim before stitching.replace_tiles(_, leaving, shapes) {
-    (every tile in leaving { tile.name is none })
-      and (every shape in shapes { shape.name is none or shape.rect == rect })
-      and (any shape in shapes { shape.name is not none })
+    (every tile in leaving { tile.occupant is none })
+      and (every shape in shapes { shape.occupant is none or shape.rect == rect })
+      and (any shape in shapes { shape.occupant is not none })
       and every floor: Snapshot {
         if is_reading(floor) { keeps_the_rules(floor, leaving, shapes) }
       }
   }
 
-  // The obstacle that's named is a suite that really is in the way, and no record has changed.
+  // The obstacle that's named is an occupant that really is in the way, and no record has changed.
   claim every floor: Snapshot {
     if is_reading(floor) and fails Refusal.overlaps(named, obstacle) {
-      is_first_obstacle(floor, obstacle, rect) and is_suite(floor, named, obstacle)
+      is_first_obstacle(floor, obstacle, rect) and is_occupant(floor, named, obstacle)
     }
   }
 
   claim if fails Refusal { Store.write never called }
 
-  if @suites.find(edit store, name) is not none { fail Refusal.suite_exists(name) }
+  if @occupants.find(edit store, name) is not none { fail Refusal.occupant_exists(name) }
   crossed = @strips_under(edit store, rect)
 
   saved_name = names.save(edit store, name)
   leftovers = strips.carve(crossed.map(tile => tile.rect), rect)
-  suite = retile(edit store, crossed, leftovers, suite: Shape { rect, name: saved_name })
-  @suites.insert(edit store, name, Entry { name: saved_name, target: suite })
-  @start = suite
+  newcomer = Shape { rect, occupant: Occupant { name: saved_name } }
+  @start = retile(edit store, crossed, leftovers, newcomer)
+  @occupants.insert(edit store, name, Entry { name: saved_name, target: @start })
   @write(edit store)
 }
 
-pub fn Floor.remove_suite(edit self, edit store: Store, name: Name) {
-  // The floor keeps its rules, loses no other suite, and gains none.
+pub fn Floor.remove_occupant(edit self, edit store: Store, name: Name) {
+  // The floor keeps its rules, loses no other occupant, and gains none.
   claim before stitching.replace_tiles(_, leaving, shapes) {
-    (every shape in shapes { shape.name is none })
+    (every shape in shapes { shape.occupant is none })
       and (every a in leaving {
-        every b in leaving { a.name is none or b.name is none or a == b }
+        every b in leaving { a.occupant is none or b.occupant is none or a == b }
       })
       and every floor: Snapshot {
         if is_reading(floor) { keeps_the_rules(floor, leaving, shapes) }
       }
   }
 
-  id = @suites.remove(edit store, name) else fail Refusal.no_suite(name)
-  suite = tiles.read(edit store, id)
-  freed = with_strips_beside(edit store, suite)
+  id = @occupants.remove(edit store, name) else fail Refusal.no_occupant(name)
+  taken = tiles.read(edit store, id)
+  freed = with_strips_beside(edit store, taken)
   @start = retile(edit store, freed, strips.heal(freed.map(tile => tile.rect)))
   @write(edit store)
 }
 
-fn with_strips_beside(edit store: Store, suite: Tile) -> List<Tile> {
+fn with_strips_beside(edit store: Store, taken: Tile) -> List<Tile> {
   claim if succeeds {
-    result.has(suite) and every tile in result { tile == suite or tile.name is none }
+    result.has(taken) and every tile in result { tile == taken or tile.occupant is none }
   }
 
   claim every floor: Snapshot {
-    if succeeds and is_reading(floor) and floor.tiles.has(suite) {
+    if succeeds and is_reading(floor) and floor.tiles.has(taken) {
       is_part_of(floor, result) and is_closed(floor, result)
     }
   }
 
-  beside = suite.neighbors(edit store, :left) + suite.neighbors(edit store, :right)
+  beside = taken.neighbors(edit store, :left) + taken.neighbors(edit store, :right)
   prove every floor: Snapshot {
-    if is_reading(floor) and floor.tiles.has(suite) { beside.all_distinct(tile => tile) }
+    if is_reading(floor) and floor.tiles.has(taken) { beside.all_distinct(tile => tile) }
   }
 
   var group = beside.filter(tile => tile.is_vacant())
-  group.push(suite)
+  group.push(taken)
   prove every floor: Snapshot {
-    if is_reading(floor) and floor.tiles.has(suite) { group.all_distinct(tile => tile) }
+    if is_reading(floor) and floor.tiles.has(taken) { group.all_distinct(tile => tile) }
   }
 
   group
 }
 
 // Lists the strips that a rectangle lies on, from the bottom up. Fails if it leaves the floor, or
-// else with the suite that holds the lowest and then leftmost cell of an overlap. Strips are as
+// else with the occupant that holds the lowest and then leftmost cell of an overlap. Strips are as
 // wide as possible, so where a row of the rectangle is vacant, one strip holds all of it.
 pub fn Floor.strips_under(self, edit store: Store, rect: Rect) -> List<Tile> {
   claim if succeeds {
-    (every tile in result { tile.name is none }) and every x: Int, y: Int {
+    (every tile in result { tile.occupant is none }) and every x: Int, y: Int {
       if has_cell(rect, x, y) {
         any tile in result { has_cell(tile.rect, x, y) }
       }
@@ -189,7 +190,7 @@ pub fn Floor.strips_under(self, edit store: Store, rect: Rect) -> List<Tile> {
 
   claim every floor: Snapshot {
     if is_reading(floor) and fails Refusal.overlaps(name, obstacle) {
-      is_first_obstacle(floor, obstacle, rect) and is_suite(floor, name, obstacle)
+      is_first_obstacle(floor, obstacle, rect) and is_occupant(floor, name, obstacle)
     }
   }
 
@@ -198,7 +199,7 @@ pub fn Floor.strips_under(self, edit store: Store, rect: Rect) -> List<Tile> {
   var crossed = List<Tile>(), row = rect.bottom, tile = @tile_at(edit store, rect.left, row)
   loop {
     invariant has_cell(tile.rect, rect.left, row) and rect.bottom <= row < rect.top
-    invariant every done in crossed { done.name is none and done.rect.top <= row }
+    invariant every done in crossed { done.occupant is none and done.rect.top <= row }
     invariant every x: Int, y: Int {
       if has_cell(rect, x, y) and y < row {
         any done in crossed { has_cell(done.rect, x, y) }
@@ -207,9 +208,9 @@ pub fn Floor.strips_under(self, edit store: Store, rect: Rect) -> List<Tile> {
 
     invariant every floor: Snapshot {
       if is_reading(floor) {
-        floor.tiles.has(tile) and every suite in floor.tiles {
-          if suite.name is not none and overlap(suite.rect, rect) {
-            max(suite.rect.bottom, rect.bottom) >= row
+        floor.tiles.has(tile) and every other in floor.tiles {
+          if other.occupant is not none and overlap(other.rect, rect) {
+            max(other.rect.bottom, rect.bottom) >= row
           }
         }
       }
@@ -228,15 +229,15 @@ pub fn Floor.strips_under(self, edit store: Store, rect: Rect) -> List<Tile> {
 }
 
 fn overlap_with(edit store: Store, obstacle: Tile) -> Refusal {
-  name = obstacle.name else fail damaged(obstacle.id, "is a strip beside another strip")
-  :overlaps(names.load(edit store, name), obstacle.rect)
+  occupant = obstacle.occupant else fail damaged(obstacle.id, "is a strip beside another strip")
+  :overlaps(names.load(edit store, occupant.name), obstacle.rect)
 }
 
-// Replaces some tiles with these strips, and perhaps a suite. A strip that lines up with one just
-// above or below the old tiles merges with it. Returns one of the new tiles, which is the suite if
-// there is one.
-fn retile(edit store: Store, outgoing: [Tile], vacant: [Rect], suite: Shape? = none) -> Id {
-  (leaving, shapes) = plan_swap(edit store, outgoing, vacant, suite)
+// Replaces some tiles with these strips, and perhaps an occupant. A strip that lines up with one
+// just above or below the old tiles merges with it. Returns one of the new tiles, which is the
+// occupant if there is one.
+fn retile(edit store: Store, outgoing: [Tile], vacant: [Rect], newcomer: Shape? = none) -> Id {
+  (leaving, shapes) = plan_swap(edit store, outgoing, vacant, newcomer)
   incoming = stitching.replace_tiles(edit store, leaving, shapes)
   (incoming.first_where(tile => not tile.is_vacant()) else incoming[0]).id
 }
@@ -246,32 +247,33 @@ fn plan_swap(
   edit store: Store,
   outgoing: [Tile],
   vacant: [Rect],
-  suite: Shape?,
+  newcomer: Shape?,
 ) -> (List<Tile>, List<Shape>) {
   claim every floor: Snapshot {
-    if succeeds and is_reading(floor) and is_fair_start(floor, outgoing, vacant, suite) {
+    if succeeds and is_reading(floor) and is_fair_start(floor, outgoing, vacant, newcomer) {
       keeps_the_rules(floor, result.0, result.1)
     }
   }
 
   claim if succeeds {
-    (every tile in result.0 { tile.name is none or outgoing.has(tile) })
+    (every tile in result.0 { tile.occupant is none or outgoing.has(tile) })
       and outgoing.is_prefix_of(result.0)
-      and (every shape in result.1 { shape.name is none or shape == suite })
-      and if suite is some(shape) { result.1.has(shape) }
+      and (every shape in result.1 { shape.occupant is none or shape == newcomer })
+      and if newcomer is some(shape) { result.1.has(shape) }
   }
 
   absorbed = strips_in_line(edit store, outgoing, vacant)
   merged = strips.merge_stacked(vacant + absorbed.map(tile => tile.rect))
 
   var shapes = merged.map(rect => Shape { rect })
-  if suite is some(shape) { shapes.push(shape) }
+  if newcomer is some(shape) { shapes.push(shape) }
   prove every x: Int, y: Int {
-    cover(shapes.map(shape => shape.rect), x, y) == cover(merged, x, y) + suite_cover(suite, x, y)
+    cover(shapes.map(shape => shape.rect), x, y)
+      == cover(merged, x, y) + newcomer_cover(newcomer, x, y)
   }
 
   prove every floor: Snapshot {
-    if is_reading(floor) and is_fair_start(floor, outgoing, vacant, suite) {
+    if is_reading(floor) and is_fair_start(floor, outgoing, vacant, newcomer) {
       keeps_the_rules(floor, outgoing + absorbed, shapes)
     }
   } by {
@@ -285,7 +287,7 @@ fn plan_swap(
 // Lists the strips around `outgoing` whose whole top or bottom is that of one of the new strips.
 fn strips_in_line(edit store: Store, outgoing: [Tile], vacant: [Rect]) -> List<Tile> {
   claim if succeeds {
-    every tile in result { tile.name is none }
+    every tile in result { tile.occupant is none }
   }
 
   claim every floor: Snapshot {
@@ -302,12 +304,12 @@ fn strips_in_line(edit store: Store, outgoing: [Tile], vacant: [Rect]) -> List<T
   var found = Map<Id, Tile>()
   for at, tile in around {
     invariant every id, strip in found {
-      strip.id == id and strip.name is none and around.has(strip)
+      strip.id == id and strip.occupant is none and around.has(strip)
     }
 
     invariant every done in around[..at] {
       every rect in vacant {
-        if done.name is none and is_stacked(rect, done.rect) { found.has(done.id) }
+        if done.occupant is none and is_stacked(rect, done.rect) { found.has(done.id) }
       }
     }
 

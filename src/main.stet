@@ -39,7 +39,11 @@ claim never uses io.File.read_exact except [pager.Pager.read_page]
 
 // Once a floor has been made, its tiles change only in the two edits whose claims keep its rules.
 claim never uses tiles.Tile.write except [floors.create, stitching.replace_tiles]
-claim never uses stitching.replace_tiles except [floors.Floor.add_suite, floors.Floor.remove_suite]
+
+claim never uses stitching.replace_tiles except [
+  floors.Floor.add_occupant,
+  floors.Floor.remove_occupant,
+]
 
 // Keeps floor plans of suites and vacant space in the folder PLAN. X and Y count from a floor's
 // bottom left corner.

@@ -1,4 +1,4 @@
-// The names of floors and suites. Each is saved as a chain of text records, so it can be any
+// The names of floors and occupants. Each is saved as a chain of text records, so it can be any
 // length. A text record has a link to the next, and then a piece of the name, padded with zeros.
 import ./records { Id, Store, damaged, field_count, link }
 

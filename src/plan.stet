@@ -20,7 +20,7 @@ pub fn add_floor(edit store: Store, name: Name, width: Length, height: Length) {
 
 pub fn remove_floor(edit store: Store, name: Name) {
   floor = floor_named(edit store, name)
-  if floor.suites.root is not none { fail Refusal.floor_in_use(name) }
+  if floor.occupants.root is not none { fail Refusal.floor_in_use(name) }
 
   for tile in floor.all_tiles(edit store) { store.free(tile.id) }
   store.free(floor.id)

@@ -6,8 +6,8 @@ pub type Refusal =
   | no_floor(Name)
   | floor_exists(Name)
   | floor_in_use(Name)
-  | no_suite(Name)
-  | suite_exists(Name)
+  | no_occupant(Name)
+  | occupant_exists(Name)
   | off_floor
   | overlaps(Name, Rect)
   | occupied(Name, Rect)
@@ -18,8 +18,8 @@ pub fn Refusal.message(self) -> Text {
     :no_floor(name) => "there's no floor {name}"
     :floor_exists(name) => "there's already a floor {name}"
     :floor_in_use(name) => "floor {name} still has suites"
-    :no_suite(name) => "the floor has no suite {name}"
-    :suite_exists(name) => "the floor already has a suite {name}"
+    :no_occupant(name) => "the floor has no suite {name}"
+    :occupant_exists(name) => "the floor already has a suite {name}"
     :off_floor => "that goes past the edge of the floor"
     :overlaps(name, rect) => "that would overlap suite {name} {rect}"
     :occupied(name, rect) => "that spot is in suite {name} {rect}"

@@ -38,7 +38,7 @@ pub spec fn is_inside(inner: Rect, outer: Rect) -> Bool {
 spec fn can_coexist(a: Tile, b: Tile) -> Bool {
   a.id != b.id
     and not overlap(a.rect, b.rect)
-    and if a.name is none and b.name is none { not could_merge(a.rect, b.rect) }
+    and if a.occupant is none and b.occupant is none { not could_merge(a.rect, b.rect) }
 }
 
 pub spec fn could_merge(a: Rect, b: Rect) -> Bool { is_beside(a, b) or is_stacked(a, b) }
@@ -67,24 +67,25 @@ pub spec fn has_right_links(floor: Snapshot, tile: Tile) -> Bool {
     and tile.links[3] == tile_at(floor, right - 1, top)?.id
 }
 
-// The rectangle is on the floor, and overlaps no suite.
+// The rectangle is on the floor, and overlaps no occupant.
 pub spec fn is_vacant(floor: Snapshot, rect: Rect) -> Bool {
   is_inside(rect, floor.bounds)
-    and every tile in floor.tiles { tile.name is none or not overlap(tile.rect, rect) }
+    and every tile in floor.tiles { tile.occupant is none or not overlap(tile.rect, rect) }
 }
 
-// The floor has a suite with this outline, and reading its name gave this one.
-pub spec fn is_suite(floor: Snapshot, name: Name, outline: Rect) -> Bool {
+// The floor has an occupant with this outline, and reading its name gave this one.
+pub spec fn is_occupant(floor: Snapshot, name: Name, outline: Rect) -> Bool {
   any names.load(_, saved) returned loaded {
-    loaded == name and any tile in floor.tiles { tile.rect == outline and tile.name == saved }
+    loaded == name
+      and any tile in floor.tiles { tile.rect == outline and tile.occupant?.name == saved }
   }
 }
 
-// `suite` holds the lowest, and then leftmost, cell of `rect` that's in any suite.
-pub spec fn is_first_obstacle(floor: Snapshot, suite: Rect, rect: Rect) -> Bool {
-  overlap(suite, rect) and every other in floor.tiles {
-    if other.name is not none and overlap(other.rect, rect) {
-      first_shared_cell(suite, rect) <= first_shared_cell(other.rect, rect)
+// `obstacle` holds the lowest, and then leftmost, cell of `rect` that's in any occupant.
+pub spec fn is_first_obstacle(floor: Snapshot, obstacle: Rect, rect: Rect) -> Bool {
+  overlap(obstacle, rect) and every other in floor.tiles {
+    if other.occupant is not none and overlap(other.rect, rect) {
+      first_shared_cell(obstacle, rect) <= first_shared_cell(other.rect, rect)
     }
   }
 }
@@ -174,12 +175,12 @@ pub spec fn keeps_the_rules(floor: Snapshot, leaving: [Tile], shapes: [Shape]) -
       cover(shapes.map(shape => shape.rect), x, y) == cover(outlines(leaving), x, y)
     })
     and every strip in shapes {
-      if strip.name is none {
+      if strip.occupant is none {
         (every other in shapes {
-          if other.name is none { not could_merge(strip.rect, other.rect) }
+          if other.occupant is none { not could_merge(strip.rect, other.rect) }
         })
           and every other in floor.tiles {
-            if other.name is none and not leaving.has(other) {
+            if other.occupant is none and not leaving.has(other) {
               not could_merge(strip.rect, other.rect)
             }
           }

@@ -1,12 +1,13 @@
 // Swaps some of a floor's tiles for others that cover the same cells, and repairs the links. Every
 // edit comes down to this, and it reads only the old tiles and their neighbors.
+import ./occupants { Occupant }
 import ./rect { Rect }
 import ./records { Id, Store, damaged }
 import ./snapshot { Snapshot, adjoins, is_reading }
 import ./tiles { Side, Tile }
 
 // A tile that has no record or links yet.
-pub data Shape { rect: Rect, name: Id? = none }
+pub data Shape { rect: Rect, occupant: Occupant? = none }
 
 // Lists the tiles outside a group that adjoin it on one side. One may be listed more than once.
 pub fn border(edit store: Store, group: [Tile], side: Side) -> List<Tile> {
@@ -57,7 +58,7 @@ pub fn replace_tiles(edit store: Store, outgoing: [Tile], shapes: [Shape]) -> Li
   for tile in outgoing.sorted_by(tile => tile.rect.width()) { store.free(tile.id) }
   var incoming = List<Tile>()
   for shape in shapes.sorted_by(shape => -shape.rect.width()) {
-    incoming.push(Tile { id: store.allocate(), rect: shape.rect, name: shape.name })
+    incoming.push(Tile { id: store.allocate(), rect: shape.rect, occupant: shape.occupant })
   }
 
   for side in Side.all {

@@ -1,5 +1,5 @@
 // Works out how vacant strips split and merge when a suite comes or goes. This is only geometry,
-// and knows nothing of links or pages.
+// and knows nothing of links or pages. What it says of a suite goes for any occupant.
 import ./layout {
   cover, covers, is_beside, is_disjoint, is_stacked, is_well_shaped, is_wide, share_a_row,
 }

@@ -1,5 +1,6 @@
-// A tile is one rectangle of a floor, a suite or a vacant strip, with four links to its neighbors.
-// They leave from its top right and bottom left corners, as in Ousterhout's corner stitching:
+// A tile is one rectangle of a floor, an occupant or a vacant strip, with four links to its
+// neighbors. They leave from its top right and bottom left corners, as in Ousterhout's corner
+// stitching:
 //
 //                        above
 //                          ^
@@ -10,6 +11,7 @@
 //               v
 //             below
 import ./layout { has_cell }
+import ./occupants { Occupant }
 import ./rect { Coordinate, Rect }
 import ./records { Id, Store, damaged, link }
 import ./snapshot { Snapshot, adjoins, are_neighbors, is_reading, is_sound, position }
@@ -55,20 +57,20 @@ fn Side.ends_at(self, rect: Rect, neighbor: Rect) -> Bool {
 pub data Tile {
   id: Id,
   rect: Rect,
-  // The suite's saved name, or none for a vacant strip.
-  name: Id? = none,
+  // None for a vacant strip.
+  occupant: Occupant? = none,
   // One for each Side, which is none at the edge of the floor.
   links: [Id?; 4] = [none, none, none, none],
 }
 
-pub fn Tile.is_vacant(self) -> Bool { @name is none }
+pub fn Tile.is_vacant(self) -> Bool { @occupant is none }
 
 pub fn read(edit store: Store, id: Id) -> Tile {
   fields = store.read(id, :tile)
   rect =
     rect_of(fields[0], fields[1], fields[2], fields[3]) else fail damaged(id, "isn't a rectangle")
   links = [Id.of(fields[5]), Id.of(fields[6]), Id.of(fields[7]), Id.of(fields[8])]
-  Tile { id, rect, name: Id.of(fields[4]), links }
+  Tile { id, rect, occupant: Id.of(fields[4]).map(name => Occupant { name }), links }
 }
 
 fn rect_of(left: u32, bottom: u32, right: u32, top: u32) -> Rect? {
@@ -82,7 +84,7 @@ pub fn Tile.write(self, edit store: Store) {
     u32(@rect.bottom),
     u32(@rect.right),
     u32(@rect.top),
-    link(@name),
+    link(@occupant?.name),
     link(@links[0]),
     link(@links[1]),
     link(@links[2]),

@@ -1,4 +1,4 @@
-// A vacancy is all the vacant space that can be reached from one spot without crossing a suite.
+// A vacancy is all the vacant space that can be reached from one spot without crossing a wall.
 import ./floors { Floor }
 import ./rect { Rect }
 import ./records { Id, Store }

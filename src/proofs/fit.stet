@@ -36,17 +36,17 @@ spec fn spans(tile: Tile, x: Int, width: Int) -> Bool {
 }
 
 spec fn blocks(tile: Tile, x: Int, width: Int) -> Bool {
-  tile.name is not none and tile.rect.left < x + width and x < tile.rect.right
+  tile.occupant is not none and tile.rect.left < x + width and x < tile.rect.right
 }
 
 // The strip has room for the width at x, and none just under it has.
 spec fn opens(floor: Snapshot, strip: Tile, x: Int, width: Int) -> Bool {
-  strip.name is none and spans(strip, x, width) and every lower in floor.tiles {
-    not (lower.name is none and lower.rect.top == strip.rect.bottom and spans(lower, x, width))
+  strip.occupant is none and spans(strip, x, width) and every lower in floor.tiles {
+    not (lower.occupant is none and lower.rect.top == strip.rect.bottom and spans(lower, x, width))
   }
 }
 
-// No suite that's been visited begins in these columns, at this row or above it.
+// No occupant that's been visited begins in these columns, at this row or above it.
 spec fn is_unblocked(floor: Snapshot, reached: (Int, Int), x: Int, width: Int, row: Int) -> Bool {
   every tile in floor.tiles {
     not (position(tile) <= reached and tile.rect.bottom >= row and blocks(tile, x, width))
@@ -87,7 +87,7 @@ proof fn vacant_row_is_in_one_strip(floor: Snapshot, x: Int, width: Int, row: In
   }
 
   claim any strip in floor.tiles {
-    strip.name is none and spans(strip, x, width) and strip.rect.bottom <= row < strip.rect.top
+    strip.occupant is none and spans(strip, x, width) and strip.rect.bottom <= row < strip.rect.top
   }
 
   if snapshot.tile_at(floor, x, row) is some(strip) {
@@ -119,7 +119,7 @@ proof fn opens_only_what_is_closed(
 // Going down from a strip, through those that have room at x, leads to the one that opened it.
 proof fn was_opened(floor: Snapshot, reached: (Int, Int), strip: Tile, x: Int, width: Int) {
   require is_sound(floor), width > 0, floor.tiles.has(strip), position(strip) <= reached
-  require strip.name is none, spans(strip, x, width)
+  require strip.occupant is none, spans(strip, x, width)
   require is_unblocked(floor, reached, x, width, strip.rect.bottom)
   claim any since: Int {
     since <= strip.rect.bottom and should_be_open(floor, reached, x, width, since)
@@ -128,7 +128,7 @@ proof fn was_opened(floor: Snapshot, reached: (Int, Int), strip: Tile, x: Int, w
   decreases strip.rect.bottom
 
   if floor.tiles.first_where(
-    tile => tile.name is none and tile.rect.top == strip.rect.bottom and spans(tile, x, width)
+    tile => tile.occupant is none and tile.rect.top == strip.rect.bottom and spans(tile, x, width)
   ) is some(lower) {
     was_opened(floor, reached, lower, x, width)
   }
@@ -146,7 +146,7 @@ proof fn place_is_open(floor: Snapshot, reached: (Int, Int), place: Rect) {
   (x, width) = (place.left, place.right - place.left)
   vacant_row_is_in_one_strip(floor, x, width, place.bottom)
   if floor.tiles.first_where(
-    tile => tile.name is none
+    tile => tile.occupant is none
       and spans(tile, x, width)
       and tile.rect.bottom <= place.bottom < tile.rect.top
   ) is some(strip) {
@@ -163,5 +163,5 @@ spec fn has_no_place_below(floor: Snapshot, row: Int, width: Int, height: Int) -
 // The same as `opens`, given the tiles that are just under the strip.
 spec fn is_new(strip: Tile, below: [Tile], x: Int, width: Int) -> Bool {
   spans(strip, x, width)
-    and every lower in below { not (lower.name is none and spans(lower, x, width)) }
+    and every lower in below { not (lower.occupant is none and spans(lower, x, width)) }
 }

@@ -5,23 +5,23 @@ part of floors
 spec fn is_closed(floor: Snapshot, group: [Tile]) -> Bool {
   every tile in group {
     every other in floor.tiles {
-      if other.name is none and is_beside(tile.rect, other.rect) { group.has(other) }
+      if other.occupant is none and is_beside(tile.rect, other.rect) { group.has(other) }
     }
   }
 }
 
-spec fn suite_cover(suite: Shape?, x: Int, y: Int) -> Int {
-  if suite is some(shape) { covers(shape.rect, x, y) } else { 0 }
+spec fn newcomer_cover(newcomer: Shape?, x: Int, y: Int) -> Int {
+  if newcomer is some(shape) { covers(shape.rect, x, y) } else { 0 }
 }
 
 // What an edit has to have done before the strips above and below it are looked at.
-spec fn is_fair_start(floor: Snapshot, outgoing: [Tile], vacant: [Rect], suite: Shape?) -> Bool {
+spec fn is_fair_start(floor: Snapshot, outgoing: [Tile], vacant: [Rect], newcomer: Shape?) -> Bool {
   is_part_of(floor, outgoing)
     and is_closed(floor, outgoing)
     and is_wide(vacant)
-    and (if suite is some(shape) { shape.name is not none })
+    and (if newcomer is some(shape) { shape.occupant is not none })
     and every x: Int, y: Int {
-      cover(vacant, x, y) + suite_cover(suite, x, y) == cover(outlines(outgoing), x, y)
+      cover(vacant, x, y) + newcomer_cover(newcomer, x, y) == cover(outlines(outgoing), x, y)
     }
 }
 
@@ -35,10 +35,10 @@ spec fn is_above_or_below(group: [Tile], other: Tile) -> Bool {
 // `absorbed` has each strip around `outgoing` that lines up with one of the new ones.
 spec fn are_absorbed(floor: Snapshot, outgoing: [Tile], vacant: [Rect], absorbed: [Tile]) -> Bool {
   is_part_of(floor, absorbed)
-    and (every tile in absorbed { tile.name is none and not outgoing.has(tile) })
+    and (every tile in absorbed { tile.occupant is none and not outgoing.has(tile) })
     and every other in floor.tiles {
       every rect in vacant {
-        if other.name is none
+        if other.occupant is none
             and not outgoing.has(other)
             and is_stacked(rect, other.rect)
             and is_above_or_below(outgoing, other) {
@@ -68,7 +68,7 @@ proof fn has_no_strip_beside(floor: Snapshot, group: [Tile], rects: [Rect]) {
     lie_within(rects, group)
   claim every rect in rects {
     every other in floor.tiles {
-      if other.name is none and not group.has(other) { not is_beside(rect, other.rect) }
+      if other.occupant is none and not group.has(other) { not is_beside(rect, other.rect) }
     }
   } by {
     x = if other.rect.right == rect.left { Int(rect.left) } else { rect.right - 1 }
@@ -109,7 +109,7 @@ proof fn absorbed_strips_fit_in(
 
   claim is_disjoint(pieces) and is_wide(pieces)
   claim every other in floor.tiles {
-    if other.name is none and not leaving.has(other) {
+    if other.occupant is none and not leaving.has(other) {
       every piece in pieces { not is_stacked(piece, other.rect) }
     }
   } by {
