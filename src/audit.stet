@@ -27,7 +27,7 @@ pub fn check(edit store: Store) -> Totals {
     reached.push(floor.id)
     reached.append(all.map(tile => tile.id))
     totals.floors += 1
-    totals.suites += all.size - strips.size
+    totals.suites += all.count(tile => tile.purpose() == :suite)
     totals.strips += strips.size
   }
 

@@ -1,5 +1,6 @@
 import system { FakeDisk }
 import ./names { Name }
+import ./occupants { Purpose }
 import ./rect { Coordinate }
 import ./records { Kind }
 import ./stitching { Shape }
@@ -18,8 +19,8 @@ fn sample() -> Store {
   plan.add_floor(edit store, "f", 9, 9)
 
   var floor = plan.floor_named(edit store, "f")
-  floor.add_occupant(edit store, "a", box(3, 3, 6, 6))
-  floor.add_occupant(edit store, "b", box(8, 8, 9, 9))
+  floor.add_occupant(edit store, :suite, "a", box(3, 3, 6, 6))
+  floor.add_occupant(edit store, :suite, "b", box(8, 8, 9, 9))
   store
 }
 
@@ -35,6 +36,19 @@ fn problem(edit store: Store) -> Text {
 test "a sound plan passes" {
   var store = sample()
   expect check(edit store) == Totals { floors: 1, suites: 2, strips: 5 }
+}
+
+test "a corridor or a core isn't counted as a suite, and is damage if it has no name" {
+  (purpose, kind) = each((Purpose.corridor, Kind.corridor), (Purpose.core, Kind.core))
+  var store = sample(), floor = plan.floor_named(edit store, "f")
+  floor.add_occupant(edit store, purpose, "c", box(0, 3, 3, 6))
+  expect check(edit store) == Totals { floors: 1, suites: 2, strips: 4 }
+
+  id = tile_at(edit store, 0, 3).id
+  var fields = store.read(id, kind)
+  fields[4] = 0
+  store.write(id, kind, fields)
+  expect problem(edit store).ends_with("is a {purpose.name} with no name")
 }
 
 test "a gap and an overlap of the same area don't cancel out" {

@@ -16,22 +16,33 @@ pub type Command =
   | create
   // add a vacant floor
   | add_floor(floor: Name, width: Length, height: Length)
-  // remove a floor that has no suites
+  // remove a floor that's all vacant
   | remove_floor(floor: Name)
   // add a suite
   | add(floor: Name, suite: Name, x: Coordinate, y: Coordinate, width: Length, height: Length)
-  // move or resize a suite
-  | redraw(floor: Name, suite: Name, x: Coordinate, y: Coordinate, width: Length, height: Length)
-  // remove a suite
-  | remove(floor: Name, suite: Name)
+  // add a corridor
+  | add_corridor(
+    floor: Name,
+    name: Name,
+    x: Coordinate,
+    y: Coordinate,
+    width: Length,
+    height: Length,
+  )
+  // add a core
+  | add_core(floor: Name, name: Name, x: Coordinate, y: Coordinate, width: Length, height: Length)
+  // move or resize a suite, corridor or core
+  | redraw(floor: Name, name: Name, x: Coordinate, y: Coordinate, width: Length, height: Length)
+  // remove a suite, corridor or core
+  | remove(floor: Name, name: Name)
   // list the floors
   | floors
-  // list a floor's suites and vacant strips
+  // list a floor's suites, corridors, cores and vacant strips
   | tiles(floor: Name)
-  // show the suite or strip at a spot
+  // show what's at a spot
   | at(floor: Name, x: Coordinate, y: Coordinate)
-  // list what shares a wall with a suite
-  | neighbors(floor: Name, suite: Name)
+  // list what shares a wall with a suite, corridor or core
+  | neighbors(floor: Name, name: Name)
   // show the contiguous vacant space around a spot
   | vacancy(floor: Name, x: Coordinate, y: Coordinate)
   // list all of a floor's contiguous vacant spaces
@@ -47,8 +58,15 @@ pub Command is cli.Cli
 
 pub fn Command.access(self) -> Access {
   match self {
-    :create | :batch | :add_floor(..) | :remove_floor(..) | :add(..) | :redraw(..) | :remove(..) =>
-      :change
+    :create
+      | :batch
+      | :add_floor(..)
+      | :remove_floor(..)
+      | :add(..)
+      | :add_corridor(..)
+      | :add_core(..)
+      | :redraw(..)
+      | :remove(..) => :change
     :floors
       | :tiles(..)
       | :at(..)
@@ -70,18 +88,26 @@ pub fn Command.run(self, edit store: Store, edit out: Text) {
     :create | :batch => panic("this isn't a command for an open plan")
     :add_floor(floor, width, height) => plan.add_floor(edit store, floor, width, height)
     :remove_floor(floor) => plan.remove_floor(edit store, floor)
-    :add(floor, suite, x, y, width, height) => {
+    :add(floor, name, x, y, width, height) => {
       var edited = plan.floor_named(edit store, floor)
-      edited.add_occupant(edit store, suite, outline(x, y, width, height))
+      edited.add_occupant(edit store, :suite, name, outline(x, y, width, height))
     }
-    :redraw(floor, suite, x, y, width, height) => {
+    :add_corridor(floor, name, x, y, width, height) => {
       var edited = plan.floor_named(edit store, floor)
-      edited.remove_occupant(edit store, suite)
-      edited.add_occupant(edit store, suite, outline(x, y, width, height))
+      edited.add_occupant(edit store, :corridor, name, outline(x, y, width, height))
     }
-    :remove(floor, suite) => {
+    :add_core(floor, name, x, y, width, height) => {
       var edited = plan.floor_named(edit store, floor)
-      edited.remove_occupant(edit store, suite)
+      edited.add_occupant(edit store, :core, name, outline(x, y, width, height))
+    }
+    :redraw(floor, name, x, y, width, height) => {
+      var edited = plan.floor_named(edit store, floor)
+      purpose = edited.remove_occupant(edit store, name)
+      edited.add_occupant(edit store, purpose, name, outline(x, y, width, height))
+    }
+    :remove(floor, name) => {
+      var edited = plan.floor_named(edit store, floor)
+      _ = edited.remove_occupant(edit store, name)
     }
     :floors => for (name, floor) in plan.all_floors(edit store) {
       out.add("{name} {floor.bounds.width()} {floor.bounds.height()}\n")
@@ -93,14 +119,14 @@ pub fn Command.run(self, edit store: Store, edit out: Text) {
       tile = tile_at(edit store, floor, x, y)
       out.add("{describe(edit store, tile)}\n")
     }
-    :neighbors(floor, suite) => {
-      tile = plan.floor_named(edit store, floor).occupant_named(edit store, suite)
+    :neighbors(floor, name) => {
+      tile = plan.floor_named(edit store, floor).occupant_named(edit store, name)
       list_neighbors(edit store, tile, edit out)
     }
     :vacancy(floor, x, y) => {
       tile = tile_at(edit store, floor, x, y)
       if tile.occupant is some(occupant) {
-        fail Refusal.occupied(names.load(edit store, occupant.name), tile.rect)
+        fail Refusal.occupied(occupant.purpose, names.load(edit store, occupant.name), tile.rect)
       }
 
       list_vacancy(vacancies.around(edit store, tile), edit out)
@@ -146,5 +172,5 @@ fn list_vacancy(vacancy: Vacancy, edit out: Text) {
 
 fn describe(edit store: Store, tile: Tile) -> Text {
   occupant = tile.occupant else return "vacant {tile.rect}"
-  "suite {names.load(edit store, occupant.name)} {tile.rect}"
+  "{occupant.purpose.name} {names.load(edit store, occupant.name)} {tile.rect}"
 }

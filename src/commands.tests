@@ -1,7 +1,7 @@
 // These tests compare the engine with the model, on floors that are drawn at random.
 import random
 import system { FakeDisk }
-import ./model { Axis, Block, Model }
+import ./model { Axis, Block, Model, Sort }
 import ./page { Damaged }
 import ./records { Fields, Kind }
 import ./session { Session }
@@ -47,8 +47,9 @@ fn Pair.edit_at_random(edit self) {
   if @rng.below(4) == 0 { return @remove(name) }
 
   (x, y) = (@rng.below(@model.width()), @rng.below(@model.height()))
-  suite = Block { x, y, width: @random_length(), height: @random_length(), suite: name }
-  expect @ask("add f {name} {@model.place(suite)}") == (@model.add(suite) else "")
+  sort = [Sort.suite, :suite, :corridor, :corridor, :core][@rng.below(5)]
+  block = Block { x, y, width: @random_length(), height: @random_length(), name, sort }
+  expect @ask("{sort.verb} f {name} {@model.place(block)}") == (@model.add(block) else "")
 }
 
 fn Pair.drawn(seed: u64, may_stretch: Bool = true) -> Pair {
@@ -93,16 +94,17 @@ test "after each edit, the tiles are the model's and every link is right" (seed:
     pair.edit_at_random()
     expect pair.ask("tiles f") == pair.model.tile_lines()
     pair.expect_right_links()
-    expect pair.ask("check").starts_with("ok: floors 1, suites {pair.model.suites.size},")
+    (suites, strips) = (pair.model.all_of(:suite).size, pair.model.strips().size)
+    expect pair.ask("check") == "ok: floors 1, suites {suites}, strips {strips}\n"
   }
 }
 
-test "removing every suite leaves one strip, and removing the floor frees every record" (
+test "removing every occupant leaves one strip, and removing the floor frees every record" (
   seed: u64,
 ) {
   var pair = Pair(seed)
   for _ in 0..120 { pair.edit_at_random() }
-  while pair.rng.choice(pair.model.suites)?.suite is some(name) {
+  while pair.rng.choice(pair.model.occupants)?.name is some(name) {
     pair.remove(copy name)
     expect pair.ask("tiles f") == pair.model.tile_lines()
     pair.expect_right_links()
@@ -113,7 +115,7 @@ test "removing every suite leaves one strip, and removing the floor frees every 
   expect pair.store.free_records().size == pair.store.count() - 1
 }
 
-test "every spot, and every suite's neighbors, are the model's" (seed: u64) {
+test "every spot, and every occupant's neighbors, are the model's" (seed: u64) {
   var pair = Pair.drawn(seed)
   model = copy pair.model
   for block in model.blocks() {
@@ -121,7 +123,7 @@ test "every spot, and every suite's neighbors, are the model's" (seed: u64) {
       expect pair.ask("at f {model.spot(x, y)}") == model.line(block)
     }
 
-    name = block.suite else continue
+    name = block.name else continue
     expect pair.ask("neighbors f {name}") == model.neighbor_lines(block)
   }
 }
@@ -222,6 +224,7 @@ test "no command panics on a plan in which some records are older than the rest"
 }
 
 // With the first, `add` meets strips that overlap. With the second, `fit` is led off the floor.
+// Both depend on the order in which a Session draws its numbers.
 test "older records that break an edit's area, or a place's bounds, cause no panic" {
   run_on_older_records(each(1966088, 4294967327))
 }

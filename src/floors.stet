@@ -4,7 +4,7 @@ part proofs/floors
 import ./directory { Directory, Entry }
 import ./layout { cover, covers, has_cell, is_beside, is_disjoint, is_stacked, is_wide, overlap }
 import ./names { Name }
-import ./occupants { Occupant }
+import ./occupants { Occupant, Purpose }
 import ./rect { Length, Rect, max_coordinate }
 import ./records { Id, Store, damaged, link }
 import ./refusal { Refusal }
@@ -86,7 +86,7 @@ pub fn Floor.all_tiles(self, edit store: Store) -> List<Tile> {
   found
 }
 
-pub fn Floor.add_occupant(edit self, edit store: Store, name: Name, rect: Rect) {
+pub fn Floor.add_occupant(edit self, edit store: Store, purpose: Purpose, name: Name, rect: Rect) {
   // An occupant is only drawn where it's on the floor, and overlaps no other.
   claim before stitching.replace_tiles(_, _, _) {
     every floor: Snapshot {
@@ -98,7 +98,7 @@ pub fn Floor.add_occupant(edit self, edit store: Store, name: Name, rect: Rect) 
   claim before stitching.replace_tiles(_, leaving, shapes) {
     (every tile in leaving { tile.occupant is none })
       and (every shape in shapes { shape.occupant is none or shape.rect == rect })
-      and (any shape in shapes { shape.occupant is not none })
+      and (any shape in shapes { shape.occupant?.purpose == purpose })
       and every floor: Snapshot {
         if is_reading(floor) { keeps_the_rules(floor, leaving, shapes) }
       }
@@ -106,25 +106,30 @@ pub fn Floor.add_occupant(edit self, edit store: Store, name: Name, rect: Rect) 
 
   // The obstacle that's named is an occupant that really is in the way, and no record has changed.
   claim every floor: Snapshot {
-    if is_reading(floor) and fails Refusal.overlaps(named, obstacle) {
-      is_first_obstacle(floor, obstacle, rect) and is_occupant(floor, named, obstacle)
+    if is_reading(floor) and fails Refusal.overlaps(its_purpose, its_name, obstacle) {
+      is_first_obstacle(floor, obstacle, rect)
+        and is_occupant(floor, its_purpose, its_name, obstacle)
     }
   }
 
   claim if fails Refusal { Store.write never called }
 
-  if @occupants.find(edit store, name) is not none { fail Refusal.occupant_exists(name) }
+  if @occupants.find(edit store, name) is some(entry) {
+    fail Refusal.occupant_exists(purpose_of(tiles.read(edit store, entry.target)), name)
+  }
+
   crossed = @strips_under(edit store, rect)
 
   saved_name = names.save(edit store, name)
   leftovers = strips.carve(crossed.map(tile => tile.rect), rect)
-  newcomer = Shape { rect, occupant: Occupant { name: saved_name } }
+  newcomer = Shape { rect, occupant: Occupant { purpose, name: saved_name } }
   @start = retile(edit store, crossed, leftovers, newcomer)
   @occupants.insert(edit store, name, Entry { name: saved_name, target: @start })
   @write(edit store)
 }
 
-pub fn Floor.remove_occupant(edit self, edit store: Store, name: Name) {
+// Returns the purpose that it had.
+pub fn Floor.remove_occupant(edit self, edit store: Store, name: Name) -> Purpose {
   // The floor keeps its rules, loses no other occupant, and gains none.
   claim before stitching.replace_tiles(_, leaving, shapes) {
     (every shape in shapes { shape.occupant is none })
@@ -141,6 +146,12 @@ pub fn Floor.remove_occupant(edit self, edit store: Store, name: Name) {
   freed = with_strips_beside(edit store, taken)
   @start = retile(edit store, freed, strips.heal(freed.map(tile => tile.rect)))
   @write(edit store)
+  purpose_of(taken)
+}
+
+// For a tile that the floor's directory leads to.
+fn purpose_of(named: Tile) -> Purpose {
+  named.purpose() else fail damaged(named.id, "is a strip that has a name")
 }
 
 fn with_strips_beside(edit store: Store, taken: Tile) -> List<Tile> {
@@ -189,8 +200,8 @@ pub fn Floor.strips_under(self, edit store: Store, rect: Rect) -> List<Tile> {
   }
 
   claim every floor: Snapshot {
-    if is_reading(floor) and fails Refusal.overlaps(name, obstacle) {
-      is_first_obstacle(floor, obstacle, rect) and is_occupant(floor, name, obstacle)
+    if is_reading(floor) and fails Refusal.overlaps(purpose, name, obstacle) {
+      is_first_obstacle(floor, obstacle, rect) and is_occupant(floor, purpose, name, obstacle)
     }
   }
 
@@ -230,7 +241,7 @@ pub fn Floor.strips_under(self, edit store: Store, rect: Rect) -> List<Tile> {
 
 fn overlap_with(edit store: Store, obstacle: Tile) -> Refusal {
   occupant = obstacle.occupant else fail damaged(obstacle.id, "is a strip beside another strip")
-  :overlaps(names.load(edit store, occupant.name), obstacle.rect)
+  :overlaps(occupant.purpose, names.load(edit store, occupant.name), obstacle.rect)
 }
 
 // Replaces some tiles with these strips, and perhaps an occupant. A strip that lines up with one

@@ -129,6 +129,71 @@ test "a floor can be removed only after its suites" with scenarios {
   })
 }
 
+test "corridors and cores share the suites' names, and are called by their kind" with scenarios {
+  kind = each("corridor", "core")
+  with_floor(() => {
+    tell("add-{kind} f a 0 0 4 10")
+    tell("redraw f a 2 0 8 10")
+    expect ask("at f 2 0") == "{kind} a 2 0 8 10\n"
+    for verb in ["add", "add-corridor", "add-core"] {
+      expect_refusal("{verb} f a 20 0 1 1", "the floor already has a {kind} a")
+      expect_refusal("{verb} f b 9 0 12 1", "that goes past the edge of the floor")
+      expect_refusal("{verb} f b 9 0 2 1", "that would overlap {kind} a 2 0 8 10")
+    }
+
+    expect_refusal("vacancy f 2 0", "that spot is in {kind} a 2 0 8 10")
+    expect_refusal("remove-floor f", "floor f still has suites")
+    tell("remove f a")
+    tell("add f a 0 0 20 10")
+    expect ask("tiles f") == "suite a 0 0 20 10\n"
+  })
+}
+
+// Runs a test on a floor that has two corridors end to end, a core and a suite.
+fn with_tower(scene: fn()) {
+  scenarios.run(main, autostart: false, () => {
+    tell("create")
+    expect run_batch([
+      "add-floor 12 100 60",
+      "add-corridor 12 west 0 25 50 5",
+      "add-corridor 12 east 50 25 50 5",
+      "add-core 12 lifts 40 30 20 15",
+      "add 12 acme 0 0 30 25",
+    ]) == CommandResult {}
+    scene()
+  })
+}
+
+test "corridors and cores are tiles and obstacles, and aren't counted as suites" with scenarios {
+  with_tower(() => {
+    expect run_batch(["tiles 12", "neighbors 12 lifts", "at 12 50 25", "fit 12 45 20", "check"])
+      == CommandResult {
+        stdout: """
+          suite acme 0 0 30 25
+          vacant 30 0 70 25
+          corridor west 0 25 50 5
+          corridor east 50 25 50 5
+          vacant 0 30 40 15
+          core lifts 40 30 20 15
+          vacant 60 30 40 15
+          vacant 0 45 100 15
+          left vacant 0 30 40 15
+          right vacant 60 30 40 15
+          below corridor west 0 25 50 5
+          below corridor east 50 25 50 5
+          above vacant 0 45 100 15
+          corridor east 50 25 50 5
+          30 0 45 20
+          ok: floors 1, suites 1, strips 4
+
+          """,
+      }
+
+    expect_refusal("add 12 birch 35 35 10 10", "that would overlap core lifts 40 30 20 15")
+    expect_refusal("add-core 12 east 90 50 5 5", "the floor already has a corridor east")
+  })
+}
+
 test "meeting at a corner doesn't make neighbors, or join vacancies" with scenarios {
   with_floor(() => {
     tell("add f a 0 0 8 5")
@@ -423,6 +488,7 @@ test "fit reports damage if an older page leads it to a place that isn't vacant"
 table Edit  | arguments: Str {
   add       | "plan add f hall 1 0 1 10"
   rival     | "plan add f rival 0 5 20 1"
+  corridor  | "plan add-corridor f hall 1 0 1 10"
   remove    | "plan remove f s22"
   redraw    | "plan redraw f s0 19 0 1 10"
   add_floor | "plan add-floor g 5 5"
@@ -681,5 +747,15 @@ test "a plan and a journal that were saved in format 2 still open, however they 
     expect plan_file("pages") == after
     tell("remove h s39")
     expect ask("check") == "ok: floors 3, suites 119, strips 131\n"
+  })
+}
+
+// Earlier builds refuse a format that's later than theirs, before they read any tile.
+test "any change moves a plan to format 3, and a query doesn't" with scenarios {
+  verb = each("add", "add-corridor", "add-core")
+  scenarios.run(main, autostart: false, files: [("plan/pages", format_2_pages)], () => {
+    expect ask("at f 0 0") == "suite s0 0 0 1 1\n" and plan_file("pages").le32(4) == 2
+    tell("{verb} f new 1 0 1 1")
+    expect ask("at f 0 0") == "suite s0 0 0 1 1\n" and plan_file("pages").le32(4) == 3
   })
 }

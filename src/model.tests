@@ -2,7 +2,14 @@
 // the engine.
 import random
 
-pub data Block { x: Int, y: Int, width: Int, height: Int, suite: Text? = none }
+pub table Sort | verb: Str {
+  suite        | "add"
+  corridor     | "add-corridor"
+  core         | "add-core"
+}
+
+// A block with no name is vacant, whatever its sort.
+pub data Block { x: Int, y: Int, width: Int, height: Int, name: Text? = none, sort: Sort = :suite }
 
 pub fn Block.holds(self, x: Int, y: Int) -> Bool {
   @x <= x < @x + @width and @y <= y < @y + @height
@@ -42,7 +49,7 @@ fn Axis.cells_for(self, first: Int, length: Int) -> Int? {
   (try @edges.find_where(edge => edge >= @edges[first] + length)) - first
 }
 
-pub data Model { columns: Axis, rows: Axis, suites: List<Block> = [] }
+pub data Model { columns: Axis, rows: Axis, occupants: List<Block> = [] }
 
 pub fn Model.width(self) -> Int { @columns.cells() }
 pub fn Model.height(self) -> Int { @rows.cells() }
@@ -58,8 +65,8 @@ pub fn Model.place(self, block: Block) -> Text {
 }
 
 pub fn Model.line(self, block: Block) -> Text {
-  if block.suite is some(name) {
-    "suite {name} {@place(block)}\n"
+  if block.name is some(name) {
+    "{block.sort.name} {name} {@place(block)}\n"
   } else {
     "vacant {@place(block)}\n"
   }
@@ -68,39 +75,48 @@ pub fn Model.line(self, block: Block) -> Text {
 pub fn Model.has_cell(self, x: Int, y: Int) -> Bool { 0 <= x < @width() and 0 <= y < @height() }
 
 pub fn Model.is_vacant(self, x: Int, y: Int) -> Bool {
-  @has_cell(x, y) and not @suites.any(suite => suite.holds(x, y))
+  @has_cell(x, y) and not @occupants.any(block => block.holds(x, y))
 }
 
-// Returns the reason if the suite is refused.
-pub fn Model.add(edit self, suite: Block) -> Text? {
-  if @suites.any(other => other.suite == suite.suite) {
-    return "the floor already has a suite {suite.suite else ""}"
+pub fn Model.all_of(self, sort: Sort) -> List<Block> {
+  @occupants.filter(block => block.sort == sort)
+}
+
+// Returns the reason if the block is refused.
+pub fn Model.add(edit self, block: Block) -> Text? {
+  if @occupants.first_where(other => other.name == block.name) is some(namesake) {
+    return "the floor already has a {namesake.sort.name} {block.name else ""}"
   }
 
-  if not suite.cells().all(((x, y)) => @has_cell(x, y)) {
+  if not block.cells().all(((x, y)) => @has_cell(x, y)) {
     return "that goes past the edge of the floor"
   }
 
-  for (x, y) in suite.cells() {
-    if @suites.first_where(other => other.holds(x, y)) is some(obstacle) {
+  for (x, y) in block.cells() {
+    if @occupants.first_where(other => other.holds(x, y)) is some(obstacle) {
       return "that would overlap {@line(obstacle).trim()}"
     }
   }
 
-  @suites.push(suite)
+  @occupants.push(block)
   none
 }
 
 pub fn Model.remove(edit self, name: Str) -> Text? {
-  at = @suites.find_where(block => block.suite == name) else return "the floor has no suite {name}"
-  _ = @suites.remove(at)
+  at = @occupants.find_where(block => block.name == name)
+    else return "the floor has no suite {name}"
+  _ = @occupants.remove(at)
   none
 }
 
-// A suite isn't in its own way, and stays as it was if it's refused.
-pub fn Model.redraw(edit self, suite: Block) -> Text? {
-  var after = copy self
-  refusal = after.remove(suite.suite else "") else after.add(suite)
+// An occupant isn't in its own way, keeps its sort, and stays as it was if it's refused.
+pub fn Model.redraw(edit self, block: Block) -> Text? {
+  var after = copy self, moved = copy block
+  if @occupants.first_where(other => other.name == block.name) is some(before) {
+    moved.sort = before.sort
+  }
+
+  refusal = after.remove(block.name else "") else after.add(moved)
   if refusal is none { self = after }
   refusal
 }
@@ -126,7 +142,7 @@ pub fn Model.strips(self) -> List<Block> {
 }
 
 pub fn Model.blocks(self) -> List<Block> {
-  (@suites + @strips()).sorted_by(block => (block.y, block.x))
+  (@occupants + @strips()).sorted_by(block => (block.y, block.x))
 }
 
 // Lists the other blocks that have a cell one step, in this direction, from a cell of `block`.

@@ -16,16 +16,18 @@ pub table Kind | code: u32 {
   text         | 2
   entry        | 3
   floor        | 4
-  tile         | 5
+  tile         | 5  // a vacant strip or a suite
+  corridor     | 6
+  core         | 7
 }
 
 pub const field_count = 9
 const record_size = 4 * (1 + field_count)
 const records_per_page = page.body_size / record_size
 
-// Format 2 gave pages their stamps. A plan in format 1 moves to it with its next change, which
-// keeps out the builds that wouldn't renew them.
-const format_version = 2
+// Format 2 gave pages their stamps, and format 3 added corridors and cores. An older plan moves to
+// this one with its next change, which keeps out the builds that know nothing of those.
+const format_version = 3
 
 pub data OtherVersion { version: u32 }
 pub data OutOfRecords {}
@@ -98,10 +100,14 @@ pub fn Store.root(self) -> Id? { @header.root }
 pub fn Store.set_root(edit self, root: Id?) { @header.root = root }
 
 pub fn Store.read(edit self, id: u32, kind: Kind) -> Fields {
+  @read_if(id, kind) else fail damaged(id, "isn't the {kind.name} record that a link expects")
+}
+
+// Returns none if the record is of another kind.
+pub fn Store.read_if(edit self, id: u32, kind: Kind) -> Fields? {
   if id >= @header.count { fail damaged(id, "is past the end") }
   at = Int(id % records_per_page) * record_size
   @pager.with_page(id / records_per_page, bytes => decode(bytes[at..at + record_size], kind))
-    else fail damaged(id, "isn't the {kind.name} record that a link expects")
 }
 
 pub fn Store.write(edit self, id: u32, kind: Kind, fields: Fields) {

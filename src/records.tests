@@ -48,7 +48,7 @@ test "a plan in another version of the format is refused" {
   create("plan")
 
   var pages = pager.open("plan", :change)
-  pages.write(0, 4, [3])
+  pages.write(0, 4, [4])
   _ = pages.commit()
-  expect open("plan", :query) fails OtherVersion { version: 3 }
+  expect open("plan", :query) fails OtherVersion { version: 4 }
 }

@@ -1,4 +1,5 @@
 import ./names { Name }
+import ./occupants { Purpose }
 import ./rect { Rect }
 
 // Why a command can't be carried out on the plan as it stands.
@@ -7,10 +8,10 @@ pub type Refusal =
   | floor_exists(Name)
   | floor_in_use(Name)
   | no_occupant(Name)
-  | occupant_exists(Name)
+  | occupant_exists(Purpose, Name)
   | off_floor
-  | overlaps(Name, Rect)
-  | occupied(Name, Rect)
+  | overlaps(Purpose, Name, Rect)
+  | occupied(Purpose, Name, Rect)
   | no_place
 
 pub fn Refusal.message(self) -> Text {
@@ -19,10 +20,10 @@ pub fn Refusal.message(self) -> Text {
     :floor_exists(name) => "there's already a floor {name}"
     :floor_in_use(name) => "floor {name} still has suites"
     :no_occupant(name) => "the floor has no suite {name}"
-    :occupant_exists(name) => "the floor already has a suite {name}"
+    :occupant_exists(purpose, name) => "the floor already has a {purpose.name} {name}"
     :off_floor => "that goes past the edge of the floor"
-    :overlaps(name, rect) => "that would overlap suite {name} {rect}"
-    :occupied(name, rect) => "that spot is in suite {name} {rect}"
+    :overlaps(purpose, name, rect) => "that would overlap {purpose.name} {name} {rect}"
+    :occupied(purpose, name, rect) => "that spot is in {purpose.name} {name} {rect}"
     :no_place => "the floor has no place of that size"
   }
 }

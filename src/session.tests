@@ -1,6 +1,6 @@
 // Makes up a leasing team's commands on several floors, and works out each answer from the model.
 import random
-import ./model { Axis, Block, Model }
+import ./model { Axis, Block, Model, Sort }
 
 pub type Answer = prints(Text) | refused(Text)
 pub data Turn { line: Text, answer: Answer }
@@ -37,7 +37,7 @@ fn Session.random_axis(edit self) -> Axis {
   if @rng.below(2) == 0 { Axis.plain(cells) } else { Axis.stretched(cells, edit @rng) }
 }
 
-// Most suites are small, so that many fit, and some are as long as the floor.
+// Most occupants are small, so that many fit, and some are as long as the floor.
 fn random_span(axis: Axis, edit rng: random.Rng) -> (Int, Int) {
   longest = if rng.below(5) == 0 { axis.cells() } else { 3 }
   (rng.below(axis.cells()), 1 + rng.below(longest))
@@ -62,25 +62,28 @@ fn nudged(block: Block, edit rng: random.Rng) -> Block {
   }
 }
 
-// Every floor uses the same names for its suites.
+// Every floor uses the same names for its occupants.
 fn change(edit model: Model, floor: Str, edit rng: random.Rng) -> Turn {
-  var suite = Block { ..random_block(model, edit rng), suite: "s{rng.below(200)}" }
+  (outline, number) = (random_block(model, edit rng), rng.below(200))
+  sort = [Sort.suite, :suite, :corridor, :core][(number + outline.x) % 4]
+  var block = Block { ..outline, name: "s{number}", sort }
   verb = ["add", "add", "add", "redraw", "redraw", "remove"][rng.below(6)]
-  if verb != "add" and rng.below(8) > 0 and rng.choice(model.suites) is some(chosen) {
-    suite = if rng.below(2) == 0 {
+  if verb != "add" and rng.below(8) > 0 and rng.choice(model.occupants) is some(chosen) {
+    block = if rng.below(2) == 0 {
       nudged(chosen, edit rng)
     } else {
-      Block { ..suite, suite: chosen.suite }
+      Block { ..block, name: chosen.name }
     }
   }
 
-  name = suite.suite else panic("it's a suite")
+  name = block.name else panic("it's an occupant")
   if verb == "remove" {
     return Turn { line: "remove {floor} {name}", answer: done_unless(model.remove(name)) }
   }
 
-  refusal = if verb == "add" { model.add(suite) } else { model.redraw(suite) }
-  Turn { line: "{verb} {floor} {name} {model.place(suite)}", answer: done_unless(refusal) }
+  refusal = if verb == "add" { model.add(block) } else { model.redraw(block) }
+  command = if verb == "add" { sort.verb } else { verb }
+  Turn { line: "{command} {floor} {name} {model.place(block)}", answer: done_unless(refusal) }
 }
 
 fn query(model: Model, floor: Str, edit rng: random.Rng) -> Turn {
@@ -88,7 +91,7 @@ fn query(model: Model, floor: Str, edit rng: random.Rng) -> Turn {
   block = model.blocks().first_where(other => other.holds(x, y)) else panic("it's on the floor")
   match rng.below(4) {
     0 => Turn { line: "at {floor} {model.spot(x, y)}", answer: :prints(model.line(block)) }
-    1 => if block.suite is some(name) {
+    1 => if block.name is some(name) {
       Turn { line: "neighbors {floor} {name}", answer: :prints(model.neighbor_lines(block)) }
     } else {
       Turn {
@@ -112,8 +115,8 @@ fn query(model: Model, floor: Str, edit rng: random.Rng) -> Turn {
 pub fn Session.clear_floor(edit self) -> List<Text> {
   name = floor_names[@rng.below(floor_names.size)]
   var model = @floors.swap_remove(name) else return []
-  @rng.shuffle(edit model.suites)
-  model.suites.map(block => "remove {name} {block.suite else ""}") + ["remove-floor {name}"]
+  @rng.shuffle(edit model.occupants)
+  model.occupants.map(block => "remove {name} {block.name else ""}") + ["remove-floor {name}"]
 }
 
 // The queries that show the whole plan, and all that they have to print.
@@ -124,7 +127,7 @@ pub fn Session.survey(self) -> (List<Text>, Text) {
     lines.push("tiles {name}")
     printed.add(model.tile_lines())
     listed.add("{name} {model.size()}\n")
-    suites += model.suites.size
+    suites += model.all_of(:suite).size
     strips += model.strips().size
   }
 

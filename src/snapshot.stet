@@ -5,6 +5,7 @@
 // was changed. So such a claim is only about calls that haven't yet written a tile.
 import ./layout { cover, has_cell, is_beside, is_disjoint, is_stacked, overlap, share_a_row }
 import ./names { Name }
+import ./occupants { Occupant, Purpose }
 import ./rect { Rect }
 import ./stitching { Shape }
 import ./tiles { Side, Tile }
@@ -73,11 +74,12 @@ pub spec fn is_vacant(floor: Snapshot, rect: Rect) -> Bool {
     and every tile in floor.tiles { tile.occupant is none or not overlap(tile.rect, rect) }
 }
 
-// The floor has an occupant with this outline, and reading its name gave this one.
-pub spec fn is_occupant(floor: Snapshot, name: Name, outline: Rect) -> Bool {
+// The floor has an occupant with this purpose and outline, and reading its name gave this one.
+pub spec fn is_occupant(floor: Snapshot, purpose: Purpose, name: Name, outline: Rect) -> Bool {
   any names.load(_, saved) returned loaded {
-    loaded == name
-      and any tile in floor.tiles { tile.rect == outline and tile.occupant?.name == saved }
+    loaded == name and any tile in floor.tiles {
+      tile.rect == outline and tile.occupant == Occupant { purpose, name: saved }
+    }
   }
 }
 

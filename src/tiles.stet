@@ -11,9 +11,9 @@
 //               v
 //             below
 import ./layout { has_cell }
-import ./occupants { Occupant }
+import ./occupants { Occupant, Purpose }
 import ./rect { Coordinate, Rect }
-import ./records { Id, Store, damaged, link }
+import ./records { Fields, Id, Kind, Store, damaged, link }
 import ./snapshot { Snapshot, adjoins, are_neighbors, is_reading, is_sound, position }
 
 // A tile's links are saved in this order.
@@ -65,12 +65,34 @@ pub data Tile {
 
 pub fn Tile.is_vacant(self) -> Bool { @occupant is none }
 
+pub fn Tile.purpose(self) -> Purpose? { @occupant?.purpose }
+
+// A tile's fields are all in use, so its purpose is saved as the kind of its record.
+fn record_kind(purpose: Purpose?) -> Kind {
+  match purpose {
+    none | some(:suite) => :tile
+    some(:corridor) => :corridor
+    some(:core) => :core
+  }
+}
+
 pub fn read(edit store: Store, id: Id) -> Tile {
-  fields = store.read(id, :tile)
+  for purpose in Purpose.all {
+    if store.read_if(id, record_kind(purpose)) is some(fields) { return parse(id, purpose, fields) }
+  }
+
+  fail damaged(id, "isn't the tile record that a link expects")
+}
+
+// A suite's record is a vacant strip if it has no name.
+fn parse(id: Id, purpose: Purpose, fields: Fields) -> Tile {
+  occupant = Id.of(fields[4]).map(name => Occupant { purpose, name })
+  if occupant is none and purpose != :suite { fail damaged(id, "is a {purpose.name} with no name") }
+
   rect =
     rect_of(fields[0], fields[1], fields[2], fields[3]) else fail damaged(id, "isn't a rectangle")
   links = [Id.of(fields[5]), Id.of(fields[6]), Id.of(fields[7]), Id.of(fields[8])]
-  Tile { id, rect, occupant: Id.of(fields[4]).map(name => Occupant { name }), links }
+  Tile { id, rect, occupant, links }
 }
 
 fn rect_of(left: u32, bottom: u32, right: u32, top: u32) -> Rect? {
@@ -79,7 +101,7 @@ fn rect_of(left: u32, bottom: u32, right: u32, top: u32) -> Rect? {
 }
 
 pub fn Tile.write(self, edit store: Store) {
-  store.write(@id, :tile, [
+  store.write(@id, record_kind(@purpose()), [
     u32(@rect.left),
     u32(@rect.bottom),
     u32(@rect.right),
