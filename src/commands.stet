@@ -8,6 +8,7 @@ import ./plan
 import ./rect { Coordinate, Length, Rect }
 import ./records { Store }
 import ./refusal { Refusal }
+import ./summary { Areas }
 import ./tiles { Side, Tile }
 import ./vacancies { Vacancy }
 
@@ -49,6 +50,8 @@ pub type Command =
   | vacancies(floor: Name)
   // find the lowest, then leftmost, place for a new suite
   | fit(floor: Name, width: Length, height: Length)
+  // add up each floor's areas, and list its landlocked suites
+  | summary
   // read the whole plan, and report any damage
   | check
   // run the commands on standard input, one on each line, as one change
@@ -74,6 +77,7 @@ pub fn Command.access(self) -> Access {
       | :vacancy(..)
       | :vacancies(..)
       | :fit(..)
+      | :summary
       | :check => :query
   }
 }
@@ -140,6 +144,7 @@ pub fn Command.run(self, edit store: Store, edit out: Text) {
       place = fit.find_place(edit store, searched, width, height) else fail Refusal.no_place
       out.add("{place}\n")
     }
+    :summary => list_summaries(edit store, edit out)
     :check => {
       totals = audit.check(edit store)
       out.add("ok: floors {totals.floors}, suites {totals.suites}, strips {totals.strips}\n")
@@ -168,6 +173,18 @@ fn list_neighbors(edit store: Store, tile: Tile, edit out: Text) {
 fn list_vacancy(vacancy: Vacancy, edit out: Text) {
   out.add("area {vacancy.area()}\n")
   for strip in vacancy.strips { out.add("  vacant {strip}\n") }
+}
+
+fn list_summaries(edit store: Store, edit out: Text) {
+  var total = Areas {}
+  for (name, floor) in plan.all_floors(edit store) {
+    found = summary.of_floor(edit store, floor)
+    out.add("floor {name} {found.areas}\n")
+    for suite in found.landlocked { out.add("  landlocked {describe(edit store, suite)}\n") }
+    total.add(found.areas)
+  }
+
+  out.add("total {total}\n")
 }
 
 fn describe(edit store: Store, tile: Tile) -> Text {

@@ -1,7 +1,7 @@
 // These tests compare the engine with the model, on floors that are drawn at random.
 import random
 import system { FakeDisk }
-import ./model { Axis, Block, Model, Sort }
+import ./model { Axis, Block, Model, Sort, summary_lines }
 import ./page { Damaged }
 import ./records { Fields, Kind }
 import ./session { Session }
@@ -140,6 +140,11 @@ test "the vacancies are the model's" (seed: u64) {
   expect pair.ask("vacancies f") == distinct.join("")
 }
 
+test "the summary is the model's" (seed: u64) {
+  var pair = Pair.drawn(seed)
+  expect pair.ask("summary") == summary_lines([("f", pair.model)])
+}
+
 // For each count of cells, a length that just fills that many somewhere, and one that's a unit
 // more. On a plain axis, that's every length up to one more than the floor's.
 fn telling_lengths(axis: Axis, edit rng: random.Rng) -> List<Int> {
@@ -210,7 +215,7 @@ fn run_on_older_records(seed: u64) {
       damaged.write(u32(id), older[id].0, older[id].1)
     }
 
-    for line in [asked.next().line, "vacancies 1", "fit 2 1 1", "check"] {
+    for line in [asked.next().line, "vacancies 1", "fit 2 1 1", "summary", "check"] {
       run_line(edit damaged, line) catch e { expect e is Refusal(_) | Damaged(_) }
     }
 
@@ -227,4 +232,16 @@ test "no command panics on a plan in which some records are older than the rest"
 // Both depend on the order in which a Session draws its numbers.
 test "older records that break an edit's area, or a place's bounds, cause no panic" {
   run_on_older_records(each(1966088, 4294967327))
+}
+
+test "the summary reports a floor whose areas don't add up" {
+  records.create("plan")
+
+  var store = records.open("plan", :change)
+  for line in ["add-floor f 4 4", "add f a 0 0 4 4"] { run_line(edit store, line) }
+
+  var suite = tile_at(edit store, "f", 0, 0)
+  suite.rect = Rect { ..suite.rect, top: each(3, 5) }
+  suite.write(edit store)
+  expect run_line(edit store, "summary") fails Damaged { .. }
 }

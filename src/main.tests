@@ -194,6 +194,63 @@ test "corridors and cores are tiles and obstacles, and aren't counted as suites"
   })
 }
 
+const more_floors: List<Text> = [
+  "add-floor 14 50 40",
+  "add-corridor 14 hall 22 10 6 20",
+  "add-floor 2 30 30",
+  "add-core 2 stair 0 0 5 5",
+]
+
+const more_suites: List<Text> = [
+  "add 12 birch 0 30 40 15",
+  "add 12 cobalt 60 30 10 30",
+  "add 12 dune 0 45 10 15",
+  "redraw 12 east 50 25 20 5",
+]
+
+const largest_floors: List<Text> = [
+  "add-floor x 2147483647 2147483647",
+  "add-floor y 2147483647 2147483647",
+  "add-floor z 2147483647 2147483647",
+  "add-corridor z hall 0 0 2147483647 7",
+]
+
+test "the summary shows what no corridor leads to, and its totals are exact" with scenarios {
+  with_tower(() => {
+    expect run_batch(
+      more_floors + more_suites + ["add 12 elm 70 25 30 5", "add 2 fir 5 0 10 10", "summary"]
+    ).stdout == """
+      floor 12 leased 1950 common 650 vacant 3400 stranded 1650
+        landlocked suite dune 0 45 10 15
+      floor 14 leased 0 common 120 vacant 1880 stranded 0
+      floor 2 leased 100 common 25 vacant 775 stranded 775
+        landlocked suite fir 5 0 10 10
+      total leased 2050 common 795 vacant 6055 stranded 2425
+
+      """
+
+    expect run_batch(["remove 12 elm", "remove 2 fir"] + largest_floors) == CommandResult {}
+    expect ask("summary") == """
+      floor 12 leased 1800 common 650 vacant 3550 stranded 750
+        landlocked suite dune 0 45 10 15
+      floor 14 leased 0 common 120 vacant 1880 stranded 0
+      floor 2 leased 0 common 25 vacant 875 stranded 875
+      floor x leased 0 common 0 vacant 4611686014132420609 stranded 4611686014132420609
+      floor y leased 0 common 0 vacant 4611686014132420609 stranded 4611686014132420609
+      floor z leased 0 common 15032385529 vacant 4611685999100035080 stranded 0
+      total leased 1800 common 15032386324 vacant 13835058027364882603 stranded 9223372028264842843
+
+      """
+  })
+}
+
+test "a summary of no floors is just its total" with scenarios {
+  with_floor(() => {
+    tell("remove-floor f")
+    expect ask("summary") == "total leased 0 common 0 vacant 0 stranded 0\n"
+  })
+}
+
 test "meeting at a corner doesn't make neighbors, or join vacancies" with scenarios {
   with_floor(() => {
     tell("add f a 0 0 8 5")
@@ -434,7 +491,9 @@ test "damage to any page is reported, or makes no difference to the answer" (
   flipped: u8,
 ) with scenarios {
   with_busy_floor(() => {
-    queries = ["tiles f", "at f 0 0", "at f 19 9", "neighbors f s22", "vacancies f", "fit f 1 10"]
+    queries = [
+      "tiles f", "at f 0 0", "at f 19 9", "neighbors f s22", "vacancies f", "fit f 1 10", "summary",
+    ]
     answers = queries.map(query => ask(query))
 
     var saved = read_file_bytes("plan/pages") else panic("the plan exists")

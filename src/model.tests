@@ -176,9 +176,8 @@ pub fn Model.neighbor_lines(self, block: Block) -> Text {
 
 pub fn Model.vacancy_lines(self, from_x: Int, from_y: Int) -> Text {
   cells = @reachable(from_x, from_y)
-  area = cells.keys().sum(((x, y)) => @columns.length(x, 1) * @rows.length(y, 1))
   parts = @strips().filter(part => cells.has((part.x, part.y))).map(part => "  {@line(part)}")
-  "area {area}\n{parts.join("")}"
+  "area {@area(cells.keys())}\n{parts.join("")}"
 }
 
 // Tries the corner of every cell, from the bottom row up and from left to right. A place that began
@@ -196,4 +195,55 @@ pub fn Model.fit(self, width: Int, height: Int) -> Text? {
   }
 
   none
+}
+
+// Returns true if a corridor is one step across, up or down from one of these cells.
+fn Model.meets_corridor(self, cells: [(Int, Int)]) -> Bool {
+  corridors = @all_of(:corridor)
+  cells.any(
+    ((x, y)) => corridors.any(
+      hall => hall.holds(x - 1, y)
+        or hall.holds(x + 1, y)
+        or hall.holds(x, y - 1)
+        or hall.holds(x, y + 1)
+    )
+  )
+}
+
+fn Model.area(self, cells: [(Int, Int)]) -> i128 {
+  cells.sum(((x, y)) => i128(@columns.length(x, 1) * @rows.length(y, 1)))
+}
+
+// Returns the leased, common, vacant and stranded areas.
+fn Model.areas(self) -> [i128; 4] {
+  var vacant = Set<(Int, Int)>(), stranded = List<(Int, Int)>()
+  for strip in @strips() {
+    if vacant.has((strip.x, strip.y)) { continue }
+    cells = @reachable(strip.x, strip.y).keys()
+    vacant.extend(cells)
+    if not @meets_corridor(cells) { stranded.extend(cells) }
+  }
+
+  leased = @all_of(:suite).flat_map(block => block.cells())
+  common = (@all_of(:corridor) + @all_of(:core)).flat_map(block => block.cells())
+  [@area(leased), @area(common), @area(vacant.keys()), @area(stranded)]
+}
+
+fn area_words(areas: [i128; 4]) -> Text {
+  "leased {areas[0]} common {areas[1]} vacant {areas[2]} stranded {areas[3]}"
+}
+
+// The floors are in order of name.
+pub fn summary_lines(floors: [(Text, Model)]) -> Text {
+  var lines = "", total = [i128(0); 4]
+  for (name, floor) in floors {
+    areas = floor.areas()
+    for index in 0..4 { total[index] += areas[index] }
+    lines.add("floor {name} {area_words(areas)}\n")
+    for suite in floor.all_of(:suite).sorted_by(block => (block.y, block.x)) {
+      if not floor.meets_corridor(suite.cells()) { lines.add("  landlocked {floor.line(suite)}") }
+    }
+  }
+
+  "{lines}total {area_words(total)}\n"
 }

@@ -1,6 +1,6 @@
 // Makes up a leasing team's commands on several floors, and works out each answer from the model.
 import random
-import ./model { Axis, Block, Model, Sort }
+import ./model { Axis, Block, Model, Sort, summary_lines }
 
 pub type Answer = prints(Text) | refused(Text)
 pub data Turn { line: Text, answer: Answer }
@@ -132,5 +132,6 @@ pub fn Session.survey(self) -> (List<Text>, Text) {
   }
 
   totals = "ok: floors {@floors.size}, suites {suites}, strips {strips}\n"
-  (lines + ["floors", "check"], printed + listed + totals)
+  by_name = @floors.map((name, floor) => (name, floor)).sorted_by(((name, _)) => name[..])
+  (lines + ["floors", "check", "summary"], printed + listed + totals + summary_lines(by_name))
 }
