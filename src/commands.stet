@@ -3,7 +3,9 @@ import cli
 import ./audit
 import ./fit
 import ./names { Name }
+import ./offers
 import ./pager { Access }
+import ./places { Area, Request }
 import ./plan
 import ./rect { Coordinate, Length, Rect }
 import ./records { Store }
@@ -50,6 +52,8 @@ pub type Command =
   | vacancies(floor: Name)
   // find the lowest, then leftmost, place for a new suite
   | fit(floor: Name, width: Length, height: Length)
+  // find each floor's best place for an area, with a door on a corridor
+  | offer(area: Area, least: Length, door: Length)
   // add up each floor's areas, and list its landlocked suites
   | summary
   // read the whole plan, and report any damage
@@ -77,6 +81,7 @@ pub fn Command.access(self) -> Access {
       | :vacancy(..)
       | :vacancies(..)
       | :fit(..)
+      | :offer(..)
       | :summary
       | :check => :query
   }
@@ -144,6 +149,7 @@ pub fn Command.run(self, edit store: Store, edit out: Text) {
       place = fit.find_place(edit store, searched, width, height) else fail Refusal.no_place
       out.add("{place}\n")
     }
+    :offer(area, least, door) => list_offers(edit store, Request { area, least, door }, edit out)
     :summary => list_summaries(edit store, edit out)
     :check => {
       totals = audit.check(edit store)
@@ -173,6 +179,17 @@ fn list_neighbors(edit store: Store, tile: Tile, edit out: Text) {
 fn list_vacancy(vacancy: Vacancy, edit out: Text) {
   out.add("area {vacancy.area()}\n")
   for strip in vacancy.strips { out.add("  vacant {strip}\n") }
+}
+
+fn list_offers(edit store: Store, request: Request, edit out: Text) {
+  var is_offered = false
+  for (name, floor) in plan.all_floors(edit store) {
+    place = offers.best_place(edit store, floor, request) else continue
+    out.add("{name} {place} area {place.area()}\n")
+    is_offered = true
+  }
+
+  if not is_offered { fail Refusal.no_offer }
 }
 
 fn list_summaries(edit store: Store, edit out: Text) {

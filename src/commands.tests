@@ -2,6 +2,7 @@
 import random
 import system { FakeDisk }
 import ./model { Axis, Block, Model, Sort, summary_lines }
+import ./offer_model { Wish, could_be_housed, offer_lines }
 import ./page { Damaged }
 import ./records { Fields, Kind }
 import ./session { Session }
@@ -169,6 +170,39 @@ test "the place for each size is the model's" (seed: u64) {
   }
 }
 
+const no_offer = "no floor has a place for that"
+
+// A floor that's drawn to the end is nearly full, so this asks as it fills.
+fn Pair.for_each_wish(edit self, ask: fn(Model, Wish, Text)) {
+  for _ in 0..8 {
+    for _ in 0..@rng.below(12) { @edit_at_random() }
+    for _ in 0..3 {
+      wish = Wish.drawn(@model, edit @rng)
+      answer = @ask(wish.command())
+      ask(@model, wish, answer)
+    }
+  }
+}
+
+test "the offer for each wish is the model's" (seed: u64) {
+  set_time_limit(120s)
+
+  var pair = Pair(seed)
+  pair.for_each_wish((floor, wish, answer) => {
+    expect answer == (offer_lines([("f", floor)], wish) else no_offer)
+  })
+}
+
+// This doesn't use the rules on a place's back and length, which mustn't cost a tenant a floor.
+test "a floor is left out only if no vacant rectangle at all would do" (seed: u64) {
+  set_time_limit(120s)
+
+  var pair = Pair(seed)
+  pair.for_each_wish((floor, wish, answer) => {
+    expect (answer != no_offer) == could_be_housed(floor, wish)
+  })
+}
+
 fn run_line(edit store: Store, line: Str) {
   var out = ""
   cli.parse<Command>("test", line.words().list()).run(edit store, edit out)
@@ -215,7 +249,7 @@ fn run_on_older_records(seed: u64) {
       damaged.write(u32(id), older[id].0, older[id].1)
     }
 
-    for line in [asked.next().line, "vacancies 1", "fit 2 1 1", "summary", "check"] {
+    for line in [asked.next().line, "vacancies 1", "fit 2 1 1", "offer 2 1 1", "summary", "check"] {
       run_line(edit damaged, line) catch e { expect e is Refusal(_) | Damaged(_) }
     }
 

@@ -9,8 +9,7 @@ part proofs/fit
 import sorted { SortedMap }
 import ./floors { Floor }
 import ./rect { Length, Rect }
-import ./records { Store, damaged }
-import ./refusal { Refusal }
+import ./records { Store }
 import ./snapshot { Snapshot, is_next, is_reading, is_sound, is_vacant, position }
 import ./tiles { Tile }
 
@@ -273,12 +272,7 @@ pub fn find_place(edit store: Store, floor: Floor, width: Length, height: Length
   }
 
   place = try sweep(edit store, floor, width, height)
-
-  // This is the test that adding a suite there would have to pass. Only a damaged floor fails it.
-  _ = floor.strips_under(edit store, place) catch Refusal(_) {
-    fail damaged(floor.id, "is a floor whose tiles disagree")
-  }
-
+  floor.confirm_vacant(edit store, place)
   place
 }
 

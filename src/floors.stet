@@ -179,10 +179,18 @@ fn with_strips_beside(edit store: Store, taken: Tile) -> List<Tile> {
   group
 }
 
+// Gives a place that a search has found the test that adding a suite there would have to pass. Only
+// a damaged floor fails it.
+pub fn Floor.confirm_vacant(self, edit store: Store, place: Rect) {
+  _ = @strips_under(edit store, place) catch Refusal(_) {
+    fail damaged(@id, "is a floor whose tiles disagree")
+  }
+}
+
 // Lists the strips that a rectangle lies on, from the bottom up. Fails if it leaves the floor, or
 // else with the occupant that holds the lowest and then leftmost cell of an overlap. Strips are as
 // wide as possible, so where a row of the rectangle is vacant, one strip holds all of it.
-pub fn Floor.strips_under(self, edit store: Store, rect: Rect) -> List<Tile> {
+fn Floor.strips_under(self, edit store: Store, rect: Rect) -> List<Tile> {
   claim if succeeds {
     (every tile in result { tile.occupant is none }) and every x: Int, y: Int {
       if has_cell(rect, x, y) {

@@ -13,6 +13,7 @@ pub type Refusal =
   | overlaps(Purpose, Name, Rect)
   | occupied(Purpose, Name, Rect)
   | no_place
+  | no_offer
 
 pub fn Refusal.message(self) -> Text {
   match self {
@@ -25,5 +26,6 @@ pub fn Refusal.message(self) -> Text {
     :overlaps(purpose, name, rect) => "that would overlap {purpose.name} {name} {rect}"
     :occupied(purpose, name, rect) => "that spot is in {purpose.name} {name} {rect}"
     :no_place => "the floor has no place of that size"
+    :no_offer => "no floor has a place for that"
   }
 }
