@@ -244,10 +244,88 @@ test "the summary shows what no corridor leads to, and its totals are exact" wit
   })
 }
 
-test "a summary of no floors is just its total" with scenarios {
+test "with no floors, a summary is just its total, and there's no offer" with scenarios {
   with_floor(() => {
     tell("remove-floor f")
     expect ask("summary") == "total leased 0 common 0 vacant 0 stranded 0\n"
+    expect_refusal("offer 1 1 1", no_offer)
+  })
+}
+
+const no_offer = "no floor has a place for that"
+
+test "an offer lists the best place on each floor that has one" with scenarios {
+  with_tower(() => {
+    offers: List<Text> = ["offer 600 10 4", "offer 610 10 4", "offer 100 23 4", "offer 1700 10 60"]
+    expect run_batch(more_floors + offers).stdout == """
+      12 30 0 24 25 area 600
+      14 0 0 22 28 area 616
+      12 30 0 25 25 area 625
+      14 0 0 22 28 area 616
+      12 30 0 23 25 area 575
+      12 30 0 68 25 area 1700
+
+      """
+
+    expect_refusal("offer 1800 10 4", no_offer)
+    expect run_batch(more_suites + largest_floors + ["offer 4000000000000000000 1 1"])
+      == CommandResult { stdout: "z 0 7 1862645157 2147483640 area 4000000001782731480\n" }
+  })
+}
+
+test "cores and corners give no door, and a gap breaks one" with scenarios {
+  with_floor(() => {
+    tell("add-corridor f west 0 0 3 2")
+    tell("add-core f lift 3 0 1 2")
+    tell("add-corridor f east 4 0 3 2")
+    expect ask("offer 1 1 3") == "f 0 2 3 8 area 24\n"
+    expect_refusal("offer 1 1 4", no_offer)
+
+    tell("add f above 0 2 7 8")
+    tell("add f beside 7 0 13 2")
+    expect_refusal("offer 1 1 1", no_offer)
+  })
+}
+
+test "of two places at one spot with the same area, the narrower is offered" with scenarios {
+  with_floor(() => {
+    tell("add-floor g 4 4")
+    tell("add-corridor g north 0 3 3 1")
+    tell("add-corridor g east 3 0 1 3")
+    expect ask("offer 6 2 1") == "g 0 0 2 3 area 6\n"
+  })
+}
+
+test "an offer's numbers have to be in range" with scenarios {
+  with_floor(() => {
+    expect_refusal("offer 4611686014132420609 2147483647 2147483647", no_offer)
+    for numbers in [
+      "0 1 1",
+      "-1 1 1",
+      "4611686014132420610 1 1",
+      "18446744073709551617 1 1",
+      "1.5 1 1",
+      "1 0 1",
+      "1 2147483648 1",
+      "1 1 0",
+      "1 1 2147483648",
+      "1 1",
+      "1 1 1 1",
+    ] {
+      expect run_command("plan offer {numbers}").exit_code == 2
+      expect run_batch(["offer {numbers}"]).exit_code == 2
+    }
+  })
+}
+
+test "an offer with no place undoes its batch, and offers and summaries change no file"
+    with scenarios {
+  with_tower(() => {
+    before = plan_file("pages")
+    expect run_batch(["add-core 12 stair 0 50 5 5", "summary", "offer 1800 10 4"])
+      == CommandResult { exit_code: 1, stderr: "floorspace: line 3: {no_offer}\n" }
+    expect run_batch(["offer 600 10 4", "summary"]).exit_code == 0
+    expect plan_file("pages") == before
   })
 }
 
@@ -571,7 +649,7 @@ test "whatever fails, a new plan is whole or isn't there" with scenarios {
 
 test "an edit and another command at once act as if one ran after the other" with scenarios {
   one = each(Edit.add, Edit.remove).arguments
-  other = each(Edit.rival.arguments, Edit.remove.arguments, "plan tiles f")
+  other = each(Edit.rival.arguments, Edit.remove.arguments, "plan tiles f", "plan summary")
   (first, second) = each((one, other), (other, one))
   with_busy_floor(() => check_concurrent(first, second, reads: whole_state))
 }
