@@ -38,9 +38,20 @@ fn Ceiling.first_ending_after(self, x: Int) -> Span? {
   @by_right.iter().greater_than(x).first()?.value
 }
 
-// Lists each span's bay, from left to right.
-pub fn Ceiling.bays(self) -> List<Bay> {
-  spans = @by_right.values()
+// Lists the spans that have any of these columns, from left to right.
+fn Ceiling.spans_over(self, left: Int, right: Int) -> List<Span> {
+  var spans = List<Span>()
+  for entry in @by_right.iter().greater_than(left) {
+    if entry.value.left >= right { break }
+    spans.push(entry.value)
+  }
+
+  spans
+}
+
+// Lists the bays of the spans that have any of these columns. No bay goes beyond those spans.
+pub fn Ceiling.bays(self, left: Int, right: Int) -> List<Bay> {
+  spans = @spans_over(left, right)
   (firsts, lasts) = (first_in_bay(spans), last_in_bay(spans))
   List.filled_by(spans.size, at => Bay {
     left: spans[firsts[at]].left,

@@ -11,7 +11,7 @@ test "the bays are those that each column's height gives" (seed: u64) {
     ceiling.hang(Rect { left, bottom, right, top })
     heights[left..right].fill(bottom)
 
-    bays = ceiling.bays()
+    bays = ceiling.bays(0, heights.size)
     expect bays.flat_map(bay => List.filled(bay.span.right - bay.span.left, Int(bay.span.height)))
       == heights
     for bay in bays {
@@ -21,4 +21,13 @@ test "the bays are those that each column's height gives" (seed: u64) {
       expect bay.right == (lower_after.map(at => bay.span.right + at) else heights.size)
     }
   }
+}
+
+test "only the spans over the given columns are looked at" {
+  var ceiling = Ceiling.flat(Rect { left: 0, bottom: 0, right: 9, top: 9 })
+  ceiling.hang(Rect { left: 3, bottom: 5, right: 6, top: 7 })
+
+  middle = Span { left: 3, right: 6, height: 5 }
+  expect ceiling.bays(3, 6) == [Bay { left: 3, right: 6, span: middle }]
+  expect ceiling.bays(2, 7)[1] == Bay { left: 0, right: 9, span: middle }
 }

@@ -1,8 +1,9 @@
 // Finds a floor's best place for a tenant's request.
 //
 // The floor is turned each of four ways, so that the front always faces down, and is then swept
-// from the top. Only a line that has room for a door is searched, against the ceiling above it.
-// That takes O(n log n) for n occupants, and O(n) more for each such line, whatever the units.
+// from the top. Only a line that has room for a door is searched, against the part of the ceiling
+// that a place there could reach. That takes O(n log n) for n occupants, and at worst O(n) more for
+// each such line, whatever the units.
 import ./ceilings { Ceiling }
 import ./floors { Floor }
 import ./places { Request }
@@ -46,10 +47,10 @@ fn sweep(bounds: Rect, take obstacles: List<Obstacle>, front: Side, request: Req
 fn best_on(row: [Obstacle], ceiling: Ceiling, front: Side, request: Request) -> Rect? {
   corridors = row.filter(obstacle => obstacle.is_corridor).map(obstacle => obstacle.rect)
   along = places.frontages(corridors, request.door)
-  if along.is_empty() { return none }
+  (first, last) = (try along.first(), try along.last())
 
   var best: Rect? = none
-  for bay in ceiling.bays() {
+  for bay in ceiling.bays(first.left - request.reach(), last.right + request.reach()) {
     place = places.leftmost_in(bay, row[0].rect.top, along, request) else continue
     best = better(best, turn_back(place, front))
   }

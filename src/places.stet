@@ -15,6 +15,9 @@ fn Request.front_length(self, depth: Length) -> Int {
   max(max(@least, @door), @area.ceil_div(depth))
 }
 
+// How far a place can reach beyond its door. The shallowest place has the longest front.
+pub fn Request.reach(self) -> Int { @front_length(@least) - @door }
+
 // An unbroken stretch of the line that lies along corridors.
 pub data Frontage { left: Coordinate, right: Coordinate }
 
