@@ -51,6 +51,13 @@ test "$("$PROGRAM" plan fit tall 81 200000)" = "9 0 81 200000"
 "$PROGRAM" plan add tall hall 40 0 5 200000
 "$PROGRAM" plan redraw tall hall 9 0 81 200000
 "$PROGRAM" plan remove tall hall
+
+# A real corridor there has 100,000 suites to its sides, and the nearest are 31 units to its left.
+"$PROGRAM" plan add-corridor tall hall 40 0 5 200000
+test "$("$PROGRAM" plan offer 31 31 31)" = "tall 9 0 31 31 area 961"
+test "$("$PROGRAM" plan offer 9000000 1 1)" = "tall 45 0 45 200000 area 9000000"
+test "$("$PROGRAM" plan summary | grep -c '^  landlocked')" = 199856
+"$PROGRAM" plan remove tall hall
 "$PROGRAM" plan tiles tall | cmp - before
 
 "$PROGRAM" plan check
