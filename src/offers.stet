@@ -30,6 +30,33 @@ pub fn best_place(edit store: Store, floor: Floor, request: Request) -> Rect? {
     }
   }
 
+  // A tenant is never offered what won't do, and never turned away from a floor where something
+  // would, whatever the rules on a place's back and length.
+  claim every seen: Snapshot {
+    if succeeds and is_reading(seen) and seen.bounds == floor.bounds {
+      match result {
+        some(place) => any front: Side, start: Int { would_do(seen, place, front, start, request) }
+        none => every rect: Rect, front: Side, start: Int {
+          not would_do(seen, rect, front, start, request)
+        }
+      }
+    }
+  }
+
+  prove every seen: Snapshot, rect: Rect, front: Side, start: Int {
+    if would_do(seen, rect, front, start, request) {
+      any place: Rect { is_place(seen, place, front, request) }
+    }
+  } by {
+    leads_to_a_place(seen, rect, front, start, request)
+  }
+
+  prove every seen: Snapshot, rect: Rect, front: Side, start: Int {
+    if is_place(seen, rect, front, request) and is_door(seen, rect, front, start, request.door) {
+      would_do(seen, rect, front, start, request)
+    }
+  }
+
   occupied = floor.all_tiles(edit store).filter(tile => not tile.is_vacant())
   prove every seen: Snapshot {
     if is_reading(seen) { are_occupants(seen, occupied) }
@@ -298,6 +325,15 @@ spec fn is_place(floor: Snapshot, rect: Rect, front: Side, request: Request) -> 
     and (any start: Int { is_door(floor, rect, front, start, request.door) })
     and is_backed(floor, rect, front)
     and request.is_met_by(to - from, depth(rect, front))
+}
+
+// All that the tenant cares about: it's vacant, large enough and not too thin, and has a door.
+spec fn would_do(floor: Snapshot, rect: Rect, front: Side, start: Int, request: Request) -> Bool {
+  (width, height) = (rect.right - rect.left, rect.top - rect.bottom)
+  is_vacant(floor, rect)
+    and width * height >= request.area
+    and min(width, height) >= request.least
+    and is_door(floor, rect, front, start, request.door)
 }
 
 // Where the front begins and ends.

@@ -267,3 +267,34 @@ proof fn frontages_give_doors(
     }
   }
 }
+
+// Push the back as far as it goes, and trim whichever end of the front the door doesn't need, until
+// neither can be done.
+proof fn leads_to_a_place(floor: Snapshot, rect: Rect, front: Side, start: Int, request: Request) {
+  require would_do(floor, rect, front, start, request)
+  claim any place: Rect { is_place(floor, place, front, request) }
+  decreases (extent(rect, front).1 - extent(rect, front).0, max_coordinate - depth(rect, front))
+
+  (from, to) = extent(rect, front)
+  if not is_backed(floor, rect, front) {
+    deeper = match front {
+      :left => Rect { ..rect, right: rect.right + 1 }
+      :right => Rect { ..rect, left: rect.left - 1 }
+      :below => Rect { ..rect, top: rect.top + 1 }
+      :above => Rect { ..rect, bottom: rect.bottom - 1 }
+    }
+
+    leads_to_a_place(floor, deeper, front, start, request)
+  } else if not request.is_met_by(to - from, depth(rect, front)) {
+    (first, last) = if from < start { (from + 1, to) } else { (from, to - 1) }
+    shorter = if front is :left | :right {
+      Rect { ..rect, bottom: first, top: last }
+    } else {
+      Rect { ..rect, left: first, right: last }
+    }
+
+    leads_to_a_place(floor, shorter, front, start, request)
+  } else {
+    prove is_place(floor, rect, front, request)
+  }
+}
