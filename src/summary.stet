@@ -2,6 +2,7 @@
 import ./floors { Floor }
 import ./rect { Rect }
 import ./records { Store, damaged }
+import ./snapshot { Snapshot, adjoins, is_reading }
 import ./tiles { Side, Tile }
 import ./vacancies
 
@@ -25,6 +26,22 @@ pub fn Areas.add(edit self, other: Areas) {
 pub data Summary { areas: Areas, landlocked: List<Tile> }
 
 pub fn of_floor(edit store: Store, floor: Floor) -> Summary {
+  claim if succeeds {
+    Rect { left, bottom, right, top } = floor.bounds
+    result.areas.leased + result.areas.common + result.areas.vacant
+      == (right - left) * (top - bottom)
+  }
+
+  // A suite is listed just if it shares no wall with a corridor, and nothing else is.
+  claim every seen: Snapshot, tile: Tile {
+    if succeeds and is_reading(seen) {
+      result.landlocked.has(tile)
+        == (seen.tiles.has(tile)
+          and tile.occupant?.purpose == :suite
+          and not meets_corridor(seen.tiles, tile))
+    }
+  }
+
   all = floor.all_tiles(edit store)
   var areas = add_up(all)
   if areas.leased + areas.common + areas.vacant != floor.bounds.area() {
@@ -55,13 +72,58 @@ fn add_up(all: [Tile]) -> Areas {
 
 // Returns the outlines of the tiles that share some wall with a corridor.
 fn along_corridors(edit store: Store, all: [Tile]) -> Set<Rect> {
-  var served = Set<Rect>()
-  for tile in all {
-    if tile.purpose() != :corridor { continue }
-    for side in Side.all {
-      for neighbor in tile.neighbors(edit store, side) { served.add(neighbor.rect) }
+  claim every seen: Snapshot {
+    if succeeds and is_reading(seen) and every tile in all { seen.tiles.has(tile) } {
+      every other in seen.tiles { result.has(other.rect) == meets_corridor(all, other) }
     }
   }
 
+  var served = Set<Rect>()
+  for at, tile in all {
+    invariant every seen: Snapshot {
+      if is_reading(seen) and every listed in all { seen.tiles.has(listed) } {
+        every other in seen.tiles { served.has(other.rect) == meets_corridor(all[..at], other) }
+      }
+    }
+
+    if tile.purpose() == :corridor { served.extend(around(edit store, tile)) }
+  }
+
   served
+}
+
+fn around(edit store: Store, tile: Tile) -> List<Rect> {
+  claim every seen: Snapshot {
+    if succeeds and is_reading(seen) and seen.tiles.has(tile) {
+      every other in seen.tiles {
+        result.has(other.rect) == shares_a_wall(tile.rect, other.rect)
+      }
+    }
+  }
+
+  var found = List<Rect>()
+  for at, side in Side.all {
+    invariant every seen: Snapshot {
+      if is_reading(seen) and seen.tiles.has(tile) {
+        every other in seen.tiles {
+          found.has(other.rect)
+            == any done: Side { Int(done) < at and adjoins(tile.rect, done, other.rect) }
+        }
+      }
+    }
+
+    found.append(tile.neighbors(edit store, side).map(neighbor => neighbor.rect))
+  }
+
+  found
+}
+
+spec fn shares_a_wall(a: Rect, b: Rect) -> Bool {
+  any side: Side { adjoins(a, side, b) }
+}
+
+spec fn meets_corridor(among: [Tile], tile: Tile) -> Bool {
+  any other in among {
+    other.occupant?.purpose == :corridor and shares_a_wall(other.rect, tile.rect)
+  }
 }
