@@ -59,7 +59,6 @@ pub fn Ceiling.flat(bounds: Rect) -> Ceiling {
   }
 
   var ceiling = Ceiling { by_right: SortedMap.new() }
-  proof ceiling.spans_give_heights()
   ceiling.put(Span { left: bounds.left, right: bounds.right, height: bounds.top })
   ceiling
 }
@@ -219,10 +218,9 @@ fn first_in_bay(spans: [Span]) -> List<Int> {
 
   var firsts = List.filled(spans.size, 0)
   for at, span in spans {
-    invariant firsts.size == spans.size and every i in 0..at { begins_bay(spans, i, firsts[i]) }
-
     var first = at
     while first > 0 and spans[first - 1].height >= span.height {
+      // What's jumped over is no lower than that neighbor, and so no lower than this span.
       invariant stays_as_high(spans, at, first, at)
 
       first = firsts[first - 1]
@@ -239,9 +237,6 @@ fn last_in_bay(spans: [Span]) -> List<Int> {
 
   var lasts = List.filled(spans.size, 0)
   for at, span in reverse spans {
-    invariant lasts.size == spans.size
-      and every i in at..spans.size { ends_bay(spans, i, lasts[i]) }
-
     var last = at
     while last + 1 < spans.size and spans[last + 1].height >= span.height {
       invariant stays_as_high(spans, at, at, last)

@@ -51,12 +51,6 @@ pub fn best_place(edit store: Store, floor: Floor, request: Request) -> Rect? {
     leads_to_a_place(seen, rect, front, start, request)
   }
 
-  prove every seen: Snapshot, rect: Rect, front: Side, start: Int {
-    if is_place(seen, rect, front, request) and is_door(seen, rect, front, start, request.door) {
-      would_do(seen, rect, front, start, request)
-    }
-  }
-
   occupied = floor.all_tiles(edit store).filter(tile => not tile.is_vacant())
   prove every seen: Snapshot {
     if is_reading(seen) { are_occupants(seen, occupied) }
@@ -108,12 +102,6 @@ fn best_facing(front: Side, bounds: Rect, occupied: [Tile], request: Request) ->
   }
 
   var obstacles = occupied.map(tile => obstacle_for(tile, front))
-  prove every seen: Snapshot {
-    if seen.bounds == bounds and are_occupants(seen, occupied) {
-      are_turned(seen, front, obstacles) and is_laid_out(turn(bounds, front), obstacles)
-    }
-  }
-
   obstacles.sort_by(obstacle => (-obstacle.rect.top, obstacle.rect.left))
   prove every seen: Snapshot {
     if seen.bounds == bounds and are_occupants(seen, occupied) {
@@ -157,10 +145,7 @@ fn sweep(bounds: Rect, obstacles: [Obstacle], front: Side, request: Request) -> 
       obstacles[start - 1].rect.top > obstacles[start].rect.top
     }
 
-    invariant if is_ready and best is some(place) {
-      faces_down(bounds, obstacles, turn(place, front), request)
-    }
-
+    // A place that could still beat `best` stands on a row that's yet to come.
     invariant every other: Rect {
       if is_ready and faces_down(bounds, obstacles, turn(other, front), request) {
         is_no_worse(best, other)
@@ -318,7 +303,7 @@ fn transpose(rect: Rect) -> Rect {
   Rect { left: rect.bottom, bottom: rect.left, right: rect.top, top: rect.right }
 }
 
-// The rules for a place, for the claims. They share no code with the search, and turn nothing.
+// The rules for a place, for the claims. They don't use the search's code, and turn nothing.
 spec fn is_place(floor: Snapshot, rect: Rect, front: Side, request: Request) -> Bool {
   (from, to) = extent(rect, front)
   is_vacant(floor, rect)

@@ -97,14 +97,6 @@ pub fn frontages(corridors: [Rect], door: Length) -> List<Frontage> {
     if are_side_by_side(corridors) { not is_along(corridors, frontage.right) }
   }
 
-  prove every start: Int {
-    if are_side_by_side(corridors) and every x in start..start + door { is_along(corridors, x) } {
-      any frontage in joined { frontage.left <= start and start + door <= frontage.right }
-    }
-  } by {
-    prove is_along(corridors, start)
-  }
-
   joined.filter(frontage => frontage.right - frontage.left >= door)
 }
 

@@ -49,14 +49,6 @@ proof fn Ceiling.spans_give_heights(self) {
   prove if @by_right.is_valid() {
     every entry in @by_right.entries() { @by_right.get(entry.key) == entry.value }
   }
-
-  prove every x: Int {
-    if @is_consistent() and @span_at(x) is some(span) { @has(span) and span.holds(x) }
-  }
-
-  prove every span: Span, x: Int {
-    if @is_consistent() and @has(span) and span.holds(x) { @span_at(x) == span }
-  }
 }
 
 proof fn Ceiling.bay_is_right(
@@ -76,15 +68,9 @@ proof fn Ceiling.bay_is_right(
     right,
   )
 
-  @spans_give_heights()
-  prove @has(spans[first]) and @has(spans[at]) and @has(spans[last])
   prove @height(spans[first].left) >= 0 and @height(spans[last].right - 1) >= 0
-  prove every x in spans[first].left..spans[last].right { @height(x) >= spans[at].height } by {
-    prove @height(x) >= 0
-    @is_in_list(spans, left, right, x)
-  }
+  prove every x in spans[first].left..spans[last].right { @height(x) >= spans[at].height }
 
-  @is_in_list(spans, left, right, spans[first].left - 1)
   @is_in_list(spans, left, right, spans[last].right)
 }
 

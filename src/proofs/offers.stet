@@ -93,14 +93,6 @@ proof fn stands_on_an_obstacle(obstacles: [Obstacle], rect: Rect, door: Int) {
   claim if has_door_below(obstacles, rect, door) {
     any obstacle in obstacles { obstacle.rect.top == rect.bottom }
   }
-
-  prove every start: Int {
-    if has_door_at(obstacles, rect, start, door) {
-      any obstacle in obstacles {
-        obstacle.rect.top == rect.bottom and has_column(obstacle.rect, start)
-      }
-    }
-  }
 }
 
 proof fn ceiling_decides(
@@ -119,12 +111,6 @@ proof fn ceiling_decides(
     == (rect.bottom == line and faces_down(bounds, obstacles, rect, request))
 
   spec row = obstacles[start..end]
-  spec hung = obstacles[..start]
-  prove every obstacle in obstacles {
-    (obstacle.rect.top != line or row.has(obstacle))
-      and (obstacle.rect.top <= line or hung.has(obstacle))
-  }
-
   stands_on_an_obstacle(row, rect, request.door)
   prove every from: Int {
     if rect.bottom == line {
@@ -134,19 +120,14 @@ proof fn ceiling_decides(
 
   if stands_on(row, ceiling, rect, request) {
     prove ceiling.height(rect.left) >= rect.top and ceiling.height(rect.right - 1) >= rect.top
-    prove is_inside(rect, bounds)
     prove every obstacle in obstacles { not overlap(obstacle.rect, rect) } by {
       prove not overlap(obstacle.rect, rect)
         or ceiling.height(max(obstacle.rect.left, rect.left)) >= rect.top
     }
-
-    prove faces_down(bounds, obstacles, rect, request)
   } else if rect.bottom == line and faces_down(bounds, obstacles, rect, request) {
     prove every x in rect.left..rect.right { ceiling.height(x) >= rect.top }
     if obstacles.first_where(obstacle => adjoins(rect, :above, obstacle.rect)) is some(back) {
       prove ceiling.height(max(back.rect.left, rect.left)) == rect.top
-    } else {
-      prove ceiling.height(rect.left) == rect.top
     }
   }
 }
@@ -163,16 +144,6 @@ spec fn are_turned(floor: Snapshot, front: Side, obstacles: [Obstacle]) -> Bool 
     }
 }
 
-proof fn turning_keeps_walls(a: Rect, b: Rect, front: Side) {
-  claim overlap(turn(a, front), turn(b, front)) == overlap(a, b)
-  claim is_inside(turn(a, front), turn(b, front)) == is_inside(a, b)
-  claim adjoins(turn(a, front), :above, turn(b, front)) == adjoins(a, front.opposite(), b)
-  claim every at: Int {
-    (turn(b, front).top == turn(a, front).bottom and has_column(turn(b, front), at))
-      == lies_along(a, front, at, b)
-  }
-}
-
 proof fn turning_keeps_places(
   floor: Snapshot,
   front: Side,
@@ -185,32 +156,10 @@ proof fn turning_keeps_places(
     == faces_down(turn(floor.bounds, front), obstacles, turn(rect, front), request)
 
   spec turned = turn(rect, front)
-  turning_keeps_walls(rect, floor.bounds, front)
-  prove every tile in floor.tiles {
-    overlap(turn(tile.rect, front), turned) == overlap(tile.rect, rect)
-      and adjoins(turned, :above, turn(tile.rect, front))
-        == adjoins(rect, front.opposite(), tile.rect)
-      and every at: Int {
-        (turn(tile.rect, front).top == turned.bottom and has_column(turn(tile.rect, front), at))
-          == lies_along(rect, front, at, tile.rect)
-      }
-  } by {
-    turning_keeps_walls(rect, tile.rect, front)
-  }
-
-  prove extent(rect, front) == (turned.left, turned.right)
-    and depth(rect, front) == turned.top - turned.bottom
-  prove is_vacant(floor, rect)
-    == (is_inside(turned, turn(floor.bounds, front))
-      and every obstacle in obstacles { not overlap(obstacle.rect, turned) })
   prove every start: Int {
     is_door(floor, rect, front, start, request.door)
       == has_door_at(obstacles, turned, start, request.door)
   }
-
-  prove is_backed(floor, rect, front)
-    == (turned.top == turn(floor.bounds, front).top
-      or any obstacle in obstacles { adjoins(turned, :above, obstacle.rect) })
 }
 
 // `occupied` has just the floor's occupants, which are on the floor and don't overlap.
@@ -248,7 +197,6 @@ proof fn frontages_give_doors(
   claim has_door_below(row, rect, door)
     == (rect.bottom == row[0].rect.top and places.has_door(rect, along, door))
 
-  stands_on_an_obstacle(row, rect, door)
   prove every x: Int {
     places.is_along(corridors, x)
       == any obstacle in row { obstacle.is_corridor and has_column(obstacle.rect, x) }
@@ -294,7 +242,5 @@ proof fn leads_to_a_place(floor: Snapshot, rect: Rect, front: Side, start: Int, 
     }
 
     leads_to_a_place(floor, shorter, front, start, request)
-  } else {
-    prove is_place(floor, rect, front, request)
   }
 }
