@@ -22,10 +22,13 @@ None.
    a single page that a disk takes back to an older version needn't be noticed.
 8. A stray journal is reported, and is never read as part of the plan or written into it. README.md
    lists the cases in which the files can't tell.
-9. A batch that's cut in the middle of a line changes nothing.
+9. A batch that's cut in the middle of a line changes nothing, even with `--keep-going`.
 10. Each floor's leased, common and vacant areas add up to its own, and every area is exact.
 11. Plans and journals from earlier builds still open, and their suites stay suites. An earlier build
     never misreads a plan that this one has changed.
+12. Without `--keep-going`, a batch is all or nothing.
+13. With it, each skipped line is reported once, with its number, and no line that took effect is
+    reported. A skipped line changes no floor and prints no answer.
 
 ## Other rules
 - Vacancies that meet only at a corner aren't contiguous, and neighbors have to share some wall.
@@ -42,8 +45,14 @@ None.
 - `create` refuses a folder that already has a plan or a journal.
 - A batch skips blank lines and lines that begin with `#`, has no quoting, and can't hold `create`
   or `batch`. It has to be UTF-8. Its queries see its earlier edits. If any line is refused, even a
-  `fit` or an `offer` with no place, the batch prints nothing and saves nothing, and the message gives
-  the line's number.
+  `fit` or an `offer` with no place, a batch without `--keep-going` prints nothing and saves nothing,
+  and the message gives the line's number.
+- To `--keep-going`, a line that isn't UTF-8 is a wrong line, even if it begins with `#`, since a
+  plain batch stops there too.
+- Skipped lines are listed once the edits are saved and the plan is unlocked, and ahead of the
+  answers. So a run that's killed may have saved its edits and not listed them all. One that exits
+  with 3 first lists those that it had skipped by then.
+- If none of its edits goes through, `batch --keep-going` saves nothing, and so isn't a change.
 - One byte-order mark at the very start of a batch is ignored, so a batch of only a mark is empty.
 - A batch's last line needs its newline even if it's a query, a comment or only spaces. A missing
   one is reported ahead of any other problem, with that line's number.
