@@ -87,8 +87,9 @@ pub fn Command.access(self) -> Access {
   }
 }
 
-// Carries out a command on an open plan, and adds its answer to `out`. If it fails, the store may
-// hold half of its work, and mustn't be committed.
+// Carries out a command on an open plan, and adds its answer to `out`. One that's refused leaves
+// the floors and `out` as they were. After any other failure, the store may hold half of its work,
+// and mustn't be committed.
 pub fn Command.run(self, edit store: Store, edit out: Text) {
   // A query's store is never committed, so an edit that was taken for one would be lost.
   claim if @access() is :query { Store.write never called and Store.set_root never called }
@@ -111,8 +112,14 @@ pub fn Command.run(self, edit store: Store, edit out: Text) {
     }
     :redraw(floor, name, x, y, width, height) => {
       var edited = plan.floor_named(edit store, floor)
-      purpose = edited.remove_occupant(edit store, name)
-      edited.add_occupant(edit store, purpose, name, outline(x, y, width, height))
+      (purpose, former) = edited.remove_occupant(edit store, name)
+      {
+        rect = outline(x, y, width, height)
+        edited.add_occupant(edit store, purpose, name, rect)
+      } catch Refusal(refusal) {
+        edited.put_back(edit store, purpose, name, former)
+        fail refusal
+      }
     }
     :remove(floor, name) => {
       var edited = plan.floor_named(edit store, floor)

@@ -100,6 +100,19 @@ test "after each edit, the tiles are the model's and every link is right" (seed:
   }
 }
 
+test "a redraw that's refused leaves the tiles as they were, and every link right" (seed: u64) {
+  var pair = Pair.drawn(seed)
+  for occupant in copy pair.model.occupants {
+    (x, y) = (pair.rng.below(pair.model.width()), pair.rng.below(pair.model.height()))
+    block = Block { ..occupant, x, y, width: pair.random_length(), height: pair.random_length() }
+    expect pair.ask("redraw f {block.name else ""} {pair.model.place(block)}")
+      == (pair.model.redraw(block) else "")
+    expect pair.ask("tiles f") == pair.model.tile_lines()
+    pair.expect_right_links()
+    expect pair.ask("check").starts_with("ok: ")
+  }
+}
+
 test "removing every occupant leaves one strip, and removing the floor frees every record" (
   seed: u64,
 ) {

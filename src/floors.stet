@@ -128,8 +128,8 @@ pub fn Floor.add_occupant(edit self, edit store: Store, purpose: Purpose, name: 
   @write(edit store)
 }
 
-// Returns the purpose that it had.
-pub fn Floor.remove_occupant(edit self, edit store: Store, name: Name) -> Purpose {
+// Returns the purpose and the outline that it had.
+pub fn Floor.remove_occupant(edit self, edit store: Store, name: Name) -> (Purpose, Rect) {
   // The floor keeps its rules, loses no other occupant, and gains none.
   claim before stitching.replace_tiles(_, leaving, shapes) {
     (every shape in shapes { shape.occupant is none })
@@ -146,7 +146,15 @@ pub fn Floor.remove_occupant(edit self, edit store: Store, name: Name) -> Purpos
   freed = with_strips_beside(edit store, taken)
   @start = retile(edit store, freed, strips.heal(freed.map(tile => tile.rect)))
   @write(edit store)
-  purpose_of(taken)
+  (purpose_of(taken), taken.rect)
+}
+
+// Undoes `remove_occupant`, since the same occupants give the same strips. Only a damaged floor
+// could refuse that.
+pub fn Floor.put_back(edit self, edit store: Store, purpose: Purpose, name: Name, former: Rect) {
+  @add_occupant(edit store, purpose, name, former) catch Refusal(_) {
+    fail damaged(@id, "is a floor whose tiles disagree")
+  }
 }
 
 // For a tile that the floor's directory leads to.
