@@ -1,19 +1,49 @@
-// A batch is a list of commands, one on each line, that are carried out together or not at all.
+// A batch is a list of commands, one on each line, that are carried out together or not at all. One
+// that keeps going leaves out the lines that are wrong or refused.
 import cli
 import ./commands { Command }
 import ./names { Name }
+import ./pager { Access }
 import ./rect { Coordinate, Length }
+import ./records { Store }
+import ./refusal { Refusal }
+
+// What a line asks for, or what's wrong with it.
+pub type Reading = command(Command) | wrong(Text)
 
 // `line` is none for the one command on the command line.
-pub data Step { command: Command, line: Int? = none }
+pub data Step { reading: Reading, line: Int? = none }
 
-pub data BadLine { line: Int, problem: Text }
+// A step that's wrong or refused.
+pub data BadLine { line: Int?, problem: Text }
+
+pub fn BadLine.message(self) -> Text {
+  if @line is some(line) { "line {line}: {@problem}" } else { @problem }
+}
+
+pub fn Step.access(self) -> Access {
+  if @reading is :command(command) { command.access() } else { :query }
+}
+
+// Returns none if the step went through.
+pub fn Step.attempt(self, edit store: Store, edit out: Text) -> BadLine? {
+  match @reading {
+    :wrong(problem) => BadLine { line: @line, problem }
+    :command(command) => {
+      command.run(edit store, edit out) catch Refusal(refusal) {
+        return BadLine { line: @line, problem: refusal.message() }
+      }
+
+      none
+    }
+  }
+}
 
 // Spreadsheets put this at the start of a file.
 const byte_order_mark = "\u{feff}"
 
-// Blank lines, and those that begin with #, are skipped.
-pub fn parse(input: [u8]) -> List<Step> {
+// Fails at the first wrong line, unless it's to keep going. A batch that's been cut always fails.
+pub fn parse(input: [u8], keep_going: Bool = false) -> List<Step> {
   // No command comes from a line whose end didn't arrive.
   claim if succeeds and not result.is_empty() { input.last() == '\n' }
 
@@ -27,19 +57,24 @@ pub fn parse(input: [u8]) -> List<Step> {
   var steps = List<Step>()
   for index, bytes in lines {
     line = index + 1
-    text = bytes.utf8() else fail BadLine { line, problem: "it isn't UTF-8" }
-    if text.is_blank() or text.trim_start().starts_with("#") { continue }
-
-    words = text.words().list()
-    command = parse_plain(words) else (cli.parse<Command>("floorspace", words) catch e {
-      fail BadLine { line, problem: "{e}" }
-    })
-
-    if command is :create | :batch { fail BadLine { line, problem: "that can't be in a batch" } }
-    steps.push(Step { command, line })
+    reading = read_line(bytes) else continue
+    if not keep_going and reading is :wrong(problem) { fail BadLine { line, problem } }
+    steps.push(Step { reading, line })
   }
 
   steps
+}
+
+// Returns none for a line that's blank or begins with #.
+fn read_line(bytes: [u8]) -> Reading? {
+  text = bytes.utf8() else return :wrong("it isn't UTF-8")
+  if text.is_blank() or text.trim_start().starts_with("#") { return none }
+
+  words = text.words().list()
+  command = parse_plain(words)
+    else (cli.parse<Command>("floorspace", words) catch e { return :wrong("{e}") })
+
+  if command is :create | :batch { :wrong("that can't be in a batch") } else { :command(command) }
 }
 
 // `cli.parse` sets up every command for each line, which takes about as long as a small edit does.
@@ -67,7 +102,7 @@ fn parse_plain(words: [Str]) -> Command? {
 fn coordinate(digits: Str) -> Coordinate? { Coordinate.of(try digits.parse_digits(10)) }
 
 expect parse("# all of them\r\n\r\n  floors\r\ncheck\n")
-  == [Step { command: :floors, line: 3 }, Step { command: :check, line: 4 }]
+  == [Step { reading: :command(:floors), line: 3 }, Step { reading: :command(:check), line: 4 }]
 
 expect parse("floors\nbatch\n") fails BadLine { line: 2, problem: "that can't be in a batch" }
 expect parse("tiles\n") fails BadLine { line: 1, .. }

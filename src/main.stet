@@ -12,7 +12,6 @@ import ./journal
 import ./page { Damaged }
 import ./pager { NoPlan, StrayJournal }
 import ./records { OtherVersion, OutOfRecords }
-import ./refusal { Refusal }
 import ./stitching
 import ./tiles
 
@@ -49,9 +48,10 @@ claim never uses stitching.replace_tiles except [
 // bottom left corner.
 data Options {
   plan: cli.File,
-  stats: Bool,  // say how many pages were read and changed
+  stats: Bool,       // say how many pages were read and changed
+  keep_going: Bool,  // in a batch, skip the lines that are wrong or refused, and list them
   command: Command,
-}
+} where not keep_going or command is :batch, "--keep-going is only for batch"
 
 Options is cli.Cli { plan as "PLAN", command as "COMMAND" }
 
@@ -59,54 +59,97 @@ const exit_refused: u8 = 1
 const exit_usage: u8 = 2
 const exit_storage: u8 = 3
 const exit_output_lost: u8 = 4
+const exit_lines_skipped: u8 = 5
 
-data Refused { line: Int?, refusal: Refusal }
+data Refused { bad: BadLine }
 data OutputLost { cause: io.Error }
 
 // Returns what to print. The plan is unlocked by then, so a slow reader holds nobody up.
-fn transact(folder: Path, steps: [Step], stats: Bool) -> Text {
-  // Nothing is saved once a command has been refused, or has met damage.
-  claim before journal.save(_, _) { Command.run never failed }
+fn transact(
+  folder: Path,
+  steps: [Step],
+  stats: Bool,
+  keep_going: Bool,
+  edit skipped: List<BadLine>,
+) -> Text {
+  // Nothing is saved once a command has met damage, or has been refused in a run that doesn't keep
+  // going.
+  claim before journal.save(_, _) {
+    Step.attempt never failed and (keep_going or Command.run never failed)
+  }
 
   // A change is only reported as done once it's been committed.
-  claim if succeeds and steps.any(step => step.command.access() is :change) {
+  claim if succeeds and not keep_going and steps.any(step => step.access() is :change) {
     journal.save returned _
   }
 
+  claim if succeeds {
+    journal.save returned _
+      or every Command.run(command, _, _) returned _ { command.access() is :query }
+  }
+
   // Queries change no file.
-  claim if steps.all(step => step.command.access() is :query) {
+  claim if steps.all(step => step.access() is :query) {
     io.File.write_at never called
       and io.File.resize never called
       and io.save_with never called
       and io.remove never called
   }
 
-  is_change = steps.any(step => step.command.access() is :change)
+  is_change = steps.any(step => step.access() is :change)
   var store = records.open(folder, if is_change { :change } else { :query }), out = ""
+  var is_edited = false
   for step in steps {
-    step.command.run(edit store, edit out) catch Refusal(refusal) {
-      fail Refused { line: step.line, refusal }
+    if step.attempt(edit store, edit out) is some(bad) {
+      if not keep_going { fail Refused { bad } }
+      skipped.push(bad)
+    } else if step.access() is :change {
+      is_edited = true
     }
   }
 
   if stats {
-    warn("pages read {store.pager.pages_read}, changed {store.pager.pages_changed()}")
+    // A refused redraw rewrites records, but that alone isn't saved.
+    changed = if is_change and not is_edited { 0 } else { store.pager.pages_changed() }
+    warn("pages read {store.pager.pages_read}, changed {changed}")
   }
 
-  if is_change and store.commit() is :only_in_journal(e) {
+  if is_edited and store.commit() is :only_in_journal(e) {
     warn("the change is saved, but stays in the journal until the next one: {e}")
   }
 
   out
 }
 
-fn run(folder: Path, command: Command, stats: Bool) {
-  if command is :create { return records.create(folder) }
+// Returns the exit code.
+fn run(folder: Path, command: Command, stats: Bool, keep_going: Bool) -> u8 {
+  if command is :create {
+    records.create(folder)
+    return 0
+  }
 
   // A batch is read before the plan is locked, since it may be piped from a query of the same plan.
-  steps = if command is :batch { batch.parse(io.read_stdin()) } else { [Step { command }] }
-  out = transact(folder, steps, stats)
+  steps = if command is :batch {
+    batch.parse(io.read_stdin(), keep_going)
+  } else {
+    [Step { reading: :command(command) }]
+  }
+
+  // The skipped lines are listed even after a failure, since a commit that fails may have been
+  // saved.
+  var skipped = List<BadLine>()
+  out = transact(folder, steps, stats, keep_going, edit skipped) catch failure {
+    list_skipped(skipped)
+    fail failure
+  }
+
+  list_skipped(skipped)
   io.write_stdout(out) catch cause { fail OutputLost { cause } }
+  if skipped.is_empty() { 0 } else { exit_lines_skipped }
+}
+
+fn list_skipped(skipped: [BadLine]) {
+  for bad in skipped { warn(bad.message()) }
 }
 
 // Nothing can be added to a Path that ends in `/.`, since a Path uses `/./` as a marker.
@@ -125,13 +168,10 @@ fn report(exit_code: u8, message: Str) -> u8 {
 
 fn main() -> u8 {
   options = cli.read<Options>("floorspace") catch e { return cli.report(e) }
-  run(folder_path(options.plan), options.command, options.stats) catch failure {
-    return match failure {
-      Refused(refused) => {
-        place = refused.line.map(line => "line {line}: ") else ""
-        report(exit_refused, "{place}{refused.refusal.message()}")
-      }
-      BadLine(bad) => report(exit_usage, "line {bad.line}: {bad.problem}")
+  run(folder_path(options.plan), options.command, options.stats, options.keep_going) catch failure {
+    match failure {
+      Refused(refused) => report(exit_refused, refused.bad.message())
+      BadLine(bad) => report(exit_usage, bad.message())
       NoPlan(_) => report(exit_storage, "there's no plan in that folder; make one with create")
       Damaged(damage) => report(exit_storage, "the plan is damaged: {damage.what}")
       StrayJournal(_) => report(
@@ -146,6 +186,4 @@ fn main() -> u8 {
       io.Error(e) => report(exit_storage, "{e}")
     }
   }
-
-  0
 }

@@ -498,6 +498,111 @@ fn run_batch(lines: [Text]) -> CommandResult {
   run_command("plan batch", input: lines.map(line => "{line}\n").join(""))
 }
 
+fn keep_going(input: [u8]) -> CommandResult { run_command("plan batch --keep-going", input: input) }
+
+// What a batch gives if it skips lines for these reasons.
+fn skipping(reasons: [Text], stdout: Str = "") -> CommandResult {
+  stderr = reasons.map(reason => "floorspace: {reason}\n").join("")
+  CommandResult { exit_code: 5, stdout, stderr }
+}
+
+test "a batch that keeps going saves its good lines, and lists the bad ones" with scenarios {
+  scenarios.run(main, autostart: false, () => {
+    tell("create")
+    expect keep_going("""
+      # level 12
+
+      add-floor 12 100 60
+      add-corridor 12 hall 0 25 100 5
+      add 12 acme 0 0 40 25
+      floors
+
+      """)
+      == CommandResult { stdout: "12 100 60\n" }
+
+    expect keep_going("""
+      add 12 birch 70 30 30 30
+      at 12 45 10
+      add 12 cobalt 30 10 20 10
+      add 12 cobalt 40 0 20 25
+      add 12 birch 0 30 10 10
+      add 14 dune 0 0 5 5
+      at 12 45 10
+
+      """)
+      == skipping(
+        [
+          "line 3: that would overlap suite acme 0 0 40 25",
+          "line 5: the floor already has a suite birch",
+          "line 6: there's no floor 14",
+        ],
+        stdout: "vacant 40 0 60 25\nsuite cobalt 40 0 20 25\n",
+      )
+
+    expect keep_going("""
+      add 12 dune 0 30 2O 30
+      ad 12 dune 0 30 20 30
+      create
+      add 12 elm 20 30 20 30
+      fit 12 90 50
+      redraw 12 cobalt 40 0 30 25
+      remove 12 dune
+      fit 12 30 30
+
+      """)
+      == skipping(
+        [
+          "line 1: WIDTH has to be an integer",
+          "line 2: unknown command ad. Did you mean add?",
+          "line 3: that can't be in a batch",
+          "line 5: the floor has no place of that size",
+          "line 7: the floor has no suite dune",
+        ],
+        stdout: "40 30 30 30\n",
+      )
+
+    expect keep_going("remove-floor 12\nadd-core 12 lifts 95 0 10 10\noffer 5000 10 4\n")
+      == skipping([
+        "line 1: floor 12 still has suites",
+        "line 2: that goes past the edge of the floor",
+        "line 3: {no_offer}",
+      ])
+
+    expect run_batch(["add 12 fir 70 0 30 25", "add 12 gum 0 0 5 5"]) == CommandResult {
+      exit_code: 1,
+      stderr: "floorspace: line 2: that would overlap suite acme 0 0 40 25\n",
+    }
+
+    expect run_command("plan remove 12 acme --keep-going").exit_code == 2
+    expect run_batch(["tiles 12", "summary", "check"]) == CommandResult {
+      stdout: """
+        suite acme 0 0 40 25
+        suite cobalt 40 0 30 25
+        vacant 70 0 30 25
+        corridor hall 0 25 100 5
+        vacant 0 30 20 30
+        suite elm 20 30 20 30
+        vacant 40 30 30 30
+        suite birch 70 30 30 30
+        floor 12 leased 3250 common 500 vacant 2250 stranded 0
+        total leased 3250 common 500 vacant 2250 stranded 0
+        ok: floors 1, suites 4, strips 3
+
+        """,
+    }
+  })
+}
+
+test "--keep-going is only for a batch" with scenarios {
+  with_floor(() => {
+    for command in ["other create", "plan floors", "plan remove-floor f"] {
+      expect run_command("{command} --keep-going").exit_code == 2
+    }
+
+    expect ask("floors") == "f 20 10\n" and read_file_bytes("other/pages") is none
+  })
+}
+
 fn run_alone(edit session: Session) {
   turn = session.next()
   match turn.answer {
