@@ -5,7 +5,7 @@ import server/scenarios {
 }
 import random
 import ./page
-import ./session { Session }
+import ./session { Session, Turn }
 
 // Runs a command that has to succeed, and returns what it printed.
 fn ask(command: Str) -> Text {
@@ -593,6 +593,60 @@ test "a batch that keeps going saves its good lines, and lists the bad ones" wit
   })
 }
 
+test "a redraw that's skipped leaves its occupant where it was, for later lines and runs"
+    with scenarios {
+  (outline, reason) = each(
+    ("45 0 5 26", "that would overlap corridor west 0 25 50 5"),
+    ("90 50 11 5", "that goes past the edge of the floor"),
+    ("2147483647 0 1 1", "that goes past the edge of the floor"),
+  )
+
+  with_tower(() => {
+    before = ask("tiles 12")
+    expect keep_going("redraw 12 lifts {outline}\ntiles 12\nadd-floor 14 5 5\n")
+      == skipping(["line 1: {reason}"], stdout: before)
+    expect ask("tiles 12") == before
+    expect ask("check") == "ok: floors 2, suites 1, strips 5\n"
+  })
+}
+
+test "a batch changes no file if none of its edits goes through" with scenarios {
+  with_tower(() => {
+    before = plan_file("pages")
+    expect run_command(
+      "plan batch --keep-going --stats",
+      input: "redraw 12 acme 0 0 999 1\nfloors\n",
+    )
+      == skipping(
+        ["pages read 1, changed 0", "line 1: that goes past the edge of the floor"],
+        stdout: "12 100 60\n",
+      )
+
+    expect keep_going("") == CommandResult {}
+    expect plan_file("pages") == before
+  })
+}
+
+test "a batch that keeps going reads its input as any other does" with scenarios {
+  with_floor(() => {
+    expect keep_going("add f a 0 0 5 10\nbogus\nadd f b 5 0 4 1") == cut_short(3)
+    expect keep_going(concat([mark, "# a\r\n\r\nadd f ", [u8(0xe9)], " 0 0 1 1\r\ntiles f\r\n"]))
+      == skipping(["line 3: it isn't UTF-8"], stdout: "vacant 0 0 20 10\n")
+    expect keep_going(concat(["# caf", [u8(0xe9)], "\n"])) == skipping(["line 1: it isn't UTF-8"])
+  })
+}
+
+test "a wrong line gets the message that a plain batch gives, and isn't carried out"
+    with scenarios {
+  line = each("batch", "batch --keep-going", "add f a 0 0 1 1 --keep-going", "add f", "--help")
+  with_floor(() => {
+    plain = run_command("plan batch", input: "\n{line}\n")
+    expect plain.exit_code == 2
+    expect keep_going("\n{line}\ntiles f\n")
+      == CommandResult { exit_code: 5, stdout: "vacant 0 0 20 10\n", stderr: plain.stderr }
+  })
+}
+
 test "--keep-going is only for a batch" with scenarios {
   with_floor(() => {
     for command in ["other create", "plan floors", "plan remove-floor f"] {
@@ -653,6 +707,46 @@ test "a long session on several floors agrees with the model" (seed: u64) with s
       (queries, printed) = session.survey()
       expect run_batch(queries) == CommandResult { stdout: printed }
       if session.rng.below(2) == 0 { expect run_batch(session.clear_floor()) == CommandResult {} }
+    }
+  })
+}
+
+// Runs some commands as a batch that keeps going, with other kinds of line among them.
+fn run_past_bad_lines(edit session: Session, count: Int) {
+  var input = "", printed = "", reasons = List<Text>()
+  for line in 1..=count {
+    turn = match session.rng.below(12) {
+      0 => Turn { line: "", answer: :prints("") }
+      1 => Turn { line: "# remove-floor 1", answer: :prints("") }
+      2 => Turn { line: "add 1 s1 0 0 l 1", answer: :refused("WIDTH has to be an integer") }
+      else => session.next()
+    }
+
+    input.add("{turn.line}\n")
+    match turn.answer {
+      :prints(text) => printed.add(text)
+      :refused(message) => reasons.push("line {line}: {message}")
+    }
+  }
+
+  expect keep_going(input)
+    == if reasons.is_empty() {
+      CommandResult { stdout: printed }
+    } else {
+      skipping(reasons, printed)
+    }
+}
+
+test "batches that keep going agree with the model" (seed: u64) with scenarios {
+  set_time_limit(120s)
+  scenarios.run(main, autostart: false, () => {
+    var session = Session { rng: random.new(seed) }
+    tell("create")
+    for count in [200, 1, 3, 3, 200] {
+      run_past_bad_lines(edit session, count)
+      (queries, printed) = session.survey()
+      expect run_batch(queries) == CommandResult { stdout: printed }
+      if session.rng.below(4) == 0 { expect run_batch(session.clear_floor()) == CommandResult {} }
     }
   })
 }
@@ -757,6 +851,60 @@ test "an edit and another command at once act as if one ran after the other" wit
   other = each(Edit.rival.arguments, Edit.remove.arguments, "plan tiles f", "plan summary")
   (first, second) = each((one, other), (other, one))
   with_busy_floor(() => check_concurrent(first, second, reads: whole_state))
+}
+
+const some_bad_lines = "remove f s22\nredraw f s0 0 0 3 3\nbatch\nadd f hall 1 0 1 10\n"
+
+const their_reasons: List<Text> = [
+  "line 2: that would overlap suite s1 2 0 1 1",
+  "line 3: that can't be in a batch",
+]
+
+test "whatever fails, a batch's good lines are all there or not there at all" with scenarios {
+  set_time_limit(120s)
+  with_busy_floor(() => {
+    check_all_or_nothing("plan batch --keep-going", input: some_bad_lines, reads: whole_state)
+  })
+}
+
+test "a batch that keeps going and another command at once act as if one ran after the other"
+    with scenarios {
+  other = each(Edit.rival.arguments, Edit.remove.arguments, "plan tiles f")
+  with_busy_floor(() => {
+    check_concurrent(
+      "plan batch --keep-going",
+      other,
+      reads: whole_state,
+      first_input: some_bad_lines,
+    )
+  })
+}
+
+test "a missing plan, a failed disk and damage exit with 3, and aren't skipped" with scenarios {
+  with_busy_floor(() => {
+    expect run_command("other batch --keep-going", input: "batch\n") == CommandResult {
+      exit_code: 3,
+      stderr: "floorspace: there's no plan in that folder; make one with create\n",
+    }
+
+    var saved = plan_file("pages")
+    set_disk_fault(:full, checks_next_run: false)
+    failed = keep_going(some_bad_lines)
+    set_disk_fault(:ok)
+    expect failed.exit_code == 3 and failed.stderr.starts_with(skipping(their_reasons).stderr)
+    expect plan_file("pages") == saved
+
+    saved[page.page_size] ^= 1
+    write_file("plan/pages", saved)
+    messages: List<Text> = [
+      "line 1: there's no floor g",
+      "the plan is damaged: page 1 isn't intact",
+    ]
+
+    expect keep_going("tiles g\nadd-floor g 1 1\nfloors\ntiles f\nbatch\n")
+      == CommandResult { ..skipping(messages), exit_code: 3 }
+    expect plan_file("pages") == saved and read_file_bytes("plan/journal") is none
+  })
 }
 
 fn plan_file(file: Str) -> List<u8> { read_file_bytes("plan/{file}") else panic("it exists") }

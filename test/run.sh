@@ -28,3 +28,22 @@ awk 'BEGIN { print "add 12 birch 70 10 30 50"; for (n = 0; n < 30000; n++) print
 test "$("$PROGRAM" plan at 12 70 10)" = "suite birch 70 10 30 50"
 test "$(cat code)" = 4
 test ! -s err
+
+# That comes ahead of the code for skipped lines, which are still listed.
+{ echo 'add 12 cobalt 40 0 5 5'; cat in; } > again
+{
+  code=0
+  "$PROGRAM" plan batch --keep-going < again 2> err || code=$?
+  echo "$code" > code
+} | true
+test "$("$PROGRAM" plan at 12 40 0)" = "suite cobalt 40 0 5 5"
+test "$(cat code)" = 4
+test "$(cat err)" = "floorspace: line 2: the floor already has a suite birch"
+
+# Someone who's slow to read a long list of skipped lines doesn't keep the plan locked.
+awk 'BEGIN { print "remove 12 cobalt"; for (n = 0; n < 30000; n++) print "tiles 13" }' > in
+{ "$PROGRAM" plan batch --keep-going < in 2>&1 || true; } | {
+  read -r first
+  timeout 60 "$PROGRAM" plan add 12 cobalt 40 0 6 6
+  test "$(wc -l)" -eq 29999
+}
