@@ -20,7 +20,8 @@ pub type Floor {
   pub readonly id: Id,
   pub readonly bounds: Rect,
   pub readonly occupants: Directory = Directory {},
-  // A tile from the latest edit. Walks start there, since the next edit is likely to be near it.
+  // A tile from the latest edit, or its bookmark if it has one. Walks start there, since the next
+  // edit is likely to be near it.
   start: Id,
 }
 
@@ -43,10 +44,14 @@ pub fn read(edit store: Store, id: Id) -> Floor {
     Id.of(fields[2]),
   ) else fail damaged(id, "isn't a floor")
   bounds = Rect { left: 0, bottom: 0, right, top }
-  Floor { id, bounds, occupants: Directory { root: Id.of(fields[3]) }, start }
+  occupants = Directory { root: Id.of(fields[3]) }
+  Floor { id, bounds, occupants, start: store.bookmarks.get(id) else start }
 }
 
 fn Floor.write(self, edit store: Store) {
+  // Every edit ends here, and it may have freed the bookmark's tile.
+  _ = store.bookmarks.swap_remove(@id)
+
   (width, height) = (u32(@bounds.right), u32(@bounds.top))
   store.write(@id, :floor, [width, height, @start, link(@occupants.root), 0, 0, 0, 0, 0])
 }
@@ -223,7 +228,10 @@ fn Floor.strips_under(self, edit store: Store, rect: Rect) -> List<Tile> {
 
   if not @bounds.encloses(rect) { fail Refusal.off_floor }
 
-  var crossed = List<Tile>(), row = rect.bottom, tile = @tile_at(edit store, rect.left, row)
+  // The obstacle would be a poor bookmark, since a walk from a long corridor starts at one end of
+  // it.
+  (first, bookmark) = tiles.read(edit store, @start).walk(edit store, rect.left, rect.bottom)
+  var crossed = List<Tile>(), row = rect.bottom, tile = first
   loop {
     invariant has_cell(tile.rect, rect.left, row) and rect.bottom <= row < rect.top
     invariant every done in crossed { done.occupant is none and done.rect.top <= row }
@@ -243,8 +251,10 @@ fn Floor.strips_under(self, edit store: Store, rect: Rect) -> List<Tile> {
       }
     }
 
-    if not tile.is_vacant() { fail overlap_with(edit store, tile) }
-    if tile.rect.right < rect.right {
+    if not tile.is_vacant() or tile.rect.right < rect.right {
+      // Without this, each of a batch's refused lines would walk all the way from the latest edit.
+      store.bookmarks[@id] = bookmark
+      if not tile.is_vacant() { fail overlap_with(edit store, tile) }
       fail overlap_with(edit store, tile.walk_to(edit store, tile.rect.right, row))
     }
 

@@ -39,7 +39,13 @@ data Header {
 }
 
 // An open plan, and the changes that have been made to it and not yet committed.
-pub type Store { pub readonly pager: Pager, header: Header }
+pub type Store {
+  pub readonly pager: Pager,
+  header: Header,
+  // For each floor that has refused an overlap since its latest edit, a tile near that. These are
+  // never saved.
+  pub bookmarks: Map<Id, Id> = Map(),
+}
 
 // Returns the field that stands for a link. `Id.of` turns it back.
 pub fn link(id: Id?) -> u32 {

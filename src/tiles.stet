@@ -168,21 +168,24 @@ pub fn Tile.neighbors(self, edit store: Store, side: Side) -> List<Tile> {
   found
 }
 
-// Walks to the tile that holds a cell of the floor. Moving sideways can leave the cell's row, so it
-// may take several rounds.
-pub fn Tile.walk_to(self, edit store: Store, x: Int, y: Int) -> Tile {
-  claim if succeeds { has_cell(result.rect, x, y) }
+// Walks to the tile that holds a cell of the floor.
+pub fn Tile.walk_to(self, edit store: Store, x: Int, y: Int) -> Tile { @walk(edit store, x, y).0 }
+
+// Also returns the tile that the last step was taken from, or this one if there was none. Moving
+// sideways can leave the cell's row, so it may take several rounds.
+pub fn Tile.walk(self, edit store: Store, x: Int, y: Int) -> (Tile, Id) {
+  claim if succeeds { has_cell(result.0.rect, x, y) }
   claim every floor: Snapshot {
-    if succeeds and is_reading(floor) and floor.tiles.has(self) { floor.tiles.has(result) }
+    if succeeds and is_reading(floor) and floor.tiles.has(self) { floor.tiles.has(result.0) }
   }
 
-  var tile = self
+  var tile = self, previous = @id
   for _ in 0..store.count() {
-    while y < tile.rect.bottom { tile = tile.step(edit store, :below) }
-    while y >= tile.rect.top { tile = tile.step(edit store, :above) }
-    while x < tile.rect.left { tile = tile.step(edit store, :left) }
-    while x >= tile.rect.right { tile = tile.step(edit store, :right) }
-    if tile.rect.holds(x, y) { return tile }
+    while y < tile.rect.bottom { (previous, tile) = (tile.id, tile.step(edit store, :below)) }
+    while y >= tile.rect.top { (previous, tile) = (tile.id, tile.step(edit store, :above)) }
+    while x < tile.rect.left { (previous, tile) = (tile.id, tile.step(edit store, :left)) }
+    while x >= tile.rect.right { (previous, tile) = (tile.id, tile.step(edit store, :right)) }
+    if tile.rect.holds(x, y) { return (tile, previous) }
   }
 
   fail damaged(tile.id, "is in a circle of links")
