@@ -27,6 +27,12 @@ pub fn Step.access(self) -> Access {
 
 // Returns none if the step went through.
 pub fn Step.attempt(self, edit store: Store, edit out: Text) -> BadLine? {
+  claim if succeeds { (result is none) == (Command.run returned _) }
+  claim if succeeds and result is some(bad) { bad.line == @line }
+
+  // Damage and disk failures are never skipped.
+  claim if succeeds and Command.run failed { Command.run failed Refusal }
+
   match @reading {
     :wrong(problem) => BadLine { line: @line, problem }
     :command(command) => {
@@ -47,6 +53,9 @@ pub fn parse(input: [u8], keep_going: Bool = false) -> List<Step> {
   // No command comes from a line whose end didn't arrive.
   claim if succeeds and not result.is_empty() { input.last() == '\n' }
 
+  // The steps are in order, and no two have the same number.
+  claim if succeeds { are_in_order(result) }
+
   unmarked = input.strip_prefix(byte_order_mark) else input
   lines = unmarked.lines()
   if not unmarked.is_empty() and unmarked.last() != '\n' {
@@ -63,6 +72,14 @@ pub fn parse(input: [u8], keep_going: Bool = false) -> List<Step> {
   }
 
   steps
+}
+
+pub spec fn are_in_order(steps: [Step]) -> Bool {
+  every j in 0..steps.size {
+    every i in 0..j {
+      steps[i].line is some(earlier) and steps[j].line is some(later) and earlier < later
+    }
+  }
 }
 
 // Returns none for a line that's blank or begins with #.

@@ -2,13 +2,14 @@
 import cli
 import ./audit
 import ./fit
+import ./floors { Floor }
 import ./names { Name }
 import ./offers
 import ./pager { Access }
 import ./places { Area, Request }
 import ./plan
 import ./rect { Coordinate, Length, Rect }
-import ./records { Store }
+import ./records { Store, is_untouched }
 import ./refusal { Refusal }
 import ./summary { Areas }
 import ./tiles { Side, Tile }
@@ -94,6 +95,10 @@ pub fn Command.run(self, edit store: Store, edit out: Text) {
   // A query's store is never committed, so an edit that was taken for one would be lost.
   claim if @access() is :query { Store.write never called and Store.set_root never called }
 
+  // A batch that keeps going saves whatever a refused command has left. `redraw` has its own
+  // claims.
+  claim if fails Refusal(_) and self is not :redraw(..) { is_untouched() }
+
   match self {
     :create | :batch => panic("this isn't a command for an open plan")
     :add_floor(floor, width, height) => plan.add_floor(edit store, floor, width, height)
@@ -110,17 +115,8 @@ pub fn Command.run(self, edit store: Store, edit out: Text) {
       var edited = plan.floor_named(edit store, floor)
       edited.add_occupant(edit store, :core, name, outline(x, y, width, height))
     }
-    :redraw(floor, name, x, y, width, height) => {
-      var edited = plan.floor_named(edit store, floor)
-      (purpose, former) = edited.remove_occupant(edit store, name)
-      {
-        rect = outline(x, y, width, height)
-        edited.add_occupant(edit store, purpose, name, rect)
-      } catch Refusal(refusal) {
-        edited.put_back(edit store, purpose, name, former)
-        fail refusal
-      }
-    }
+    :redraw(floor, name, x, y, width, height) =>
+      redraw(edit store, floor, name, x, y, width, height)
     :remove(floor, name) => {
       var edited = plan.floor_named(edit store, floor)
       _ = edited.remove_occupant(edit store, name)
@@ -162,6 +158,32 @@ pub fn Command.run(self, edit store: Store, edit out: Text) {
       totals = audit.check(edit store)
       out.add("ok: floors {totals.floors}, suites {totals.suites}, strips {totals.strips}\n")
     }
+  }
+}
+
+fn redraw(
+  edit store: Store,
+  floor: Name,
+  name: Name,
+  x: Coordinate,
+  y: Coordinate,
+  width: Length,
+  height: Length,
+) {
+  // If it's refused, whatever it took out has been put back.
+  claim if fails Refusal(_) { is_untouched() or Floor.put_back returned _ }
+  claim before Floor.put_back(_, _, its_purpose, its_name, rect) {
+    its_name == name and last Floor.remove_occupant returned taken and taken == (its_purpose, rect)
+  }
+
+  var edited = plan.floor_named(edit store, floor)
+  (purpose, former) = edited.remove_occupant(edit store, name)
+  {
+    rect = outline(x, y, width, height)
+    edited.add_occupant(edit store, purpose, name, rect)
+  } catch Refusal(refusal) {
+    edited.put_back(edit store, purpose, name, former)
+    fail refusal
   }
 }
 

@@ -6,7 +6,7 @@ import ./layout { cover, covers, has_cell, is_beside, is_disjoint, is_stacked, i
 import ./names { Name }
 import ./occupants { Occupant, Purpose }
 import ./rect { Length, Rect, max_coordinate }
-import ./records { Id, Store, damaged, link }
+import ./records { Id, Store, damaged, is_untouched, link }
 import ./refusal { Refusal }
 import ./snapshot {
   Snapshot, is_first_obstacle, is_part_of, is_reading, is_sound, is_occupant, is_vacant,
@@ -117,7 +117,7 @@ pub fn Floor.add_occupant(edit self, edit store: Store, purpose: Purpose, name: 
     }
   }
 
-  claim if fails Refusal { Store.write never called }
+  claim if fails Refusal(_) { is_untouched() }
 
   if @occupants.find(edit store, name) is some(entry) {
     fail Refusal.occupant_exists(purpose_of(tiles.read(edit store, entry.target)), name)
@@ -146,6 +146,8 @@ pub fn Floor.remove_occupant(edit self, edit store: Store, name: Name) -> (Purpo
       }
   }
 
+  claim if fails Refusal(_) { is_untouched() }
+
   id = @occupants.remove(edit store, name) else fail Refusal.no_occupant(name)
   taken = tiles.read(edit store, id)
   freed = with_strips_beside(edit store, taken)
@@ -157,6 +159,10 @@ pub fn Floor.remove_occupant(edit self, edit store: Store, name: Name) -> (Purpo
 // Undoes `remove_occupant`, since the same occupants give the same strips. Only a damaged floor
 // could refuse that.
 pub fn Floor.put_back(edit self, edit store: Store, purpose: Purpose, name: Name, former: Rect) {
+  claim if succeeds {
+    Floor.add_occupant(purpose: purpose, name: name, rect: former) returned _
+  }
+
   @add_occupant(edit store, purpose, name, former) catch Refusal(_) {
     fail damaged(@id, "is a floor whose tiles disagree")
   }

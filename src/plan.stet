@@ -3,12 +3,14 @@ import ./directory { Directory, Entry }
 import ./floors { Floor }
 import ./names { Name }
 import ./rect { Length }
-import ./records { Store }
+import ./records { Store, is_untouched }
 import ./refusal { Refusal }
 
 pub fn floor_directory(store: Store) -> Directory { Directory { root: store.root() } }
 
 pub fn add_floor(edit store: Store, name: Name, width: Length, height: Length) {
+  claim if fails Refusal(_) { is_untouched() }
+
   var listed = floor_directory(store)
   if listed.find(edit store, name) is not none { fail Refusal.floor_exists(name) }
 
@@ -19,6 +21,8 @@ pub fn add_floor(edit store: Store, name: Name, width: Length, height: Length) {
 }
 
 pub fn remove_floor(edit store: Store, name: Name) {
+  claim if fails Refusal(_) { is_untouched() }
+
   floor = floor_named(edit store, name)
   if floor.occupants.root is not none { fail Refusal.floor_in_use(name) }
 

@@ -47,6 +47,11 @@ pub type Store {
   pub bookmarks: Map<Id, Id> = Map(),
 }
 
+// The calls so far have changed neither a record nor the header.
+pub spec fn is_untouched() -> Bool {
+  Store.write never called and Store.allocate never called and Store.set_root never called
+}
+
 // Returns the field that stands for a link. `Id.of` turns it back.
 pub fn link(id: Id?) -> u32 {
   if id is some(linked) { linked } else { 0 }
