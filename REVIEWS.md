@@ -1,5 +1,99 @@
 # Reviews
 
+## 2027-01-09, at 272ca8a (a second look)
+
+I found two more bugs. The first damages a plan, and can lose a change that was reported as done. The
+code is the same as in the review below, so its bugs and questions still stand.
+
+### Bugs
+
+**1. If a link to a plan is pointed at another plan during a change, either plan can be damaged.** No
+plan's folder is moved or copied here. The batch takes about 2 s, and the link changes while it runs.
+
+    for p in old new; do floorspace $p create; floorspace $p add-floor f 3160 3160; done
+    ln -s old current
+    awk 'BEGIN { for (i = 0; i < 99856; i++) { k = i * 7919 % 99856
+      print "add f s" k, k % 316 * 10, int(k / 316) * 10, 8, 8 } }' > edits
+
+(a) With a kill while the pages are being written:
+
+    floorspace current batch < edits & batch=$!
+    sleep 0.5; ln -sfn new current
+    while [ $(stat -c %s old/pages) = 4096 ]; do :; done; kill -9 $batch
+
+- Right: `old` has all of the batch or none, and `new` is untouched. SPEC.md says "The rectangles cover
+  each floor exactly once after any kill", and rule 5 of NOTES.md that "The plan opens without help".
+  That's what happens without the `ln -sfn`.
+- Seen, five times in five: `floorspace old check` says "the plan is damaged: page 1430 is missing", or
+  another page. `new` has gained a journal, and exits with 3, saying that it's a stray. Moving that
+  journal into `old` mends both plans, but neither message says so.
+
+(b) With no kill, from the same start, where `new` has a change that's still in its journal. The file
+size limit, in bash, stands for a disk that fails after the journal is saved.
+
+    head -3000 edits | floorspace new batch
+    (trap '' XFSZ; ulimit -f 200; floorspace new add f acme 8 8 1 1)  # "the change is saved", exit 0
+    floorspace new at f 8 8                                           # suite acme 8 8 1 1
+    floorspace current batch < edits &
+    sleep 0.5; ln -sfn new current; wait
+
+- Right: `new` still has `acme`. Rule 5 says that a change "that was reported as done is there".
+- Seen: the batch exits with 0 and no warning, and its suites are in `old`. **`new/journal` is gone,
+  and `new` is damaged for good.** Both `at f 8 8` and `check` say "record 12629 isn't the tile record
+  that a link expects". Before the batch, `check` said ok.
+
+**2. Good lines take minutes on an east-west floor too, with no aisle.** One batch draws a second row
+back to back with the first. Another makes each suite of a lone row one unit shallower.
+
+    row() { awk -v verb=$1 -v name=$2 -v y=$3 -v depth=$4 'BEGIN {
+      for (i = 0; i < 50000; i++) print verb, "f", name i, i * 10, y, 10, depth }'; }
+    for p in a b; do
+      floorspace $p create; floorspace $p add-floor f 500000 40; row add s 0 20 | floorspace $p batch
+    done
+    row add n 20 20 | floorspace a batch
+    row redraw s 0 19 | floorspace b batch
+
+- Right: about a second each. SPEC.md says that edits stay local, and README.md gives 7 microseconds
+  for an `add` in order and 18 for a `redraw`. With an aisle between the rows (`row add n 25 15`), the
+  second row took 0.2 s.
+- Seen: **94 s** for the second row, from either end, and **131 s** for the redraws. The plans were
+  right. The time grows as the square: with 10,000 in a row, they took 3.6 s and 5.2 s.
+- Like the two bugs below, this needs thousands of suites in one line, and README.md says only that
+  "cutting a long strip costs more". It's listed apart since it needs no north-south aisle and no
+  skipped line, so a fix for those may miss it.
+
+### For the owner to decide
+
+README.md and NOTES.md name none of these.
+- **A copy made of hard links isn't a backup.** After `cp -al plan copy`, a suite that was removed from
+  `plan` was gone from `copy` too, with no warning.
+- **A `pages` that's a link out of its folder is refused,** with exit code 3. The message is the
+  library's, and tells the user to edit package.stet.
+- **Some other work is slower than README.md suggests.**
+  - 50,000 `at` lines, in order along one row of suites, took 32 s. A skipped `vacancy` costs the same.
+  - On a square floor of 316 by 316 suites, 316 north-south corridors took 14 s to add. Ahead of the
+    suites, they took 0.05 s.
+  - `offer` can grow as the square even with a small AREA. With 10,000 corridors on the west wall and
+    10,000 suites on the north, `offer 100 5 3` took 0.02 s. With the same corridors on the east wall
+    too, it took 0.9 s, and 0.23 s at half the size.
+
+### What else I tried, and found nothing wrong
+
+- 1,088 runs of a `--keep-going` batch, with a kill, EIO, ENOSPC or EINTR injected at one file system
+  call after another, on plans in formats 1, 2 and 3. Each left the old plan or the new one, and the new
+  one whenever it exited with 5.
+- Three earlier builds (43848c3, 5b4c094 and 52bcfd4), on the plans that those kills left. They read
+  each one rightly or exited with 3, and their edits damaged none.
+- 450,000 random edits against a model of my own, on floors of 2,147,483,647 a side with about 200
+  occupants. The names included 40 pairs with the same hash, and lengths around a record's size.
+- A million suites in shuffled order. They loaded in 99 s, and `check`, `summary`, `tiles`, `vacancies`,
+  `fit` and `offer` each took under 7 s. Also 100,000 adds and removes by column and shuffled, and
+  100,000 floors.
+- A link that's pointed elsewhere while a change still waits for its lock, a plan inside a plan, and a
+  `journal` that's empty, a folder or a link out of the plan.
+- Closed standard streams, a batch in UTF-16 or with only CRs, a name of 10 MB, and numbers such as
+  `1e1`, `0x10` and `1,0`.
+
 ## 2027-01-09, at c3d2e9f (after `batch --keep-going`)
 
 I found two bugs, both of speed. I found no wrong answer, lost data or panic.
