@@ -15,6 +15,29 @@ import ./records { OtherVersion, OutOfRecords }
 import ./stitching
 import ./tiles
 
+// PLAN may lead somewhere else at any moment. So its path is used only to open the folder, and each
+// file is reached through that.
+claim never uses files except [
+  io.Folder.open_to_read,
+  io.Folder.open_to_edit,
+  io.Folder.open_or_create,
+  io.Folder.lock,
+  io.Folder.exists,
+  io.Folder.open,
+  io.Folder.open_to_write,
+  io.Folder.read,
+  io.Folder.save_new,
+  io.Folder.save_with,
+  io.Folder.sync,
+  io.Folder.remove,
+  io.File.size,
+  io.File.read_exact,
+  io.File.write_at,
+  io.File.resize,
+  io.File.sync,
+  io.read_stdin,
+]
+
 // Only `write_back` writes pages in place or removes the journal, so its claims cover the program.
 claim never uses io.File.write_at except [pager.Pager.write_back, io.save_with, io.save_new]
 claim never uses io.remove except [pager.Pager.write_back]
@@ -148,6 +171,12 @@ fn transact(
 
 // Returns the exit code.
 fn run(folder: Path, command: Command, stats: Bool, keep_going: Bool) -> u8 {
+  // One folder is opened, and only once.
+  claim io.Folder.open_to_read.calls.size
+      + io.Folder.open_to_edit.calls.size
+      + io.Folder.open_or_create.calls.size
+    <= 1
+
   if command is :create {
     records.create(folder)
     return 0
