@@ -29,6 +29,8 @@ None.
 12. Without `--keep-going`, a batch is all or nothing.
 13. With it, each skipped line is reported once, with its number, and no line that took effect is
     reported. A skipped line changes no floor and prints no answer.
+14. A command never changes, or answers from, the files of any plan but the one that it opened,
+    wherever PLAN leads later.
 
 ## Other rules
 - Vacancies that meet only at a corner aren't contiguous, and neighbors have to share some wall.
@@ -42,6 +44,8 @@ None.
   an overlap. So repeating an `add` that was killed after it took effect is refused, and does no harm.
 - The refusal of a name that's in use gives the kind of the occupant that has it. A name that nothing
   has is refused with "the floor has no suite NAME", whatever kind was meant.
+- A command opens its plan before it waits for its turn, and a batch does so once it has read all of
+  its input. If PLAN moves after that, the command finishes in the plan that it opened.
 - `create` refuses a folder that already has a plan or a journal.
 - A batch skips blank lines and lines that begin with `#`, has no quoting, and can't hold `create`
   or `batch`. It has to be UTF-8. Its queries see its earlier edits. If any line is refused, even a

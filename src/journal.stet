@@ -16,17 +16,17 @@ pub data Origin { file_size: Int, seals: List<Seal> }
 // A change in format 1 has no origin.
 pub data Journal { pages: Pages, origin: Origin? }
 
+pub const file_name = "journal"
+
 const checksum_size = 4
 const file_size_size = 8
 const count_size = 4
 
-pub fn path_in(folder: Path) -> Path { "{folder}/journal" }
-
-pub fn save(folder: Path, pages: Pages, origin: Origin) {
-  claim if succeeds { io.save_with(durable: true) returned _ }
+pub fn save(folder: io.Folder, pages: Pages, origin: Origin) {
+  claim if succeeds { io.Folder.save_with(durable: true) returned _ }
 
   origin_bytes = origin.bytes()
-  io.save_with(path_in(folder), add => {
+  folder.save_with(file_name, add => {
     for _, bytes in pages { add(bytes) }
     add(checksum(pages, origin_bytes).le_bytes())
     add(origin_bytes)
@@ -59,17 +59,17 @@ fn checksum(pages: Pages, origin_bytes: [u8]) -> u32 {
 }
 
 // Returns the change that an earlier run saved and didn't finish, if there is one.
-pub fn load(folder: Path) -> Journal? {
-  claim if succeeds and result is not none { io.sync(folder) returned _ }
+pub fn load(folder: io.Folder) -> Journal? {
+  claim if succeeds and result is not none { io.Folder.sync(_, "") returned _ }
   claim if succeeds and result is some(found) {
     every number, bytes in found.pages { page.is_intact(bytes, number) }
   }
 
-  saved = io.read(path_in(folder)) catch io.Error { reason: :missing, .. } { return none }
+  saved = folder.read(file_name) catch io.Error { reason: :missing, .. } { return none }
   found = parse(saved) else fail Damaged { what: "the journal isn't intact" }
 
   // That run may have died before the journal's name was durable.
-  io.sync(folder)
+  folder.sync()
   found
 }
 
@@ -96,4 +96,4 @@ fn parse(saved: [u8]) -> Journal? {
 
 // This needs no sync. If a power cut brings the journal back, its pages are just written again, and
 // the next change replaces it before any page is changed.
-pub fn discard(folder: Path) { io.remove(path_in(folder), durable: false) }
+pub fn discard(folder: io.Folder) { folder.remove(file_name, durable: false) }

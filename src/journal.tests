@@ -20,9 +20,10 @@ fn change(mark: u8) -> Journal {
   Journal { pages: marked_pages(mark, stamp: u64(mark)), origin }
 }
 
+fn plan_folder() -> io.Folder { io.Folder.open_or_create("plan") }
+
 fn saved_bytes(saved: Journal) -> List<u8> {
-  io.make_folders("plan")
-  save("plan", saved.pages, saved.origin else panic("a new change has one"))
+  save(plan_folder(), saved.pages, saved.origin else panic("a new change has one"))
   io.read("plan/journal")
 }
 
@@ -77,11 +78,11 @@ test "a journal gives back just the change that was saved, or is refused" (misha
     bytes = mishap.spoil(bytes, earlier, sealed)
     io.save("plan/journal", bytes)
     if bytes == latest {
-      expect load("plan") == change(2)
+      expect load(plan_folder()) == change(2)
     } else if bytes == earlier {
-      expect load("plan") == change(1)
+      expect load(plan_folder()) == change(1)
     } else {
-      expect load("plan") fails Damaged { what: "the journal isn't intact" }
+      expect load(plan_folder()) fails Damaged { what: "the journal isn't intact" }
     }
   }
 }
@@ -90,13 +91,13 @@ test "a journal whose pages have changed places is refused" {
   saved = saved_bytes(change(1))
   (first, second) = (saved[..page_size], saved[page_size..2 * page_size])
   io.save("plan/journal", concat([second, first, saved[2 * page_size..]]))
-  expect load("plan") fails Damaged { what: "the journal isn't intact" }
+  expect load(plan_folder()) fails Damaged { what: "the journal isn't intact" }
 }
 
 test "a journal that's cut where it looks like an earlier build's is refused" {
   io.make_folders("plan")
   io.save("plan/journal", concat([saved_bytes(change(1))[..page_size], u32(1).le_bytes()]))
-  expect load("plan") fails Damaged { what: "the journal isn't intact" }
+  expect load(plan_folder()) fails Damaged { what: "the journal isn't intact" }
 }
 
 test "an earlier build's journal, which has no checksum, is read unless it has a page twice" {
@@ -104,8 +105,8 @@ test "an earlier build's journal, which has no checksum, is read unless it has a
   pages = marked_pages(1, no_stamp)
   [first, second, third] = pages.values() else panic("there are three")
   io.save("plan/journal", concat([first, second, third, u32(3).le_bytes()]))
-  expect load("plan") == Journal { pages, origin: none }
+  expect load(plan_folder()) == Journal { pages, origin: none }
 
   io.save("plan/journal", concat([first, first, third, u32(3).le_bytes()]))
-  expect load("plan") fails Damaged { what: "the journal isn't intact" }
+  expect load(plan_folder()) fails Damaged { what: "the journal isn't intact" }
 }

@@ -39,8 +39,13 @@ claim never uses files except [
 ]
 
 // Only `write_back` writes pages in place or removes the journal, so its claims cover the program.
-claim never uses io.File.write_at except [pager.Pager.write_back, io.save_with, io.save_new]
-claim never uses io.remove except [pager.Pager.write_back]
+claim never uses io.File.write_at except [
+  pager.Pager.write_back,
+  io.Folder.save_with,
+  io.Folder.save_new,
+]
+
+claim never uses io.Folder.remove except [pager.Pager.write_back]
 
 // No page is written in place until there's a durable journal, whether this run saved it or found
 // it.
@@ -89,7 +94,7 @@ data OutputLost { cause: io.Error }
 
 // Returns what to print. The plan is unlocked by then, so a slow reader holds nobody up.
 fn transact(
-  folder: Path,
+  path: Path,
   steps: [Step],
   stats: Bool,
   keep_going: Bool,
@@ -126,12 +131,12 @@ fn transact(
   claim if steps.all(step => step.access() is :query) {
     io.File.write_at never called
       and io.File.resize never called
-      and io.save_with never called
-      and io.remove never called
+      and io.Folder.save_with never called
+      and io.Folder.remove never called
   }
 
   is_change = steps.any(step => step.access() is :change)
-  var store = records.open(folder, if is_change { :change } else { :query }), out = ""
+  var store = records.open(path, if is_change { :change } else { :query }), out = ""
   var is_edited = false
   for at, step in steps {
     invariant is_change or not is_edited
@@ -170,15 +175,12 @@ fn transact(
 }
 
 // Returns the exit code.
-fn run(folder: Path, command: Command, stats: Bool, keep_going: Bool) -> u8 {
-  // One folder is opened, and only once.
-  claim io.Folder.open_to_read.calls.size
-      + io.Folder.open_to_edit.calls.size
-      + io.Folder.open_or_create.calls.size
-    <= 1
+fn run(path: Path, command: Command, stats: Bool, keep_going: Bool) -> u8 {
+  // One folder is opened, and only once. `open_or_create` counts as an `open_to_edit`.
+  claim io.Folder.open_to_read.calls.size + io.Folder.open_to_edit.calls.size <= 1
 
   if command is :create {
-    records.create(folder)
+    records.create(path)
     return 0
   }
 
@@ -192,7 +194,7 @@ fn run(folder: Path, command: Command, stats: Bool, keep_going: Bool) -> u8 {
   // The skipped lines are listed even after a failure, since a commit that fails may have been
   // saved.
   var skipped = List<BadLine>()
-  out = transact(folder, steps, stats, keep_going, edit skipped) catch failure {
+  out = transact(path, steps, stats, keep_going, edit skipped) catch failure {
     list_skipped(skipped)
     fail failure
   }
@@ -206,13 +208,6 @@ fn list_skipped(skipped: [BadLine]) {
   for bad in skipped { warn(bad.message()) }
 }
 
-// Nothing can be added to a Path that ends in `/.`, since a Path uses `/./` as a marker.
-fn folder_path(plan: cli.File) -> Path {
-  if not plan.text().ends_with("/.") { return plan.path() }
-  with_slash: system.Setting = "{plan.setting()}/"
-  "{with_slash}"
-}
-
 fn warn(message: Str) { Log.line("floorspace: {system.unquoted_line(message)}") }
 
 fn report(exit_code: u8, message: Str) -> u8 {
@@ -222,7 +217,7 @@ fn report(exit_code: u8, message: Str) -> u8 {
 
 fn main() -> u8 {
   options = cli.read<Options>("floorspace") catch e { return cli.report(e) }
-  run(folder_path(options.plan), options.command, options.stats, options.keep_going) catch failure {
+  run(options.plan.path(), options.command, options.stats, options.keep_going) catch failure {
     match failure {
       Refused(refused) => report(exit_refused, refused.bad.message())
       BadLine(bad) => report(exit_usage, bad.message())

@@ -1032,6 +1032,29 @@ test "whenever PLAN moves, a command answers from one plan, and leaves the other
   })
 }
 
+test "a plan's pages or journal is refused if it's a link" with scenarios {
+  name = each("pages", "journal")
+  scenarios.run(main, autostart: false, () => {
+    make_plan("plan", "f", has_journal: true)
+    make_plan("other", "g", has_journal: true)
+    main_host().run_function(() => if name == "pages" {
+      point("plan/pages", "../other/pages")
+    } else {
+      point("plan/journal", "../other/journal")
+    })
+
+    before = files_in("other")
+    for command in ["floors", "add-floor h 1 1"] {
+      expect run_command("plan {command}") == CommandResult {
+        exit_code: 3,
+        stderr: "floorspace: \"plan/{name}\": it's a symbolic link, which isn't followed\n",
+      }
+    }
+
+    expect files_in("other") == before
+  })
+}
+
 // A plan's file at some time, with what it lists, and the change that made it from an earlier one.
 data Version { pages: List<u8>, listing: Text, parent: Int? = none, journal: List<u8> = [] }
 

@@ -3,6 +3,7 @@ import io
 import ./journal { Journal, Origin, Pages }
 import ./page { Damaged, Seal, no_stamp, page_size }
 
+const file_name = "pages"
 const default_cache_pages = 16_384  // 64 MiB
 
 pub type Access = query | change
@@ -15,7 +16,8 @@ pub data StrayJournal {}
 
 pub type Pager {
   _lock: io.Lock,
-  folder: Path,
+  // This stays the same folder, wherever its path leads later.
+  folder: io.Folder,
   file: io.File,
   // The pages that are newer than the file's. They stay in memory until `write_back`.
   changed: Pages = Map(),
@@ -27,37 +29,39 @@ pub type Pager {
   pub readonly pages_read: Int = 0,
 }
 
-fn pages_path(folder: Path) -> Path { "{folder}/pages" }
-
 // Makes a plan that has only page 0, and fails if the folder already has a plan.
-pub fn create(folder: Path, take first_page: List<u8>) {
-  io.make_folders(folder)
-  _lock = io.lock("{folder}/")
+pub fn create(path: Path, take first_page: List<u8>) {
+  folder = io.Folder.open_or_create(path)
+  _lock = folder.lock()
 
   // Another plan's journal would be replayed into this one.
-  if io.exists(journal.path_in(folder)) { fail io.error(journal.path_in(folder), :exists) }
+  if folder.exists(journal.file_name) { fail folder.error(journal.file_name, :exists) }
 
   page.seal(edit first_page, 0, page.new_stamp())
-  io.save_new(pages_path(folder), first_page)
+  folder.save_new(file_name, first_page)
 }
 
 // Waits its turn: queries share a plan, and a change has it alone. If an earlier run left a
 // journal, a change finishes its work first, and a query reads the journal's pages in place of the
 // file's. Both fail if it's a stray.
-pub fn open(folder: Path, access: Access, cache_pages: Int = default_cache_pages) -> Pager {
+pub fn open(path: Path, access: Access, cache_pages: Int = default_cache_pages) -> Pager {
   // No command gets a plan that has a journal, unless that belongs to it.
   claim if succeeds { journal.load returned none or Pager.owns returned true }
 
-  if not io.exists(pages_path(folder)) { fail NoPlan {} }
+  folder = open_folder(path, access) catch io.Error { reason: :missing | :not_folder, .. } {
+    fail NoPlan {}
+  }
 
-  lock = io.lock("{folder}/", shared: access is :query)
+  if not folder.exists(file_name) { fail NoPlan {} }
+
+  lock = folder.lock(shared: access is :query)
   file = match access {
-    :query => io.open(pages_path(folder))
-    :change => io.open_to_write(pages_path(folder), create: false)
+    :query => folder.open(file_name)
+    :change => folder.open_to_write(file_name, create: false)
   }
 
   var pager = Pager { _lock: lock, folder, file, cache_pages }
-  if journal.load(folder) is some(found) {
+  if journal.load(pager.folder) is some(found) {
     if not pager.owns(found) { fail StrayJournal {} }
 
     pager.changed = take found.pages
@@ -68,6 +72,13 @@ pub fn open(folder: Path, access: Access, cache_pages: Int = default_cache_pages
   }
 
   pager
+}
+
+fn open_folder(path: Path, access: Access) -> io.Folder {
+  match access {
+    :query => io.Folder.open_to_read(path)
+    :change => io.Folder.open_to_edit(path)
+  }
 }
 
 // Whether the file may be the one that this change began from, with any part of it written. Every
@@ -192,7 +203,10 @@ fn size_before_tail(size: Int, journaled: Pages) -> Int {
 // Copies the journal's pages to their places. It's safe to do that again after a crash.
 fn Pager.write_back(edit self) {
   // The journal stays until every write has succeeded, and has then been synced.
-  claim before io.remove(_, _) { io.File.write_at never failed and io.File.sync returned _ }
+  claim before io.Folder.remove(_, _, _) {
+    io.File.write_at never failed and io.File.sync returned _
+  }
+
   claim before io.File.write_at(_, _, _) { io.File.sync never called }
 
   // Page 0 goes first, so that a file that a kill leaves half written has this change's stamp.

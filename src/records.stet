@@ -80,14 +80,14 @@ fn Header.fields(self) -> Fields {
   [format_version, @count, link(@first_free), link(@root), 0, 0, 0, 0, 0]
 }
 
-pub fn create(folder: Path) {
+pub fn create(path: Path) {
   var first_page = List.filled(page.page_size, u8(0))
   first_page[..record_size].copy_from(encode(:header, Header {}.fields()))
-  pager.create(folder, first_page)
+  pager.create(path, first_page)
 }
 
-pub fn open(folder: Path, access: Access) -> Store {
-  var store = Store { pager: pager.open(folder, access), header: Header {} }
+pub fn open(path: Path, access: Access) -> Store {
+  var store = Store { pager: pager.open(path, access), header: Header {} }
   fields = store.read(0, :header)
   if not (1 <= fields[0] <= format_version) { fail OtherVersion { version: fields[0] } }
 
