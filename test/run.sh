@@ -47,3 +47,13 @@ awk 'BEGIN { print "remove 12 cobalt"; for (n = 0; n < 30000; n++) print "tiles 
   timeout 60 "$PROGRAM" plan add 12 cobalt 40 0 6 6
   test "$(wc -l)" -eq 29999
 }
+
+# That list is output too. If it's lost, the edits are still saved and the answers still printed.
+if [ -w /dev/full ]; then
+  code=0
+  printf 'typo\nadd 12 dune 0 30 5 5\nat 12 0 30\n' > in
+  "$PROGRAM" plan batch --keep-going < in > out 2> /dev/full || code=$?
+  test "$(cat out)" = "suite dune 0 30 5 5"
+  test "$("$PROGRAM" plan at 12 0 30)" = "suite dune 0 30 5 5"
+  test "$code" = 4
+fi
