@@ -5,6 +5,7 @@
 import cli
 import io
 import system
+import unix { Stderr }
 import ./batch { BadLine, Step }
 import ./commands { Command }
 import ./floors
@@ -178,6 +179,14 @@ fn transact(
 fn run(path: Path, command: Command, stats: Bool, keep_going: Bool) -> u8 {
   // One folder is opened, and only once. `open_or_create` counts as an `open_to_edit`.
   claim io.Folder.open_to_read.calls.size + io.Folder.open_to_edit.calls.size <= 1
+
+  // Exit code 5 means that the answers were printed, and a message was written for each skipped
+  // line.
+  claim if succeeds and result == exit_lines_skipped {
+    io.write_stdout returned _
+      and (every Stderr.write(_) returned outcome { outcome is :done })
+      and every transact(_, _, _, _, skipped) returned _ { Stderr.write.calls.size == skipped.size }
+  }
 
   if command is :create {
     records.create(path)
