@@ -31,6 +31,7 @@ None.
     reported. A skipped line changes no floor and prints no answer.
 14. A command never changes, or answers from, the files of any plan but the one that it opened,
     wherever PLAN leads later.
+15. Exit code 5 means that every skipped line was listed.
 
 ## Other rules
 - Vacancies that meet only at a corner aren't contiguous, and neighbors have to share some wall.
@@ -56,6 +57,7 @@ None.
 - Skipped lines are listed once the edits are saved and the plan is unlocked, and ahead of the
   answers. So a run that's killed may have saved its edits and not listed them all. One that exits
   with 3 first lists those that it had skipped by then.
+- The list stops at the first message that can't be written, and nothing says so but the exit code.
 - If none of its edits goes through, `batch --keep-going` saves nothing, and so isn't a change.
 - One byte-order mark at the very start of a batch is ignored, so a batch of only a mark is empty.
 - A batch's last line needs its newline even if it's a query, a comment or only spaces. A missing

@@ -204,20 +204,34 @@ fn run(path: Path, command: Command, stats: Bool, keep_going: Bool) -> u8 {
   // saved.
   var skipped = List<BadLine>()
   out = transact(path, steps, stats, keep_going, edit skipped) catch failure {
-    list_skipped(skipped)
+    _ = list_skipped(skipped)
     fail failure
   }
 
-  list_skipped(skipped)
+  is_listed = list_skipped(skipped)
   io.write_stdout(out) catch cause { fail OutputLost { cause } }
+  if not is_listed { return exit_output_lost }
   if skipped.is_empty() { 0 } else { exit_lines_skipped }
 }
 
-fn list_skipped(skipped: [BadLine]) {
-  for bad in skipped { warn(bad.message()) }
+// Returns false if some of the list is lost. It's output, so it doesn't go through the log, which
+// wouldn't say.
+fn list_skipped(skipped: [BadLine]) -> Bool {
+  claim if result {
+    Stderr.write.calls.size == skipped.size
+      and every Stderr.write(_) returned outcome { outcome is :done }
+  }
+
+  for bad in skipped {
+    if Stderr.write("{message_line(bad.message())}\n") is :failed(_) { return false }
+  }
+
+  true
 }
 
-fn warn(message: Str) { Log.line("floorspace: {system.unquoted_line(message)}") }
+fn message_line(message: Str) -> LogLine { "floorspace: {system.unquoted_line(message)}" }
+
+fn warn(message: Str) { Log.line(message_line(message)) }
 
 fn report(exit_code: u8, message: Str) -> u8 {
   warn(message)

@@ -57,3 +57,32 @@ if [ -w /dev/full ]; then
   test "$("$PROGRAM" plan at 12 0 30)" = "suite dune 0 30 5 5"
   test "$code" = 4
 fi
+
+# The same goes for a list that's lost partway, since its reader has gone or its file can't grow.
+awk 'BEGIN { for (n = 0; n < 30000; n++) print "typo"; print "at 12 0 0" }' > in
+{
+  code=0
+  "$PROGRAM" plan batch --keep-going < in 2>&1 > out || code=$?
+  echo "$code" > code
+} | head -n 1 > err
+test "$(cat code) $(cat out)" = "4 suite acme 0 0 40 25"
+
+code=0
+(trap '' XFSZ; ulimit -f 8; "$PROGRAM" plan batch --keep-going < in > out 2> err) || code=$?
+test "$code $(cat out)" = "4 suite acme 0 0 40 25"
+
+# Runs a batch with standard error closed, and expects this exit code.
+expect_unheard() {
+  expected=$1 lines=$2
+  shift 2
+  code=0
+  printf "$lines" | "$PROGRAM" "$@" > out 2>&- || code=$?
+  test "$code" = "$expected"
+}
+
+# A storage failure still comes first, and losing any other message changes no exit code.
+expect_unheard 4 'typo\n' plan batch --keep-going
+(trap '' XFSZ; ulimit -f 1; expect_unheard 3 'typo\nremove 12 acme\n' plan batch --keep-going)
+expect_unheard 2 'typo\n' plan batch
+expect_unheard 1 'tiles 13\n' plan batch
+expect_unheard 0 'floors\n' plan batch --keep-going --stats
