@@ -151,6 +151,45 @@ test "corridors and cores share the suites' names, and are called by their kind"
   })
 }
 
+test "a name in use is refused first, even if the outline passes the largest coordinate"
+    with scenarios {
+  scenarios.run(main, autostart: false, () => {
+    tell("create")
+    tell("add-floor 12 30 40")
+    expect keep_going("""
+      add-corridor 12 hall 0 20 10 20
+      add 12 b 10 20 10 20
+      add 12 s0 0 0 10 21
+      add 12 s1 10 0 10 21
+      add 12 s2 20 0 10 21
+      tiles 12
+
+      """)
+      == skipping(
+        [
+          "line 3: that would overlap corridor hall 0 20 10 20",
+          "line 4: that would overlap suite b 10 20 10 20",
+        ],
+        stdout: """
+          vacant 0 0 20 20
+          suite s2 20 0 10 21
+          corridor hall 0 20 10 20
+          suite b 10 20 10 20
+          vacant 20 21 10 19
+
+          """,
+      )
+
+    expect_refusal("add 12 b 2147483647 0 5 5", "the floor already has a suite b")
+    expect keep_going("add-core 12 hall 0 5 5 2147483647\nat 12 0 5\n")
+      == skipping(["line 1: the floor already has a corridor hall"], stdout: "vacant 0 0 20 20\n")
+    expect_refusal(
+      "add-corridor 12 spur 2147483647 2147483647 5 5",
+      "that goes past the edge of the floor",
+    )
+  })
+}
+
 // Runs a test on a floor that has two corridors end to end, a core and a suite.
 fn with_tower(scene: fn()) {
   scenarios.run(main, autostart: false, () => {
