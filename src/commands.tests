@@ -4,6 +4,7 @@ import system { FakeDisk }
 import ./model { Axis, Block, Model, Sort, summary_lines }
 import ./offer_model { Wish, could_be_housed, offer_lines }
 import ./page { Damaged }
+import ./rect { max_coordinate }
 import ./records { Fields, Kind }
 import ./session { Session }
 import ./snapshot { Snapshot }
@@ -110,6 +111,25 @@ test "a redraw that's refused leaves the tiles as they were, and every link righ
     expect pair.ask("tiles f") == pair.model.tile_lines()
     pair.expect_right_links()
     expect pair.ask("check").starts_with("ok: ")
+  }
+}
+
+test "however far an outline goes past the edge, it gets the model's refusal" (seed: u64) {
+  var pair = Pair.drawn(seed)
+  (width, height) =
+    (pair.model.columns.edge(pair.model.width()), pair.model.rows.edge(pair.model.height()))
+  for _ in 0..40 {
+    [x, y, across, up] = [width, height, width, height].map(side => {
+      [1, side, side + 1, 1 + pair.rng.below(max_coordinate), max_coordinate][pair.rng.below(5)]
+    }) else panic("there are four")
+
+    if x + across <= width and y + up <= height { continue }
+
+    // The model goes cell by cell, so it's given an outline that's only just past the edge.
+    (name, sort) = ("s{pair.rng.below(60)}", Sort.all[pair.rng.below(3)])
+    block = Block { x: pair.model.width(), y: 0, width: 1, height: 1, name, sort }
+    expect pair.ask("{sort.verb} f {name} {x} {y} {across} {up}") == pair.model.add(block)
+    expect pair.ask("redraw f {name} {x} {y} {across} {up}") == pair.model.redraw(block)
   }
 }
 
