@@ -4,6 +4,7 @@ import ./audit
 import ./fit
 import ./floors { Floor }
 import ./names { Name }
+import ./occupants { Purpose }
 import ./offers
 import ./pager { Access }
 import ./places { Area, Request }
@@ -103,18 +104,12 @@ pub fn Command.run(self, edit store: Store, edit out: Text) {
     :create | :batch => panic("this isn't a command for an open plan")
     :add_floor(floor, width, height) => plan.add_floor(edit store, floor, width, height)
     :remove_floor(floor) => plan.remove_floor(edit store, floor)
-    :add(floor, name, x, y, width, height) => {
-      var edited = plan.floor_named(edit store, floor)
-      edited.add_occupant(edit store, :suite, name, outline(x, y, width, height))
-    }
-    :add_corridor(floor, name, x, y, width, height) => {
-      var edited = plan.floor_named(edit store, floor)
-      edited.add_occupant(edit store, :corridor, name, outline(x, y, width, height))
-    }
-    :add_core(floor, name, x, y, width, height) => {
-      var edited = plan.floor_named(edit store, floor)
-      edited.add_occupant(edit store, :core, name, outline(x, y, width, height))
-    }
+    :add(floor, name, x, y, width, height) =>
+      add(edit store, floor, :suite, name, Rect.sized(x, y, width, height))
+    :add_corridor(floor, name, x, y, width, height) =>
+      add(edit store, floor, :corridor, name, Rect.sized(x, y, width, height))
+    :add_core(floor, name, x, y, width, height) =>
+      add(edit store, floor, :core, name, Rect.sized(x, y, width, height))
     :redraw(floor, name, x, y, width, height) =>
       redraw(edit store, floor, name, x, y, width, height)
     :remove(floor, name) => {
@@ -161,6 +156,17 @@ pub fn Command.run(self, edit store: Store, edit out: Text) {
   }
 }
 
+// There's no outline if it would reach past the largest coordinate.
+fn add(edit store: Store, floor: Name, purpose: Purpose, name: Name, outline: Rect?) {
+  var edited = plan.floor_named(edit store, floor)
+  rect = outline else {
+    edited.refuse_if_in_use(edit store, name)
+    fail Refusal.off_floor
+  }
+
+  edited.add_occupant(edit store, purpose, name, rect)
+}
+
 fn redraw(
   edit store: Store,
   floor: Name,
@@ -179,16 +185,12 @@ fn redraw(
   var edited = plan.floor_named(edit store, floor)
   (purpose, former) = edited.remove_occupant(edit store, name)
   {
-    rect = outline(x, y, width, height)
+    rect = Rect.sized(x, y, width, height) else fail Refusal.off_floor
     edited.add_occupant(edit store, purpose, name, rect)
   } catch Refusal(refusal) {
     edited.put_back(edit store, purpose, name, former)
     fail refusal
   }
-}
-
-fn outline(x: Coordinate, y: Coordinate, width: Length, height: Length) -> Rect {
-  Rect.sized(x, y, width, height) else fail Refusal.off_floor
 }
 
 fn tile_at(edit store: Store, floor_name: Name, x: Coordinate, y: Coordinate) -> Tile {

@@ -91,6 +91,12 @@ pub fn Floor.all_tiles(self, edit store: Store) -> List<Tile> {
   found
 }
 
+pub fn Floor.refuse_if_in_use(self, edit store: Store, name: Name) {
+  if @occupants.find(edit store, name) is some(entry) {
+    fail Refusal.occupant_exists(purpose_of(tiles.read(edit store, entry.target)), name)
+  }
+}
+
 pub fn Floor.add_occupant(edit self, edit store: Store, purpose: Purpose, name: Name, rect: Rect) {
   // An occupant is only drawn where it's on the floor, and overlaps no other.
   claim before stitching.replace_tiles(_, _, _) {
@@ -119,10 +125,7 @@ pub fn Floor.add_occupant(edit self, edit store: Store, purpose: Purpose, name: 
 
   claim if fails Refusal(_) { is_untouched() }
 
-  if @occupants.find(edit store, name) is some(entry) {
-    fail Refusal.occupant_exists(purpose_of(tiles.read(edit store, entry.target)), name)
-  }
-
+  @refuse_if_in_use(edit store, name)
   crossed = @strips_under(edit store, rect)
 
   saved_name = names.save(edit store, name)
