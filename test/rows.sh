@@ -1,0 +1,38 @@
+#!/bin/sh
+# Runs batches of 100,000 lines along one long row of suites. Each takes about a second, and would take
+# many minutes if a line walked along the whole row.
+set -eu
+
+# Prints this line 100,000 times. I counts from 0, and T is ten times I.
+row() {
+  awk -v verb="$1" -v name="${2%I}" -v x="$3" -v y="$4" -v size="$5 $6" 'BEGIN {
+    for (i = 0; i < 100000; i++)
+      print verb, "f", name i, (x == "T" ? 10 * i : x), (y == "T" ? 10 * i : y), size
+  }'
+}
+
+# Starts a plan with a floor of this size and one row, runs the batch, and expects this exit code.
+try() {
+  size=$1 already=$2 batch=$3 expected=$4
+  rm -rf plan
+  "$PROGRAM" plan create
+  "$PROGRAM" plan add-floor f $size
+  row $already | "$PROGRAM" plan batch
+  row $batch > lines
+
+  code=0
+  timeout 30 "$PROGRAM" plan batch --keep-going < lines 2> err || code=$?
+  test "$code" = "$expected"
+  "$PROGRAM" plan check
+}
+
+# Expects each line to have been skipped for overlapping its own suite of the first row.
+expect_overlaps() {
+  row $already | awk '{ $1 = $2 = ""; print "floorspace: line " NR ": that would overlap suite", substr($0, 3) }' |
+    cmp - err
+}
+
+try '1000000 40' 'add nI T 20 10 20' 'add sI T 0 10 21' 5
+expect_overlaps
+try '40 1000000' 'add eI 20 T 20 10' 'add wI 0 T 21 10' 5
+expect_overlaps
