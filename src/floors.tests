@@ -1,0 +1,112 @@
+// These tests count the tiles that commands read along long rows of suites, however those lie.
+import random
+import system { FakeDisk }
+import ./commands { Command }
+import ./plan
+import ./rect { Coordinate }
+
+with Fs, Disk, FileInfo, FileControl = FakeDisk.new()
+
+const row_size = 1000
+
+// A line that went along its row would read about five times this many, on average.
+const most_reads = 100
+
+// A floor that's 40 deep, and has room for two rows that face each other. Each suite has a slot
+// of 10.
+data Site { store: Store, rng: random.Rng, is_tall: Bool, is_flipped: Bool }
+
+// Where something lies in its slot. `from` and `to` are measured across the floor.
+data Outline { from: Int, to: Int, length: Int = 10 }
+
+const far_row = Outline { from: 20, to: 40 }
+
+fn Site.new(seed: u64) -> Site {
+  records.create("plan")
+
+  var rng = random.new(seed), store = records.open("plan", :change)
+  (is_tall, is_flipped) = (rng.below(2) == 0, rng.below(2) == 0)
+  (width, height) = if is_tall { (40, 10 * row_size) } else { (10 * row_size, 40) }
+  plan.add_floor(edit store, "f", Length(width), Length(height))
+  Site { store, rng, is_tall, is_flipped }
+}
+
+fn Site.rect(self, slot: Int, outline: Outline) -> Rect {
+  Outline { from, to, length } = outline
+  (near, far) = if @is_flipped { (40 - to, 40 - from) } else { (from, to) }
+  (begin, end) = (10 * slot, 10 * slot + length)
+  (left, bottom, right, top) = if @is_tall {
+    (near, begin, far, end)
+  } else {
+    (begin, near, end, far)
+  }
+
+  Rect {
+    left: Coordinate(left),
+    bottom: Coordinate(bottom),
+    right: Coordinate(right),
+    top: Coordinate(top),
+  }
+}
+
+// Returns a command for each slot: from either end, or shuffled.
+fn Site.for_each_slot(
+  edit self,
+  outline: Outline,
+  command: fn(Int, Rect) -> Command,
+) -> List<Command> {
+  var lines = List.filled_by(row_size, slot => command(slot, @rect(slot, outline)))
+  match @rng.below(3) {
+    0 => {}
+    1 => lines.reverse()
+    else => @rng.shuffle(edit lines)
+  }
+
+  lines
+}
+
+fn Site.adds(edit self, row: Str, outline: Outline) -> List<Command> {
+  @for_each_slot(
+    outline,
+    (slot, rect) => :add("f", "{row}{slot}", rect.left, rect.bottom, rect.width(), rect.height()),
+  )
+}
+
+// Returns each command's answer, or why it's refused.
+fn Site.run(edit self, lines: [Command]) -> List<Text> {
+  var answers = List<Text>()
+  for line in lines {
+    var out = ""
+    _ = line.run(edit @store, edit out) catch Refusal(refusal) { out = refusal.message() }
+    answers.push(out)
+  }
+
+  answers
+}
+
+fn Site.run_locally(edit self, lines: [Command]) -> List<Text> {
+  tested claim tiles.read.calls.size <= most_reads * lines.size
+
+  @run(lines)
+}
+
+test "lines that only look at a long row read just their surroundings" (seed: u64) {
+  set_time_limit(120s)
+
+  var site = Site(seed)
+  _ = site.run(site.adds("far", far_row))
+
+  from = site.rng.below(25)
+  overlaps =
+    site.adds("near", Outline { from, to: 25 + site.rng.below(15), length: 1 + site.rng.below(10) })
+  for at, answer in site.run_locally(overlaps) {
+    :add(_, name, ..) = overlaps[at] else panic("it's an add")
+    expect answer.starts_with("that would overlap suite far{name.trim_prefix("near")} ")
+  }
+
+  spots = site.for_each_slot(far_row, (_, rect) => :at("f", rect.left, rect.bottom))
+  for at, answer in site.run_locally(spots) {
+    :at(_, x, y) = spots[at] else panic("it's an at")
+    expect answer.starts_with("suite far{(if site.is_tall { y } else { x }) / 10} ")
+  }
+}
