@@ -59,7 +59,7 @@ fn Floor.write(self, edit store: Store) {
 pub fn Floor.tile_at(self, edit store: Store, x: Int, y: Int) -> Tile {
   require @bounds.holds(x, y)
 
-  tiles.read(edit store, @start).walk_to(edit store, x, y)
+  tiles.read(edit store, @start).walk_to(edit store, @id, x, y)
 }
 
 pub fn Floor.occupant_named(self, edit store: Store, name: Name) -> Tile {
@@ -239,7 +239,7 @@ fn Floor.strips_under(self, edit store: Store, rect: Rect) -> List<Tile> {
 
   // The obstacle would be a poor bookmark, since a walk from a long corridor starts at one end of
   // it.
-  (first, bookmark) = tiles.read(edit store, @start).walk(edit store, rect.left, rect.bottom)
+  (first, bookmark) = tiles.read(edit store, @start).walk(edit store, @id, rect.left, rect.bottom)
   var crossed = List<Tile>(), row = rect.bottom, tile = first
   loop {
     invariant has_cell(tile.rect, rect.left, row) and rect.bottom <= row < rect.top
@@ -264,13 +264,13 @@ fn Floor.strips_under(self, edit store: Store, rect: Rect) -> List<Tile> {
       // Without this, each of a batch's refused lines would walk all the way from the latest edit.
       store.bookmarks[@id] = bookmark
       if not tile.is_vacant() { fail overlap_with(edit store, tile) }
-      fail overlap_with(edit store, tile.walk_to(edit store, tile.rect.right, row))
+      fail overlap_with(edit store, tile.walk_to(edit store, @id, tile.rect.right, row))
     }
 
     crossed.push(tile)
     row = tile.rect.top
     if row >= rect.top { return crossed }
-    tile = tile.walk_to(edit store, rect.left, row)
+    tile = tile.walk_to(edit store, @id, rect.left, row)
   }
 }
 

@@ -5,6 +5,7 @@
 import ./journal
 import ./page { Damaged }
 import ./pager { Access, Committed, Pager }
+import ./signposts { Signposts }
 
 pub type Id = u32 where it > 0
 pub type Fields = [u32; field_count]
@@ -45,6 +46,7 @@ pub type Store {
   // For each floor that has refused an overlap since its latest edit, a tile near that. These are
   // never saved.
   pub bookmarks: Map<Id, Id> = Map(),
+  pub signposts: Signposts = Signposts.new(),
 }
 
 // The calls so far have changed neither a record nor the header.

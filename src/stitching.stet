@@ -52,6 +52,8 @@ pub fn replace_tiles(edit store: Store, outgoing: [Tile], shapes: [Shape]) -> Li
   // The old links are needed to find the borders, so this comes before any change.
   borders = Side.all.map(side => border(edit store, outgoing, side))
 
+  for tile in outgoing { store.signposts.forget(tile.id) }
+
   // The last record to be freed is the first to be reused. So the widest new tile takes over the
   // widest old one's, and many of the links that lead there from a long strip's neighbors stay
   // right.

@@ -14,6 +14,7 @@ import ./layout { has_cell }
 import ./occupants { Occupant, Purpose }
 import ./rect { Coordinate, Rect }
 import ./records { Fields, Id, Kind, Store, damaged, link }
+import ./signposts
 import ./snapshot { Snapshot, adjoins, are_neighbors, is_reading, is_sound, position }
 
 // A tile's links are saved in this order.
@@ -41,6 +42,16 @@ pub fn Side.corner(self, rect: Rect) -> (Int, Int) {
     :right => (rect.right, rect.top - 1)
     :below => (rect.left, rect.bottom - 1)
     :above => (rect.right - 1, rect.top)
+  }
+}
+
+// Returns true if a cell is somewhere beyond this side.
+fn Side.faces(self, rect: Rect, x: Int, y: Int) -> Bool {
+  match self {
+    :left => x < rect.left
+    :right => x >= rect.right
+    :below => y < rect.bottom
+    :above => y >= rect.top
   }
 }
 
@@ -168,12 +179,14 @@ pub fn Tile.neighbors(self, edit store: Store, side: Side) -> List<Tile> {
   found
 }
 
-// Walks to the tile that holds a cell of the floor.
-pub fn Tile.walk_to(self, edit store: Store, x: Int, y: Int) -> Tile { @walk(edit store, x, y).0 }
+// Walks to the tile that holds a cell of this tile's floor, whose record is `floor_id`.
+pub fn Tile.walk_to(self, edit store: Store, floor_id: Id, x: Int, y: Int) -> Tile {
+  @walk(edit store, floor_id, x, y).0
+}
 
 // Also returns the tile that the last step was taken from, or this one if there was none. Moving
 // sideways can leave the cell's row, so it may take several rounds.
-pub fn Tile.walk(self, edit store: Store, x: Int, y: Int) -> (Tile, Id) {
+pub fn Tile.walk(self, edit store: Store, floor_id: Id, x: Int, y: Int) -> (Tile, Id) {
   claim if succeeds { has_cell(result.0.rect, x, y) }
   claim every floor: Snapshot {
     if succeeds and is_reading(floor) and floor.tiles.has(self) { floor.tiles.has(result.0) }
@@ -181,10 +194,19 @@ pub fn Tile.walk(self, edit store: Store, x: Int, y: Int) -> (Tile, Id) {
 
   var tile = self, previous = @id
   for _ in 0..store.count() {
-    while y < tile.rect.bottom { (previous, tile) = (tile.id, tile.step(edit store, :below)) }
-    while y >= tile.rect.top { (previous, tile) = (tile.id, tile.step(edit store, :above)) }
-    while x < tile.rect.left { (previous, tile) = (tile.id, tile.step(edit store, :left)) }
-    while x >= tile.rect.right { (previous, tile) = (tile.id, tile.step(edit store, :right)) }
+    for side in [Side.below, :above, :left, :right] {
+      var steps = 0
+      while side.faces(tile.rect, x, y) {
+        steps += 1
+        if steps % signposts.spacing == 0
+            and store.signposts.pass(floor_id, tile, side, x, y) is some(ahead) {
+          tile = read(edit store, ahead)
+        }
+
+        (previous, tile) = (tile.id, tile.step(edit store, side))
+      }
+    }
+
     if tile.rect.holds(x, y) { return (tile, previous) }
   }
 
