@@ -151,6 +151,72 @@ test "corridors and cores share the suites' names, and are called by their kind"
   })
 }
 
+test "rows that face each other are drawn and redrawn, north-south and east-west" with scenarios {
+  scenarios.run(main, autostart: false, () => {
+    tell("create")
+    expect run_batch([
+      "add-floor tall 40 30",
+      "add tall e0 20 0 20 10",
+      "add tall e1 20 10 20 10",
+      "add tall e2 20 20 20 10",
+      "add tall w0 0 0 15 10",
+      "add tall w1 0 10 15 10",
+      "tiles tall",
+      "neighbors tall e1",
+      "add tall w2 0 20 15 10",
+      "neighbors tall e1",
+    ])
+      == CommandResult {
+        stdout: """
+          suite w0 0 0 15 10
+          vacant 15 0 5 20
+          suite e0 20 0 20 10
+          suite w1 0 10 15 10
+          suite e1 20 10 20 10
+          vacant 0 20 20 10
+          suite e2 20 20 20 10
+          left vacant 15 0 5 20
+          below suite e0 20 0 20 10
+          above suite e2 20 20 20 10
+          left vacant 15 0 5 30
+          below suite e0 20 0 20 10
+          above suite e2 20 20 20 10
+
+          """,
+      }
+
+    expect run_batch([
+      "add-floor wide 30 40",
+      "add wide s0 0 0 10 20",
+      "add wide s1 10 0 10 20",
+      "add wide s2 20 0 10 20",
+      "redraw wide s0 0 0 10 19",
+      "redraw wide s1 10 0 10 19",
+      "add wide n0 0 20 10 20",
+      "add wide n1 10 20 10 20",
+      "tiles wide",
+      "neighbors wide s2",
+    ])
+      == CommandResult {
+        stdout: """
+          suite s0 0 0 10 19
+          suite s1 10 0 10 19
+          suite s2 20 0 10 20
+          vacant 0 19 20 1
+          suite n0 0 20 10 20
+          suite n1 10 20 10 20
+          vacant 20 20 10 20
+          left suite s1 10 0 10 19
+          left vacant 0 19 20 1
+          above vacant 20 20 10 20
+
+          """,
+      }
+
+    expect ask("check") == "ok: floors 2, suites 11, strips 3\n"
+  })
+}
+
 test "a name in use is refused first, even if the outline passes the largest coordinate"
     with scenarios {
   scenarios.run(main, autostart: false, () => {

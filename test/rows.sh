@@ -36,3 +36,7 @@ try '1000000 40' 'add nI T 20 10 20' 'add sI T 0 10 21' 5
 expect_overlaps
 try '40 1000000' 'add eI 20 T 20 10' 'add wI 0 T 21 10' 5
 expect_overlaps
+
+try '40 1000000' 'add eI 20 T 20 10' 'add wI 0 T 15 10' 0
+try '1000000 40' 'add sI T 0 10 20' 'redraw sI T 0 10 19' 0
+try '1000000 40' 'add sI T 0 10 20' 'add nI T 20 10 20' 0
