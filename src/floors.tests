@@ -110,3 +110,52 @@ test "lines that only look at a long row read just their surroundings" (seed: u6
     expect answer.starts_with("suite far{(if site.is_tall { y } else { x }) / 10} ")
   }
 }
+
+fn Site.redraws(edit self, row: Str, outline: Outline) -> List<Command> {
+  @for_each_slot(
+    outline,
+    (slot, rect) => :redraw(
+      "f",
+      "{row}{slot}",
+      rect.left,
+      rect.bottom,
+      rect.width(),
+      rect.height(),
+    ),
+  )
+}
+
+fn Site.removals(edit self, row: Str) -> List<Command> {
+  @for_each_slot(far_row, (slot, _) => :remove("f", "{row}{slot}"))
+}
+
+// Expects each edit to go through, and to leave the plan sound.
+fn Site.edit_locally(edit self, lines: [Command]) {
+  expect @run_locally(lines).all(answer => answer == "")
+  expect @run([:check])[0].starts_with("ok: ")
+}
+
+// It may touch the floor's edge, the far row and its own row's next suite, or leave a gap.
+fn Site.near_outline(edit self) -> Outline {
+  Outline {
+    from: [0, 0, 3][@rng.below(3)],
+    to: [15, 19, 20][@rng.below(3)],
+    length: [8, 10, 10][@rng.below(3)],
+  }
+}
+
+test "edits along long rows read just their surroundings" (seed: u64) {
+  set_time_limit(120s)
+
+  var site = Site(seed)
+  site.edit_locally(site.adds("far", far_row))
+  if site.rng.below(2) == 0 {
+    site.edit_locally(site.redraws("far", Outline { from: 21, to: 40 }))
+  }
+
+  site.edit_locally(site.adds("near", site.near_outline()))
+
+  var rows = ["near", "far"]
+  site.rng.shuffle(edit rows)
+  for row in rows { site.edit_locally(site.removals(row)) }
+}
