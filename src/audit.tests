@@ -64,7 +64,13 @@ test "a strip that's been left in two parts is found" {
 
   var store = sample()
   whole = tile_at(edit store, 0, 0)
-  _ = stitching.replace_tiles(edit store, [whole], [Shape { rect: first }, Shape { rect: second }])
+  floor = plan.floor_named(edit store, "f")
+  _ = stitching.replace_tiles(
+    edit store,
+    floor.id,
+    [whole],
+    [Shape { rect: first }, Shape { rect: second }],
+  )
   expect problem(edit store).ends_with(expected)
 }
 

@@ -12,9 +12,9 @@ import ./snapshot {
   Snapshot, is_first_obstacle, is_part_of, is_reading, is_sound, is_occupant, is_vacant,
   keeps_the_rules, outlines,
 }
-import ./stitching { Shape }
+import ./stitching { Handover, Shape }
 import ./strips
-import ./tiles { Scan, Tile }
+import ./tiles { Scan, Side, Tile }
 
 pub type Floor {
   pub readonly id: Id,
@@ -99,14 +99,14 @@ pub fn Floor.refuse_if_in_use(self, edit store: Store, name: Name) {
 
 pub fn Floor.add_occupant(edit self, edit store: Store, purpose: Purpose, name: Name, rect: Rect) {
   // An occupant is only drawn where it's on the floor, and overlaps no other.
-  claim before stitching.replace_tiles(_, _, _) {
+  claim before stitching.replace_tiles(_, _, _, _) {
     every floor: Snapshot {
       if is_reading(floor) and floor.bounds == old @bounds { is_vacant(floor, rect) }
     }
   }
 
   // The floor keeps its rules, gains just this occupant, and loses none.
-  claim before stitching.replace_tiles(_, leaving, shapes) {
+  claim before stitching.replace_tiles(_, _, leaving, shapes) {
     (every tile in leaving { tile.occupant is none })
       and (every shape in shapes { shape.occupant is none or shape.rect == rect })
       and (any shape in shapes { shape.occupant?.purpose == purpose })
@@ -131,7 +131,7 @@ pub fn Floor.add_occupant(edit self, edit store: Store, purpose: Purpose, name: 
   saved_name = names.save(edit store, name)
   leftovers = strips.carve(crossed.map(tile => tile.rect), rect)
   newcomer = Shape { rect, occupant: Occupant { purpose, name: saved_name } }
-  @start = retile(edit store, crossed, leftovers, newcomer)
+  @start = retile(edit store, @id, crossed, leftovers, newcomer)
   @occupants.insert(edit store, name, Entry { name: saved_name, target: @start })
   @write(edit store)
 }
@@ -139,7 +139,7 @@ pub fn Floor.add_occupant(edit self, edit store: Store, purpose: Purpose, name: 
 // Returns the purpose and the outline that it had.
 pub fn Floor.remove_occupant(edit self, edit store: Store, name: Name) -> (Purpose, Rect) {
   // The floor keeps its rules, loses no other occupant, and gains none.
-  claim before stitching.replace_tiles(_, leaving, shapes) {
+  claim before stitching.replace_tiles(_, _, leaving, shapes) {
     (every shape in shapes { shape.occupant is none })
       and (every a in leaving {
         every b in leaving { a.occupant is none or b.occupant is none or a == b }
@@ -154,7 +154,7 @@ pub fn Floor.remove_occupant(edit self, edit store: Store, name: Name) -> (Purpo
   id = @occupants.remove(edit store, name) else fail Refusal.no_occupant(name)
   taken = tiles.read(edit store, id)
   freed = with_strips_beside(edit store, taken)
-  @start = retile(edit store, freed, strips.heal(freed.map(tile => tile.rect)))
+  @start = retile(edit store, @id, freed, strips.heal(freed.map(tile => tile.rect)))
   @write(edit store)
   (purpose_of(taken), taken.rect)
 }
@@ -282,15 +282,22 @@ fn overlap_with(edit store: Store, obstacle: Tile) -> Refusal {
 // Replaces some tiles with these strips, and perhaps an occupant. A strip that lines up with one
 // just above or below the old tiles merges with it. Returns one of the new tiles, which is the
 // occupant if there is one.
-fn retile(edit store: Store, outgoing: [Tile], vacant: [Rect], newcomer: Shape? = none) -> Id {
-  (leaving, shapes) = plan_swap(edit store, outgoing, vacant, newcomer)
-  incoming = stitching.replace_tiles(edit store, leaving, shapes)
+fn retile(
+  edit store: Store,
+  floor_id: Id,
+  outgoing: [Tile],
+  vacant: [Rect],
+  newcomer: Shape? = none,
+) -> Id {
+  (leaving, shapes) = plan_swap(edit store, floor_id, outgoing, vacant, newcomer)
+  incoming = stitching.replace_tiles(edit store, floor_id, leaving, shapes)
   (incoming.first_where(tile => not tile.is_vacant()) else incoming[0]).id
 }
 
 // Returns all the tiles that have to go, and the shapes that take their place.
 fn plan_swap(
   edit store: Store,
+  floor_id: Id,
   outgoing: [Tile],
   vacant: [Rect],
   newcomer: Shape?,
@@ -308,7 +315,7 @@ fn plan_swap(
       and if newcomer is some(shape) { result.1.has(shape) }
   }
 
-  absorbed = strips_in_line(edit store, outgoing, vacant)
+  absorbed = strips_in_line(edit store, floor_id, outgoing, vacant)
   merged = strips.merge_stacked(vacant + absorbed.map(tile => tile.rect))
 
   var shapes = merged.map(rect => Shape { rect })
@@ -331,7 +338,7 @@ fn plan_swap(
 }
 
 // Lists the strips around `outgoing` whose whole top or bottom is that of one of the new strips.
-fn strips_in_line(edit store: Store, outgoing: [Tile], vacant: [Rect]) -> List<Tile> {
+fn strips_in_line(edit store: Store, floor_id: Id, outgoing: [Tile], vacant: [Rect]) -> List<Tile> {
   claim if succeeds {
     every tile in result { tile.occupant is none }
   }
@@ -342,43 +349,20 @@ fn strips_in_line(edit store: Store, outgoing: [Tile], vacant: [Rect]) -> List<T
     }
   }
 
-  bottoms = Set.of(vacant.map(rect => (rect.left, rect.right, rect.bottom)))
-  tops = Set.of(vacant.map(rect => (rect.left, rect.right, rect.top)))
-  around =
-    stitching.border(edit store, outgoing, :below) + stitching.border(edit store, outgoing, :above)
-
+  members = Set.of(outgoing.map(tile => tile.id))
   var found = Map<Id, Tile>()
-  for at, tile in around {
-    invariant every id, strip in found {
-      strip.id == id and strip.occupant is none and around.has(strip)
-    }
-
-    invariant every done in around[..at] {
-      every rect in vacant {
-        if done.occupant is none and is_stacked(rect, done.rect) { found.has(done.id) }
+  for Handover { from, to, cells } in stitching.handovers(outgoing.map(tile => tile.rect), vacant) {
+    (tile, rect) = (outgoing[from], vacant[to])
+    for side in [Side.below, :above] {
+      if side.is_flush(tile.rect, rect)
+          and tile.neighbor_of_part(edit store, floor_id, side, cells) is some(other)
+          and other.is_vacant()
+          and (other.rect.stacks_under(rect) or rect.stacks_under(other.rect))
+          and not members.has(other.id) {
+        found[other.id] = other
       }
     }
-
-    Rect { left, bottom, right, top } = tile.rect
-    if tile.is_vacant() and (bottoms.has((left, right, top)) or tops.has((left, right, bottom))) {
-      found[tile.id] = tile
-    }
   }
 
-  absorbed = found.values()
-  prove every tile in absorbed { around.has(tile) and found.get(tile.id) == tile }
-  prove every j in 0..absorbed.size {
-    every i in 0..j { absorbed[i].id != absorbed[j].id }
-  }
-
-  prove every floor: Snapshot {
-    if is_reading(floor) and is_part_of(floor, outgoing) {
-      (every tile in around { floor.tiles.has(tile) and not outgoing.has(tile) })
-        and every other in floor.tiles {
-          if is_above_or_below(outgoing, other) and not outgoing.has(other) { around.has(other) }
-        }
-    }
-  }
-
-  absorbed
+  found.values()
 }

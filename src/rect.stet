@@ -32,6 +32,13 @@ pub fn Rect.encloses(self, other: Rect) -> Bool {
   @holds(other.left, other.bottom) and @holds(other.right - 1, other.top - 1)
 }
 
+// Returns the cells that are in both rectangles, if there are any.
+pub fn Rect.common_part(self, other: Rect) -> Rect? {
+  (left, right) = (max(@left, other.left), min(@right, other.right))
+  (bottom, top) = (max(@bottom, other.bottom), min(@top, other.top))
+  if left < right and bottom < top { Rect { left, bottom, right, top } } else { none }
+}
+
 // Returns true if `upper` sits right on top of this rectangle, and has the same left and right.
 pub fn Rect.stacks_under(self, upper: Rect) -> Bool {
   @top == upper.bottom and @left == upper.left and @right == upper.right

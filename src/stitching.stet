@@ -1,66 +1,108 @@
 // Swaps some of a floor's tiles for others that cover the same cells, and repairs the links. Every
-// edit comes down to this, and it reads only the old tiles and their neighbors.
+// edit comes down to this.
+//
+// A strip can have any number of neighbors, and an edit mostly takes only a little off it or adds a
+// little on. So a new tile takes over the record of the old one that it's most like, and the links
+// that lead there stay right without being read.
 import ./occupants { Occupant }
 import ./rect { Rect }
 import ./records { Id, Store, damaged }
-import ./snapshot { Snapshot, adjoins, is_reading }
 import ./tiles { Side, Tile }
 
 // A tile that has no record or links yet.
 pub data Shape { rect: Rect, occupant: Occupant? = none }
 
-// Lists the tiles outside a group that adjoin it on one side. One may be listed more than once.
-pub fn border(edit store: Store, group: [Tile], side: Side) -> List<Tile> {
-  claim every floor: Snapshot {
-    if succeeds and is_reading(floor) and every tile in group { floor.tiles.has(tile) } {
-      (every other in result { floor.tiles.has(other) and not group.has(other) })
-        and every other in floor.tiles {
-          every tile in group {
-            if adjoins(tile.rect, side, other.rect) { group.has(other) or result.has(other) }
-          }
-        }
-    }
-  }
+// The cells that pass from an old rectangle to a new one, and where those are in their lists.
+pub data Handover { from: Size, to: Size, cells: Rect }
 
-  members = Set.of(group.map(tile => tile.id))
-  var found = List<Tile>()
-  for at, tile in group {
-    invariant every floor: Snapshot {
-      if is_reading(floor) and every member in group { floor.tiles.has(member) } {
-        (every other in found { floor.tiles.has(other) }) and every other in floor.tiles {
-          every done in group[..at] {
-            if adjoins(done.rect, side, other.rect) { found.has(other) }
-          }
-        }
+// Lists each overlap of an old rectangle with a new one. It sweeps upward, since an edit can span
+// any number of rows, but has only a few rectangles in each.
+pub fn handovers(before: [Rect], after: [Rect]) -> List<Handover> {
+  all = before + after
+  var found = List<Handover>(), open = List<Size>()
+  for next in List.filled_by(all.size, at => at).sorted_by(at => all[at].bottom) {
+    open.retain(at => all[at].top > all[next].bottom)
+    for at in open {
+      (from, to) = (min(at, next), max(at, next) - before.size)
+      if from < before.size and to >= 0 and all[at].common_part(all[next]) is some(cells) {
+        found.push(Handover { from, to, cells })
       }
     }
 
-    found.append(tile.neighbors(edit store, side))
+    open.push(next)
   }
 
-  found.retain(tile => not members.has(tile.id))
   found
 }
 
+// Returns the old record that each shape takes over, if any. The pairs that have the most wall in
+// common choose first.
+fn inheritance(outgoing: [Tile], shapes: [Shape], passed: [Handover]) -> List<Id?> {
+  ranked =
+    passed.sorted_by(pair => -common_wall(outgoing[pair.from], shapes[pair.to].rect, pair.cells))
+  var inherited = List<Id?>.filled(shapes.size, none), is_taken = List.filled(outgoing.size, false)
+  for Handover { from, to, .. } in ranked {
+    if is_taken[from] or inherited[to] is not none { continue }
+    is_taken[from] = true
+    inherited[to] = outgoing[from].id
+  }
+
+  inherited
+}
+
+// The floor's edge doesn't count, since no links come from there.
+fn common_wall(tile: Tile, rect: Rect, cells: Rect) -> Int {
+  Side.all.sum(side => {
+    if tile.links[Int(side)] is none or not side.is_flush(tile.rect, rect) { return 0 }
+    if side is :left | :right { cells.height() } else { cells.width() }
+  })
+}
+
 // Returns the new tiles.
-pub fn replace_tiles(edit store: Store, outgoing: [Tile], shapes: [Shape]) -> List<Tile> {
+pub fn replace_tiles(
+  edit store: Store,
+  floor_id: Id,
+  outgoing: [Tile],
+  shapes: [Shape],
+) -> List<Tile> {
   // On a sound floor it's proved that these agree, so if they don't, the old tiles are wrong.
   if outgoing.sum(tile => tile.rect.area()) != shapes.sum(shape => shape.rect.area()) {
     fail damaged(outgoing[0].id, "is among tiles that overlap")
   }
 
-  // The old links are needed to find the borders, so this comes before any change.
-  borders = Side.all.map(side => border(edit store, outgoing, side))
+  passed = handovers(outgoing.map(tile => tile.rect), shapes.map(shape => shape.rect))
+  inherited = inheritance(outgoing, shapes, passed)
+  var old_ids = Set.of(outgoing.map(tile => tile.id))
 
-  for tile in outgoing { store.signposts.forget(tile.id) }
+  // The old links are needed to find the borders, so this comes before any change. A border has the
+  // tiles that a new one's link may lead to, and those whose own links may have to change.
+  borders = Side.all.map(side => {
+    var border = List<Tile>()
+    for Handover { from, to, cells } in passed {
+      tile = outgoing[from]
+      if not side.is_flush(tile.rect, shapes[to].rect) { continue }
 
-  // The last record to be freed is the first to be reused. So the widest new tile takes over the
-  // widest old one's, and many of the links that lead there from a long strip's neighbors stay
-  // right.
-  for tile in outgoing.sorted_by(tile => tile.rect.width()) { store.free(tile.id) }
+      var neighbor = tile.neighbor_of_part(edit store, floor_id, side, cells) else continue
+      loop {
+        if not old_ids.has(neighbor.id) { border.push(neighbor) }
+        if inherited[to] == tile.id or side.ends_at(cells, neighbor.rect) { break }
+        neighbor = neighbor.step(edit store, side.onward())
+      }
+    }
+
+    border
+  })
+
+  for id in old_ids { store.signposts.forget(id) }
+  for heir in inherited {
+    if heir is some(id) { _ = old_ids.swap_remove(id) }
+  }
+
+  for id in old_ids { store.free(id) }
+
   var incoming = List<Tile>()
-  for shape in shapes.sorted_by(shape => -shape.rect.width()) {
-    incoming.push(Tile { id: store.allocate(), rect: shape.rect, occupant: shape.occupant })
+  for at, Shape { rect, occupant } in shapes {
+    incoming.push(Tile { id: inherited[at] else store.allocate(), rect, occupant })
   }
 
   for side in Side.all {

@@ -21,7 +21,7 @@ import ./snapshot { Snapshot, adjoins, are_neighbors, is_reading, is_sound, posi
 pub type Side = left | right | below | above
 
 // From a tile's link on one side, the `onward` links lead through its other neighbors on that side.
-table Side.onward(self) -> Side {
+pub table Side.onward(self) -> Side {
   :left  => :above
   :right => :below
   :below => :right
@@ -45,6 +45,16 @@ pub fn Side.corner(self, rect: Rect) -> (Int, Int) {
   }
 }
 
+// Returns true if two rectangles have this side on the same line.
+pub fn Side.is_flush(self, a: Rect, b: Rect) -> Bool {
+  match self {
+    :left => a.left == b.left
+    :right => a.right == b.right
+    :below => a.bottom == b.bottom
+    :above => a.top == b.top
+  }
+}
+
 // Returns true if a cell is somewhere beyond this side.
 fn Side.faces(self, rect: Rect, x: Int, y: Int) -> Bool {
   match self {
@@ -56,7 +66,7 @@ fn Side.faces(self, rect: Rect, x: Int, y: Int) -> Bool {
 }
 
 // Returns true if `neighbor` reaches the end of this side that's farther from the link.
-fn Side.ends_at(self, rect: Rect, neighbor: Rect) -> Bool {
+pub fn Side.ends_at(self, rect: Rect, neighbor: Rect) -> Bool {
   match self {
     :left => neighbor.top >= rect.top
     :right => neighbor.bottom <= rect.bottom
@@ -177,6 +187,20 @@ pub fn Tile.neighbors(self, edit store: Store, side: Side) -> List<Tile> {
   }
 
   found
+}
+
+// Returns the neighbor that a link on this side would lead to from `part` of this tile. The two are
+// flush on that side.
+pub fn Tile.neighbor_of_part(
+  self,
+  edit store: Store,
+  floor_id: Id,
+  side: Side,
+  part: Rect,
+) -> Tile? {
+  first = try @follow(edit store, side)
+  (x, y) = side.corner(part)
+  if first.rect.holds(x, y) { first } else { first.walk_to(edit store, floor_id, x, y) }
 }
 
 // Walks to the tile that holds a cell of this tile's floor, whose record is `floor_id`.
