@@ -11,24 +11,28 @@ row() {
   }'
 }
 
-# Starts a plan with a floor of this size and one row, runs the batch, and expects this exit code.
-try() {
-  size=$1 already=$2 batch=$3 expected=$4
-  rm -rf plan
-  "$PROGRAM" plan create
-  "$PROGRAM" plan add-floor f $size
-  row $already | "$PROGRAM" plan batch
-  row $batch > lines
-
+# Runs a row of lines as a batch, and expects this exit code.
+run() {
+  row $1 > lines
   code=0
   timeout 30 "$PROGRAM" plan batch --keep-going < lines 2> err || code=$?
-  test "$code" = "$expected"
+  test "$code" = "$2"
   "$PROGRAM" plan check
+}
+
+# The same, on a new floor of this size that has one row already.
+try() {
+  already=$2
+  rm -rf plan
+  "$PROGRAM" plan create
+  "$PROGRAM" plan add-floor f $1
+  run "$already" 0
+  run "$3" "$4"
 }
 
 # Expects each line to have been skipped for overlapping its own suite of the first row.
 expect_overlaps() {
-  row $already | awk '{ $1 = $2 = ""; print "floorspace: line " NR ": that would overlap suite", substr($0, 3) }' |
+  row $already | cut -d ' ' -f 3- | awk '{ print "floorspace: line " NR ": that would overlap suite", $0 }' |
     cmp - err
 }
 
@@ -37,6 +41,11 @@ expect_overlaps
 try '40 1000000' 'add eI 20 T 20 10' 'add wI 0 T 21 10' 5
 expect_overlaps
 
-try '40 1000000' 'add eI 20 T 20 10' 'add wI 0 T 15 10' 0
 try '1000000 40' 'add sI T 0 10 20' 'redraw sI T 0 10 19' 0
 try '1000000 40' 'add sI T 0 10 20' 'add nI T 20 10 20' 0
+try '40 1000000' 'add eI 20 T 20 10' 'add wI 0 T 15 10' 0
+
+# These redraws leave that aisle as it is.
+run 'redraw wI 1 T 14 10' 0
+run 'redraw wI 0 T 21 10' 5
+expect_overlaps
