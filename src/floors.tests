@@ -111,18 +111,12 @@ test "lines that only look at a long row read just their surroundings" (seed: u6
   }
 }
 
+fn redraw(name: Name, rect: Rect) -> Command {
+  :redraw("f", name, rect.left, rect.bottom, rect.width(), rect.height())
+}
+
 fn Site.redraws(edit self, row: Str, outline: Outline) -> List<Command> {
-  @for_each_slot(
-    outline,
-    (slot, rect) => :redraw(
-      "f",
-      "{row}{slot}",
-      rect.left,
-      rect.bottom,
-      rect.width(),
-      rect.height(),
-    ),
-  )
+  @for_each_slot(outline, (slot, rect) => redraw("{row}{slot}", rect))
 }
 
 fn Site.removals(edit self, row: Str) -> List<Command> {
@@ -158,4 +152,26 @@ test "edits along long rows read just their surroundings" (seed: u64) {
   var rows = ["near", "far"]
   site.rng.shuffle(edit rows)
   for row in rows { site.edit_locally(site.removals(row)) }
+}
+
+test "redraws along long rows read just their surroundings, even if they're refused" (seed: u64) {
+  set_time_limit(120s)
+
+  var site = Site(seed)
+  _ = site.run(site.adds("far", far_row))
+
+  // One suite moves along the floor, and then a whole row is drawn there.
+  outline = site.near_outline()
+  moves = List.filled_by(row_size, slot => redraw("rover", site.rect(slot, outline)))
+  start = site.rect(0, outline)
+  _ = site.run([:add("f", "rover", start.left, start.bottom, 1, 1)])
+  site.edit_locally(moves)
+  _ = site.run([:remove("f", "rover")])
+  _ = site.run(site.adds("near", outline))
+
+  for other in [outline, Outline { ..outline, from: 1 }, site.near_outline()] {
+    refused = site.run_locally(site.redraws("near", Outline { ..other, to: 22 }))
+    expect refused.all(answer => answer.starts_with("that would overlap suite far"))
+    site.edit_locally(site.redraws("near", other))
+  }
 }
