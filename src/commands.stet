@@ -2,7 +2,7 @@
 import cli
 import ./audit
 import ./fit
-import ./floors { Floor }
+import ./floors
 import ./names { Name }
 import ./occupants { Purpose }
 import ./offers
@@ -96,9 +96,8 @@ pub fn Command.run(self, edit store: Store, edit out: Text) {
   // A query's store is never committed, so an edit that was taken for one would be lost.
   claim if @access() is :query { Store.write never called and Store.set_root never called }
 
-  // A batch that keeps going saves whatever a refused command has left. `redraw` has its own
-  // claims.
-  claim if fails Refusal(_) and self is not :redraw(..) { is_untouched() }
+  // A batch that keeps going saves whatever a refused command has left.
+  claim if fails Refusal(_) { is_untouched() }
 
   match self {
     :create | :batch => panic("this isn't a command for an open plan")
@@ -111,10 +110,10 @@ pub fn Command.run(self, edit store: Store, edit out: Text) {
     :add_core(floor, name, x, y, width, height) =>
       add(edit store, floor, :core, name, Rect.sized(x, y, width, height))
     :redraw(floor, name, x, y, width, height) =>
-      redraw(edit store, floor, name, x, y, width, height)
+      redraw(edit store, floor, name, Rect.sized(x, y, width, height))
     :remove(floor, name) => {
       var edited = plan.floor_named(edit store, floor)
-      _ = edited.remove_occupant(edit store, name)
+      edited.remove_occupant(edit store, name)
     }
     :floors => for (name, floor) in plan.all_floors(edit store) {
       out.add("{name} {floor.bounds.width()} {floor.bounds.height()}\n")
@@ -167,30 +166,10 @@ fn add(edit store: Store, floor: Name, purpose: Purpose, name: Name, outline: Re
   edited.add_occupant(edit store, purpose, name, rect)
 }
 
-fn redraw(
-  edit store: Store,
-  floor: Name,
-  name: Name,
-  x: Coordinate,
-  y: Coordinate,
-  width: Length,
-  height: Length,
-) {
-  // If it's refused, whatever it took out has been put back.
-  claim if fails Refusal(_) { is_untouched() or Floor.put_back returned _ }
-  claim before Floor.put_back(_, _, its_purpose, its_name, rect) {
-    its_name == name and last Floor.remove_occupant returned taken and taken == (its_purpose, rect)
-  }
-
+fn redraw(edit store: Store, floor: Name, name: Name, outline: Rect?) {
   var edited = plan.floor_named(edit store, floor)
-  (purpose, former) = edited.remove_occupant(edit store, name)
-  {
-    rect = Rect.sized(x, y, width, height) else fail Refusal.off_floor
-    edited.add_occupant(edit store, purpose, name, rect)
-  } catch Refusal(refusal) {
-    edited.put_back(edit store, purpose, name, former)
-    fail refusal
-  }
+  moving = edited.occupant_named(edit store, name)
+  edited.redraw_occupant(edit store, name, moving, outline else fail Refusal.off_floor)
 }
 
 fn tile_at(edit store: Store, floor_name: Name, x: Coordinate, y: Coordinate) -> Tile {

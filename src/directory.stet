@@ -73,6 +73,12 @@ pub fn Directory.insert(edit self, edit store: Store, name: Name, entry: Entry) 
   @hang(edit store, branch, node.id)
 }
 
+// The caller has checked that the name is in use.
+pub fn Directory.retarget(self, edit store: Store, name: Name, target: Id) {
+  (_, some(node)) = @search(edit store, name) else panic("the name isn't in use")
+  Node { ..node, entry: Entry { ..node.entry, target } }.write(edit store)
+}
+
 // Frees a name and its entry. Returns the record that it named, or none if there's no such name.
 pub fn Directory.remove(edit self, edit store: Store, name: Name) -> Id? {
   (branch, found) = @search(edit store, name)

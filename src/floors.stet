@@ -9,7 +9,7 @@ import ./rect { Length, Rect, max_coordinate }
 import ./records { Id, Store, damaged, is_untouched, link }
 import ./refusal { Refusal }
 import ./snapshot {
-  Snapshot, is_first_obstacle, is_part_of, is_reading, is_sound, is_occupant, is_vacant,
+  Snapshot, is_clear, is_first_obstacle, is_part_of, is_reading, is_sound, is_occupant, is_vacant,
   keeps_the_rules, outlines,
 }
 import ./stitching { Handover, Shape }
@@ -93,7 +93,7 @@ pub fn Floor.all_tiles(self, edit store: Store) -> List<Tile> {
 
 pub fn Floor.refuse_if_in_use(self, edit store: Store, name: Name) {
   if @occupants.find(edit store, name) is some(entry) {
-    fail Refusal.occupant_exists(purpose_of(tiles.read(edit store, entry.target)), name)
+    fail Refusal.occupant_exists(occupant_of(tiles.read(edit store, entry.target)).purpose, name)
   }
 }
 
@@ -118,7 +118,7 @@ pub fn Floor.add_occupant(edit self, edit store: Store, purpose: Purpose, name: 
   // The obstacle that's named is an occupant that really is in the way, and no record has changed.
   claim every floor: Snapshot {
     if is_reading(floor) and fails Refusal.overlaps(its_purpose, its_name, obstacle) {
-      is_first_obstacle(floor, obstacle, rect)
+      is_first_obstacle(floor, obstacle, rect, none)
         and is_occupant(floor, its_purpose, its_name, obstacle)
     }
   }
@@ -126,7 +126,7 @@ pub fn Floor.add_occupant(edit self, edit store: Store, purpose: Purpose, name: 
   claim if fails Refusal(_) { is_untouched() }
 
   @refuse_if_in_use(edit store, name)
-  crossed = @strips_under(edit store, rect)
+  crossed = distinct(@tiles_under(edit store, rect))
 
   saved_name = names.save(edit store, name)
   leftovers = strips.carve(crossed.map(tile => tile.rect), rect)
@@ -136,8 +136,7 @@ pub fn Floor.add_occupant(edit self, edit store: Store, purpose: Purpose, name: 
   @write(edit store)
 }
 
-// Returns the purpose and the outline that it had.
-pub fn Floor.remove_occupant(edit self, edit store: Store, name: Name) -> (Purpose, Rect) {
+pub fn Floor.remove_occupant(edit self, edit store: Store, name: Name) {
   // The floor keeps its rules, loses no other occupant, and gains none.
   claim before stitching.replace_tiles(_, _, leaving, shapes) {
     (every shape in shapes { shape.occupant is none })
@@ -153,27 +152,78 @@ pub fn Floor.remove_occupant(edit self, edit store: Store, name: Name) -> (Purpo
 
   id = @occupants.remove(edit store, name) else fail Refusal.no_occupant(name)
   taken = tiles.read(edit store, id)
+  _ = occupant_of(taken)
   freed = with_strips_beside(edit store, taken)
   @start = retile(edit store, @id, freed, strips.heal(freed.map(tile => tile.rect)))
   @write(edit store)
-  (purpose_of(taken), taken.rect)
 }
 
-// Undoes `remove_occupant`, since the same occupants give the same strips. Only a damaged floor
-// could refuse that.
-pub fn Floor.put_back(edit self, edit store: Store, purpose: Purpose, name: Name, former: Rect) {
-  claim if succeeds {
-    Floor.add_occupant(purpose: purpose, name: name, rect: former) returned _
+// Gives `moving`, the occupant that has this name, a new outline. That's one swap, since to take it
+// out first could cut a long aisle in two, only for its return to join that up again.
+pub fn Floor.redraw_occupant(edit self, edit store: Store, name: Name, moving: Tile, rect: Rect) {
+  // It's only drawn where it's on the floor, and overlaps no other occupant.
+  claim before stitching.replace_tiles(_, _, _, _) {
+    every floor: Snapshot {
+      if is_reading(floor) and floor.tiles.has(moving) and floor.bounds == old @bounds {
+        is_clear(floor, rect, moving)
+      }
+    }
   }
 
-  @add_occupant(edit store, purpose, name, former) catch Refusal(_) {
-    fail damaged(@id, "is a floor whose tiles disagree")
+  // The floor keeps its rules. This occupant has just its new outline, with its old kind and name,
+  // and no other comes or goes.
+  claim before stitching.replace_tiles(_, _, leaving, shapes) {
+    (every tile in leaving { tile.occupant is none or tile == moving })
+      and (every shape in shapes {
+        shape.occupant is none or shape == Shape { rect, occupant: moving.occupant }
+      })
+      and shapes.has(Shape { rect, occupant: moving.occupant })
+      and every floor: Snapshot {
+        if is_reading(floor) and floor.tiles.has(moving) {
+          leaving.has(moving) and keeps_the_rules(floor, leaving, shapes)
+        }
+      }
   }
+
+  // The obstacle that's named is another occupant that really is in the way, and no record has
+  // changed.
+  claim every floor: Snapshot {
+    if is_reading(floor)
+        and floor.tiles.has(moving)
+        and fails Refusal.overlaps(its_purpose, its_name, obstacle) {
+      obstacle != moving.rect
+        and is_first_obstacle(floor, obstacle, rect, moving)
+        and is_occupant(floor, its_purpose, its_name, obstacle)
+    }
+  }
+
+  claim if fails Refusal(_) { is_untouched() }
+
+  newcomer = Shape { rect, occupant: occupant_of(moving) }
+  crossed = @tiles_under(edit store, rect, moving)
+  outgoing = distinct(crossed + with_strips_beside(edit store, moving))
+  leftovers = strips.carve(strips.heal(outgoing.map(tile => tile.rect)), rect)
+  @start = retile(edit store, @id, outgoing, leftovers, newcomer)
+  if @start != moving.id { @occupants.retarget(edit store, name, @start) }
+  @write(edit store)
 }
 
 // For a tile that the floor's directory leads to.
-fn purpose_of(named: Tile) -> Purpose {
-  named.purpose() else fail damaged(named.id, "is a strip that has a name")
+fn occupant_of(named: Tile) -> Occupant {
+  named.occupant else fail damaged(named.id, "is a strip that has a name")
+}
+
+// Leaves out the repeats.
+fn distinct(group: [Tile]) -> List<Tile> {
+  claim every tile in result { group.has(tile) }
+  claim every floor: Snapshot {
+    if is_sound(floor) and every tile in group { floor.tiles.has(tile) } {
+      is_part_of(floor, result) and every tile in group { result.has(tile) }
+    }
+  }
+
+  if group.size <= 1 { return copy group }
+  Map.of(group, tile => (tile.id, tile)).values()
 }
 
 fn with_strips_beside(edit store: Store, taken: Tile) -> List<Tile> {
@@ -204,17 +254,17 @@ fn with_strips_beside(edit store: Store, taken: Tile) -> List<Tile> {
 // Gives a place that a search has found the test that adding a suite there would have to pass. Only
 // a damaged floor fails it.
 pub fn Floor.confirm_vacant(self, edit store: Store, place: Rect) {
-  _ = @strips_under(edit store, place) catch Refusal(_) {
+  _ = @tiles_under(edit store, place) catch Refusal(_) {
     fail damaged(@id, "is a floor whose tiles disagree")
   }
 }
 
-// Lists the strips that a rectangle lies on, from the bottom up. Fails if it leaves the floor, or
-// else with the occupant that holds the lowest and then leftmost cell of an overlap. Strips are as
-// wide as possible, so where a row of the rectangle is vacant, one strip holds all of it.
-fn Floor.strips_under(self, edit store: Store, rect: Rect) -> List<Tile> {
+// Lists the strips that a rectangle lies on, and `moving` if it lies on that too, some of them more
+// than once. Fails if it leaves the floor, or else with the other occupant that holds the lowest
+// and then leftmost cell of an overlap.
+fn Floor.tiles_under(self, edit store: Store, rect: Rect, moving: Tile? = none) -> List<Tile> {
   claim if succeeds {
-    (every tile in result { tile.occupant is none }) and every x: Int, y: Int {
+    (every tile in result { tile.occupant is none or tile == moving }) and every x: Int, y: Int {
       if has_cell(rect, x, y) {
         any tile in result { has_cell(tile.rect, x, y) }
       }
@@ -222,16 +272,22 @@ fn Floor.strips_under(self, edit store: Store, rect: Rect) -> List<Tile> {
   }
 
   claim every floor: Snapshot {
-    if succeeds and is_reading(floor) { is_part_of(floor, result) }
+    if succeeds and is_reading_with(floor, moving) {
+      every tile in result { floor.tiles.has(tile) }
+    }
   }
 
   claim every floor: Snapshot {
-    if succeeds and is_reading(floor) and floor.bounds == @bounds { is_vacant(floor, rect) }
+    if succeeds and is_reading_with(floor, moving) and floor.bounds == @bounds {
+      is_clear(floor, rect, moving)
+    }
   }
 
   claim every floor: Snapshot {
-    if is_reading(floor) and fails Refusal.overlaps(purpose, name, obstacle) {
-      is_first_obstacle(floor, obstacle, rect) and is_occupant(floor, purpose, name, obstacle)
+    if is_reading_with(floor, moving) and fails Refusal.overlaps(purpose, name, obstacle) {
+      obstacle != moving?.rect
+        and is_first_obstacle(floor, obstacle, rect, moving)
+        and is_occupant(floor, purpose, name, obstacle)
     }
   }
 
@@ -239,44 +295,60 @@ fn Floor.strips_under(self, edit store: Store, rect: Rect) -> List<Tile> {
 
   // The obstacle would be a poor bookmark, since a walk from a long corridor starts at one end of
   // it.
-  (first, bookmark) = tiles.read(edit store, @start).walk(edit store, @id, rect.left, rect.bottom)
-  var crossed = List<Tile>(), row = rect.bottom, tile = first
+  origin = moving else tiles.read(edit store, @start)
+  (first, bookmark) = origin.walk(edit store, @id, rect.left, rect.bottom)
+
+  // It goes from left to right along a row, and then up to the next row in which a tile changes.
+  var crossed = List<Tile>()
+  var tile = first
+  var column = rect.left
+  var row = rect.bottom
+  var next_row = rect.top
   loop {
-    invariant has_cell(tile.rect, rect.left, row) and rect.bottom <= row < rect.top
-    invariant every done in crossed { done.occupant is none and done.rect.top <= row }
+    invariant has_cell(tile.rect, column, row)
+      and has_cell(rect, column, row)
+      and row < next_row <= rect.top
+    invariant every done in crossed { done.occupant is none or done == moving }
     invariant every x: Int, y: Int {
-      if has_cell(rect, x, y) and y < row {
+      if has_cell(rect, x, y) and (y < row or (y < next_row and x < column)) {
         any done in crossed { has_cell(done.rect, x, y) }
       }
     }
 
     invariant every floor: Snapshot {
-      if is_reading(floor) {
-        floor.tiles.has(tile) and every other in floor.tiles {
-          if other.occupant is not none and overlap(other.rect, rect) {
-            max(other.rect.bottom, rect.bottom) >= row
+      if is_reading_with(floor, moving) {
+        floor.tiles.has(tile)
+          and (every done in crossed { floor.tiles.has(done) })
+          and every other in floor.tiles {
+            if other.occupant is not none and other != moving and overlap(other.rect, rect) {
+              snapshot.first_shared_cell(other.rect, rect) >= (row, column)
+            }
           }
-        }
       }
     }
 
-    if not tile.is_vacant() or tile.rect.right < rect.right {
+    if tile.occupant is some(obstacle) and tile != moving {
       // Without this, each of a batch's refused lines would walk all the way from the latest edit.
       store.bookmarks[@id] = bookmark
-      if not tile.is_vacant() { fail overlap_with(edit store, tile) }
-      fail overlap_with(edit store, tile.walk_to(edit store, @id, tile.rect.right, row))
+      fail Refusal.overlaps(obstacle.purpose, names.load(edit store, obstacle.name), tile.rect)
     }
 
     crossed.push(tile)
-    row = tile.rect.top
-    if row >= rect.top { return crossed }
-    tile = tile.walk_to(edit store, @id, rect.left, row)
-  }
-}
+    next_row = min(next_row, tile.rect.top)
+    if tile.rect.right < rect.right {
+      column = tile.rect.right
+      beside = tile.walk_to(edit store, @id, column, row)
+      if tile.is_vacant() and beside.is_vacant() {
+        fail damaged(beside.id, "is a strip beside another strip")
+      }
 
-fn overlap_with(edit store: Store, obstacle: Tile) -> Refusal {
-  occupant = obstacle.occupant else fail damaged(obstacle.id, "is a strip beside another strip")
-  :overlaps(occupant.purpose, names.load(edit store, occupant.name), obstacle.rect)
+      tile = beside
+    } else {
+      if next_row == rect.top { return crossed }
+      (column, row, next_row) = (rect.left, next_row, rect.top)
+      tile = tile.walk_to(edit store, @id, column, row)
+    }
+  }
 }
 
 // Replaces some tiles with these strips, and perhaps an occupant. A strip that lines up with one
@@ -350,7 +422,7 @@ fn strips_in_line(edit store: Store, floor_id: Id, outgoing: [Tile], vacant: [Re
   }
 
   members = Set.of(outgoing.map(tile => tile.id))
-  var found = Map<Id, Tile>()
+  var found = List<Tile>()
   for Handover { from, to, cells } in stitching.handovers(outgoing.map(tile => tile.rect), vacant) {
     (tile, rect) = (outgoing[from], vacant[to])
     for side in [Side.below, :above] {
@@ -359,10 +431,10 @@ fn strips_in_line(edit store: Store, floor_id: Id, outgoing: [Tile], vacant: [Re
           and other.is_vacant()
           and (other.rect.stacks_under(rect) or rect.stacks_under(other.rect))
           and not members.has(other.id) {
-        found[other.id] = other
+        found.push(other)
       }
     }
   }
 
-  found.values()
+  distinct(found)
 }

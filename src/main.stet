@@ -65,11 +65,12 @@ claim before io.File.resize(_, _) { last journal.load returned some(_) }
 // Pages are read from the file only by the function that checks them.
 claim never uses io.File.read_exact except [pager.Pager.read_page]
 
-// Once a floor has been made, its tiles change only in the two edits whose claims keep its rules.
+// Once a floor has been made, its tiles change only in the three edits whose claims keep its rules.
 claim never uses tiles.Tile.write except [floors.create, stitching.replace_tiles]
 
 claim never uses stitching.replace_tiles except [
   floors.Floor.add_occupant,
+  floors.Floor.redraw_occupant,
   floors.Floor.remove_occupant,
 ]
 
@@ -163,9 +164,7 @@ fn transact(
   }
 
   if stats {
-    // A refused redraw rewrites records, but that alone isn't saved.
-    changed = if is_change and not is_edited { 0 } else { store.pager.pages_changed() }
-    warn("pages read {store.pager.pages_read}, changed {changed}")
+    warn("pages read {store.pager.pages_read}, changed {store.pager.pages_changed()}")
   }
 
   if is_edited and store.commit() is :only_in_journal(e) {

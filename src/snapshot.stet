@@ -74,6 +74,13 @@ pub spec fn is_vacant(floor: Snapshot, rect: Rect) -> Bool {
     and every tile in floor.tiles { tile.occupant is none or not overlap(tile.rect, rect) }
 }
 
+// The same, but it may overlap the occupant that's moving.
+pub spec fn is_clear(floor: Snapshot, rect: Rect, moving: Tile?) -> Bool {
+  is_inside(rect, floor.bounds) and every tile in floor.tiles {
+    tile.occupant is none or tile == moving or not overlap(tile.rect, rect)
+  }
+}
+
 // The floor has an occupant with this purpose and outline, and reading its name gave this one.
 pub spec fn is_occupant(floor: Snapshot, purpose: Purpose, name: Name, outline: Rect) -> Bool {
   any names.load(_, saved) returned loaded {
@@ -83,17 +90,18 @@ pub spec fn is_occupant(floor: Snapshot, purpose: Purpose, name: Name, outline: 
   }
 }
 
-// `obstacle` holds the lowest, and then leftmost, cell of `rect` that's in any occupant.
-pub spec fn is_first_obstacle(floor: Snapshot, obstacle: Rect, rect: Rect) -> Bool {
+// `obstacle` holds the lowest, and then leftmost, cell of `rect` that's in any occupant but the one
+// that's moving.
+pub spec fn is_first_obstacle(floor: Snapshot, obstacle: Rect, rect: Rect, moving: Tile?) -> Bool {
   overlap(obstacle, rect) and every other in floor.tiles {
-    if other.occupant is not none and overlap(other.rect, rect) {
+    if other.occupant is not none and other != moving and overlap(other.rect, rect) {
       first_shared_cell(obstacle, rect) <= first_shared_cell(other.rect, rect)
     }
   }
 }
 
 // Its row, and then its column.
-spec fn first_shared_cell(a: Rect, b: Rect) -> (Int, Int) {
+pub spec fn first_shared_cell(a: Rect, b: Rect) -> (Int, Int) {
   (max(a.bottom, b.bottom), max(a.left, b.left))
 }
 

@@ -5,22 +5,19 @@ import ./layout {
 }
 import ./rect { Rect }
 
-// Returns what's left of `crossed`, the strips that a new suite overlaps, once it has been cut out.
+// Returns what's left of some strips once a new suite has been cut out of them.
 pub fn carve(crossed: [Rect], suite: Rect) -> List<Rect> {
   claim every x: Int, y: Int {
     cover(result, x, y) == if covers(suite, x, y) == 1 { 0 } else { cover(crossed, x, y) }
   }
 
-  claim if is_disjoint(crossed) { is_well_shaped(result) }
+  claim if is_disjoint(crossed) and is_wide(crossed) { is_well_shaped(result) }
 
   var pieces = List<Rect>()
   for strip in crossed {
-    // Each piece reaches across the suite's columns, or ends at its wall.
+    // Each piece ends where its strip did, or at the suite's wall.
     invariant every piece in pieces {
-      (piece.left <= suite.left and suite.right <= piece.right and not share_a_row(piece, suite))
-        or ((piece.right == suite.left or piece.left == suite.right)
-          and suite.bottom <= piece.bottom
-          and piece.top <= suite.top)
+      any whole in crossed { is_cut_from(piece, whole, suite) }
     }
 
     pieces.append(cut_out(strip, suite))
@@ -30,14 +27,23 @@ pub fn carve(crossed: [Rect], suite: Rect) -> List<Rect> {
   merge_stacked(pieces)
 }
 
+spec fn is_cut_from(piece: Rect, strip: Rect, suite: Rect) -> Bool {
+  is_level = suite.bottom <= piece.bottom and piece.top <= suite.top
+  strip.bottom <= piece.bottom
+    and piece.top <= strip.top
+    and not layout.overlap(piece, suite)
+    and (piece.left == strip.left or (is_level and piece.left == suite.right))
+    and (piece.right == strip.right or (is_level and piece.right == suite.left))
+}
+
 // The parts above and below the suite keep the strip's whole width, so they stay as wide as
 // possible.
 fn cut_out(strip: Rect, suite: Rect) -> List<Rect> {
-  require strip.left <= suite.left, suite.right <= strip.right
-  require strip.bottom < suite.top, suite.bottom < strip.top
   claim every x: Int, y: Int {
     cover(result, x, y) == if covers(suite, x, y) == 1 { 0 } else { covers(strip, x, y) }
   }
+
+  if strip.common_part(suite) is none { return [strip] }
 
   level = Rect { ..strip, bottom: max(strip.bottom, suite.bottom), top: min(strip.top, suite.top) }
   var pieces = List<Rect>()

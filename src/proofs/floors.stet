@@ -1,6 +1,10 @@
 // Why an edit that's made on a few tiles keeps the rules for the whole floor.
 part of floors
 
+spec fn is_reading_with(floor: Snapshot, moving: Tile?) -> Bool {
+  is_reading(floor) and if moving is some(tile) { floor.tiles.has(tile) }
+}
+
 // Each strip that's beside one of these tiles is among them too.
 spec fn is_closed(floor: Snapshot, group: [Tile]) -> Bool {
   every tile in group {
