@@ -131,7 +131,7 @@ pub fn Store.write(edit self, id: u32, kind: Kind, fields: Fields) {
 }
 
 // Returns a record for the caller to write. The one that was freed last is taken first, so an edit
-// mostly stays on the pages of the records that it replaces.
+// mostly stays on the pages of the records that were freed just before.
 pub fn Store.allocate(edit self) -> Id {
   if @header.first_free is some(id) {
     @header.first_free = Id.of(@read(id, :free)[0])

@@ -35,19 +35,28 @@ pub fn handovers(before: [Rect], after: [Rect]) -> List<Handover> {
   found
 }
 
-// Returns the old record that each shape takes over, if any. The pairs that have the most wall in
-// common choose first.
-fn inheritance(outgoing: [Tile], shapes: [Shape], passed: [Handover]) -> List<Id?> {
+// Returns a tile for each shape, with no links yet, and the old records that none takes over.
+// The pairs that have the most wall in common choose first.
+fn assign_records(
+  edit store: Store,
+  outgoing: [Tile],
+  shapes: [Shape],
+  passed: [Handover],
+) -> (List<Tile>, List<Id?>) {
   ranked =
     passed.sorted_by(pair => -common_wall(outgoing[pair.from], shapes[pair.to].rect, pair.cells))
-  var inherited = List<Id?>.filled(shapes.size, none), is_taken = List.filled(outgoing.size, false)
+  var spare: List<Id?> = outgoing.map(tile => tile.id)
+  var inherited = List<Id?>.filled(shapes.size, none)
   for Handover { from, to, .. } in ranked {
-    if is_taken[from] or inherited[to] is not none { continue }
-    is_taken[from] = true
-    inherited[to] = outgoing[from].id
+    if inherited[to] is none { inherited[to] = spare[from].take() }
   }
 
-  inherited
+  var incoming = List<Tile>()
+  for at, Shape { rect, occupant } in shapes {
+    incoming.push(Tile { id: inherited[at] else store.allocate(), rect, occupant })
+  }
+
+  (incoming, spare)
 }
 
 // The floor's edge doesn't count, since no links come from there.
@@ -71,61 +80,69 @@ pub fn replace_tiles(
   }
 
   passed = handovers(outgoing.map(tile => tile.rect), shapes.map(shape => shape.rect))
-  inherited = inheritance(outgoing, shapes, passed)
-  var old_ids = Set.of(outgoing.map(tile => tile.id))
+  var (incoming, spare) = assign_records(edit store, outgoing, shapes, passed)
 
-  // The old links are needed to find the borders, so this comes before any change. A border has the
-  // tiles that a new one's link may lead to, and those whose own links may have to change.
-  borders = Side.all.map(side => {
-    var border = List<Tile>()
-    for Handover { from, to, cells } in passed {
-      tile = outgoing[from]
-      if not side.is_flush(tile.rect, shapes[to].rect) { continue }
+  // These walks follow the old links, so they come before any change.
+  var repairs = List<Repair>()
+  for Handover { from, to, cells } in passed {
+    tile = outgoing[from]
+    edit successor = incoming[to]
+    for side in Side.all {
+      if not side.is_flush(tile.rect, successor.rect) { continue }
 
-      var neighbor = tile.neighbor_of_part(edit store, floor_id, side, cells) else continue
-      loop {
-        if not old_ids.has(neighbor.id) { border.push(neighbor) }
-        if inherited[to] == tile.id or side.ends_at(cells, neighbor.rect) { break }
-        neighbor = neighbor.step(edit store, side.onward())
+      first = tile.neighbor_of_part(edit store, floor_id, side, cells) else continue
+      if side.corner(cells) == side.corner(successor.rect) { successor.links[Int(side)] = first.id }
+      if successor.id != tile.id {
+        list_repairs(edit store, first, side, cells, successor.id, edit repairs)
       }
     }
-
-    border
-  })
-
-  for id in old_ids { store.signposts.forget(id) }
-  for heir in inherited {
-    if heir is some(id) { _ = old_ids.swap_remove(id) }
   }
 
-  for id in old_ids { store.free(id) }
-
-  var incoming = List<Tile>()
-  for at, Shape { rect, occupant } in shapes {
-    incoming.push(Tile { id: inherited[at] else store.allocate(), rect, occupant })
+  // Some of those neighbors are old tiles too. Their records are written over below, and the links
+  // that lead to them are replaced.
+  for Repair { tile, side, target } in repairs {
+    var repaired = tiles.read(edit store, tile)
+    repaired.links[Int(side)] = target
+    repaired.write(edit store)
   }
 
   for side in Side.all {
-    targets = Targets.of(copy incoming + borders[Int(side)], side)
-    for edit tile in incoming { tile.links[Int(side)] = targets.link_from(tile.rect) }
-    link_back(edit store, borders[Int(side)], Targets.of(incoming, side.opposite()))
+    targets = Targets.of(incoming, side)
+    for edit tile in incoming {
+      if targets.link_from(tile.rect) is some(id) { tile.links[Int(side)] = id }
+    }
+  }
+
+  for tile in outgoing { store.signposts.forget(tile.id) }
+  for unused in spare {
+    if unused is some(id) { store.free(id) }
   }
 
   for tile in incoming { tile.write(edit store) }
   incoming
 }
 
-// Repairs the links that lead from a border into the new tiles.
-fn link_back(edit store: Store, neighbors: [Tile], incoming: Targets) {
-  facing = Int(incoming.side)
-  for neighbor in neighbors {
-    target = incoming.link_from(neighbor.rect) else continue
-    if neighbor.links[facing] == target { continue }
+// A tile's link on one side has to lead somewhere new.
+data Repair { tile: Id, side: Side, target: Id }
 
-    // It's read again, since it may be in another side's border too, and have been repaired there.
-    var repaired = tiles.read(edit store, neighbor.id)
-    repaired.links[facing] = target
-    repaired.write(edit store)
+// Goes through the neighbors on one side of some cells, and lists the links that lead into those.
+fn list_repairs(
+  edit store: Store,
+  first: Tile,
+  side: Side,
+  cells: Rect,
+  target: Id,
+  edit repairs: List<Repair>,
+) {
+  var neighbor = first
+  loop {
+    (x, y) = side.opposite().corner(neighbor.rect)
+    if cells.holds(x, y) {
+      repairs.push(Repair { tile: neighbor.id, side: side.opposite(), target })
+    }
+
+    if side.ends_at(cells, neighbor.rect) { return }
+    neighbor = neighbor.step(edit store, side.onward())
   }
 }
 
