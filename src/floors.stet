@@ -131,6 +131,12 @@ pub fn Floor.add_occupant(edit self, edit store: Store, purpose: Purpose, name: 
   saved_name = names.save(edit store, name)
   leftovers = strips.carve(crossed.map(tile => tile.rect), rect)
   newcomer = Shape { rect, occupant: Occupant { purpose, name: saved_name } }
+  prove every floor: Snapshot {
+    if is_reading(floor) { is_fair_start(floor, crossed, leftovers, newcomer) }
+  } by {
+    lies_on_once(floor, crossed, rect)
+  }
+
   @start = retile(edit store, @id, crossed, leftovers, newcomer)
   @occupants.insert(edit store, name, Entry { name: saved_name, target: @start })
   @write(edit store)
@@ -203,6 +209,12 @@ pub fn Floor.redraw_occupant(edit self, edit store: Store, name: Name, moving: T
   crossed = @tiles_under(edit store, rect, moving)
   outgoing = distinct(crossed + with_strips_beside(edit store, moving))
   leftovers = strips.carve(strips.heal(outgoing.map(tile => tile.rect)), rect)
+  prove every floor: Snapshot {
+    if is_reading_with(floor, moving) { is_fair_start(floor, outgoing, leftovers, newcomer) }
+  } by {
+    lies_on_once(floor, outgoing, rect)
+  }
+
   @start = retile(edit store, @id, outgoing, leftovers, newcomer)
   if @start != moving.id { @occupants.retarget(edit store, name, @start) }
   @write(edit store)
@@ -317,17 +329,13 @@ fn Floor.tiles_under(self, edit store: Store, rect: Rect, moving: Tile? = none) 
 
     invariant every floor: Snapshot {
       if is_reading_with(floor, moving) {
-        floor.tiles.has(tile)
-          and (every done in crossed { floor.tiles.has(done) })
-          and every other in floor.tiles {
-            if other.occupant is not none and other != moving and overlap(other.rect, rect) {
-              snapshot.first_shared_cell(other.rect, rect) >= (row, column)
-            }
-          }
+        floor.tiles.has(tile) and every done in crossed { floor.tiles.has(done) }
       }
     }
 
     if tile.occupant is some(obstacle) and tile != moving {
+      proof no_obstacle_comes_before(rect, moving, crossed, row, column)
+
       // Without this, each of a batch's refused lines would walk all the way from the latest edit.
       store.bookmarks[@id] = bookmark
       fail Refusal.overlaps(obstacle.purpose, names.load(edit store, obstacle.name), tile.rect)
@@ -344,7 +352,11 @@ fn Floor.tiles_under(self, edit store: Store, rect: Rect, moving: Tile? = none) 
 
       tile = beside
     } else {
-      if next_row == rect.top { return crossed }
+      if next_row == rect.top {
+        proof no_obstacle_comes_before(rect, moving, crossed, rect.top, 0)
+        return crossed
+      }
+
       (column, row, next_row) = (rect.left, next_row, rect.top)
       tile = tile.walk_to(edit store, @id, column, row)
     }
@@ -423,7 +435,23 @@ fn strips_in_line(edit store: Store, floor_id: Id, outgoing: [Tile], vacant: [Re
 
   members = Set.of(outgoing.map(tile => tile.id))
   var found = List<Tile>()
-  for Handover { from, to, cells } in stitching.handovers(outgoing.map(tile => tile.rect), vacant) {
+  passed = stitching.handovers(outgoing.map(tile => tile.rect), vacant)
+  for at, Handover { from, to, cells } in passed {
+    invariant every strip in found { strip.occupant is none and not members.has(strip.id) }
+    invariant every floor: Snapshot {
+      if is_reading(floor) and is_part_of(floor, outgoing) {
+        (every strip in found { floor.tiles.has(strip) }) and every done in passed[..at] {
+          every other in floor.tiles {
+            if other.occupant is none
+                and not members.has(other.id)
+                and is_in_line(outgoing[done.from], vacant[done.to], other) {
+              found.has(other)
+            }
+          }
+        }
+      }
+    }
+
     (tile, rect) = (outgoing[from], vacant[to])
     for side in [Side.below, :above] {
       if side.is_flush(tile.rect, rect)
@@ -432,6 +460,36 @@ fn strips_in_line(edit store: Store, floor_id: Id, outgoing: [Tile], vacant: [Re
           and (other.rect.stacks_under(rect) or rect.stacks_under(other.rect))
           and not members.has(other.id) {
         found.push(other)
+      }
+    }
+  }
+
+  prove every i in 0..outgoing.size {
+    every j in 0..vacant.size {
+      if overlap(outgoing[i].rect, vacant[j]) {
+        any pair in passed { pair.from == i and pair.to == j }
+      }
+    }
+  }
+
+  prove every floor: Snapshot {
+    if is_reading(floor) and is_part_of(floor, outgoing) {
+      every other in floor.tiles { outgoing.has(other) == members.has(other.id) }
+    }
+  }
+
+  prove every floor: Snapshot {
+    every other in floor.tiles {
+      every i in 0..outgoing.size {
+        every j in 0..vacant.size {
+          if is_reading(floor)
+              and is_part_of(floor, outgoing)
+              and other.occupant is none
+              and not outgoing.has(other)
+              and is_in_line(outgoing[i], vacant[j], other) {
+            found.has(other)
+          }
+        }
       }
     }
   }

@@ -18,21 +18,49 @@ pub data Handover { from: Size, to: Size, cells: Rect }
 // Lists each overlap of an old rectangle with a new one. It sweeps upward, since an edit can span
 // any number of rows, but has only a few rectangles in each.
 pub fn handovers(before: [Rect], after: [Rect]) -> List<Handover> {
+  claim every pair in result { handover(before, after, pair.from, pair.to) == pair }
+  claim every from in 0..before.size {
+    every to in 0..after.size { is_listed(result, before, after, from, to) }
+  }
+
   all = before + after
-  var found = List<Handover>(), open = List<Size>()
-  for next in List.filled_by(all.size, at => at).sorted_by(at => all[at].bottom) {
-    open.retain(at => all[at].top > all[next].bottom)
-    for at in open {
-      (from, to) = (min(at, next), max(at, next) - before.size)
-      if from < before.size and to >= 0 and all[at].common_part(all[next]) is some(cells) {
-        found.push(Handover { from, to, cells })
-      }
+  order = List.filled_by(all.size, at => at).sorted_by(at => all[at].bottom)
+  prove every at in 0..all.size { order.has(at) }
+
+  var found = List<Handover>(), open = List<Int>()
+  for step, next in order {
+    invariant every pair in found { handover(before, after, pair.from, pair.to) == pair }
+    invariant every at in order[..step] {
+      open.has(at) or every later in order[step..] { all[at].top <= all[later].bottom }
     }
 
+    invariant every from in order[..step] {
+      every at in order[..step] { is_listed(found, before, after, from, at - before.size) }
+    }
+
+    open.retain(at => all[at].top > all[next].bottom)
+    found.append(
+      open.filter_map(at => handover(before, after, min(at, next), max(at, next) - before.size))
+    )
     open.push(next)
   }
 
+  prove every from in 0..before.size {
+    every to in 0..after.size { is_listed(found, before, after, from, to) }
+  } by {
+    prove order.has(from) and order.has(before.size + to)
+  }
+
   found
+}
+
+fn handover(before: [Rect], after: [Rect], from: Int, to: Int) -> Handover? {
+  (old_rect, new_rect) = (try before.get(from), try after.get(to))
+  Handover { from, to, cells: try old_rect.common_part(new_rect) }
+}
+
+spec fn is_listed(found: [Handover], before: [Rect], after: [Rect], from: Int, to: Int) -> Bool {
+  if handover(before, after, from, to) is some(pair) { found.has(pair) } else { true }
 }
 
 // Returns a tile for each shape, with no links yet, and the old records that none takes over.

@@ -198,6 +198,14 @@ pub fn Tile.neighbor_of_part(
   side: Side,
   part: Rect,
 ) -> Tile? {
+  claim every floor: Snapshot {
+    if succeeds and is_reading(floor) and floor.tiles.has(self) and side.is_flush(@rect, part) {
+      (if result is some(neighbor) { floor.tiles.has(neighbor) }) and every other in floor.tiles {
+        if has_cell(other.rect, side.corner(part).0, side.corner(part).1) { result == other }
+      }
+    }
+  }
+
   first = try @follow(edit store, side)
   (x, y) = side.corner(part)
   if first.rect.holds(x, y) { first } else { first.walk_to(edit store, floor_id, x, y) }

@@ -5,6 +5,54 @@ spec fn is_reading_with(floor: Snapshot, moving: Tile?) -> Bool {
   is_reading(floor) and if moving is some(tile) { floor.tiles.has(tile) }
 }
 
+// Each cell of the rectangle that comes before this row and column is in a strip or the moving
+// occupant. So no other occupant holds one.
+proof fn no_obstacle_comes_before(
+  rect: Rect,
+  moving: Tile?,
+  crossed: [Tile],
+  row: Int,
+  column: Int,
+) {
+  require every done in crossed { done.occupant is none or done == moving }
+  require every x: Int, y: Int {
+    if has_cell(rect, x, y) and (y, x) < (row, column) {
+      any done in crossed { has_cell(done.rect, x, y) }
+    }
+  }
+
+  claim every floor: Snapshot {
+    every other in floor.tiles {
+      if is_sound(floor)
+          and (every done in crossed { floor.tiles.has(done) })
+          and other.occupant is not none
+          and other != moving
+          and overlap(other.rect, rect) {
+        snapshot.first_shared_cell(other.rect, rect) >= (row, column)
+      }
+    }
+  } by {
+    (y, x) = snapshot.first_shared_cell(other.rect, rect)
+    prove if overlap(other.rect, rect) and (y, x) < (row, column) {
+      any done in crossed { has_cell(done.rect, x, y) }
+    }
+  }
+}
+
+// If some of a floor's tiles hold all of a rectangle, just one holds each of its cells.
+proof fn lies_on_once(floor: Snapshot, group: [Tile], rect: Rect) {
+  claim every x: Int, y: Int {
+    if is_part_of(floor, group)
+        and has_cell(rect, x, y)
+        and (any tile in group { has_cell(tile.rect, x, y) }) {
+      cover(outlines(group), x, y) == 1
+    }
+  } by {
+    layout.cover_counts(outlines(group), x, y)
+    if is_disjoint(outlines(group)) { layout.disjoint_covers_once(outlines(group), x, y) }
+  }
+}
+
 // Each strip that's beside one of these tiles is among them too.
 spec fn is_closed(floor: Snapshot, group: [Tile]) -> Bool {
   every tile in group {
@@ -29,11 +77,16 @@ spec fn is_fair_start(floor: Snapshot, outgoing: [Tile], vacant: [Rect], newcome
     }
 }
 
-spec fn is_above_or_below(group: [Tile], other: Tile) -> Bool {
-  any tile in group {
-    snapshot.adjoins(tile.rect, :below, other.rect)
-      or snapshot.adjoins(tile.rect, :above, other.rect)
-  }
+// `other` lines up with a new strip, just beyond the top or the bottom of an old tile that it's cut
+// from.
+spec fn is_in_line(tile: Tile, strip: Rect, other: Tile) -> Bool {
+  overlap(tile.rect, strip)
+    and is_stacked(strip, other.rect)
+    and if other.rect.top == strip.bottom {
+      tile.rect.bottom == strip.bottom
+    } else {
+      tile.rect.top == strip.top
+    }
 }
 
 // `absorbed` has each strip around `outgoing` that lines up with one of the new ones.
@@ -44,8 +97,7 @@ spec fn are_absorbed(floor: Snapshot, outgoing: [Tile], vacant: [Rect], absorbed
       every rect in vacant {
         if other.occupant is none
             and not outgoing.has(other)
-            and is_stacked(rect, other.rect)
-            and is_above_or_below(outgoing, other) {
+            and (any tile in outgoing { is_in_line(tile, rect, other) }) {
           absorbed.has(other)
         }
       }
@@ -84,7 +136,9 @@ proof fn stacked_strip_adjoins(floor: Snapshot, group: [Tile], rects: [Rect], ot
   require is_sound(floor), is_part_of(floor, group), lie_within(rects, group)
   require floor.tiles.has(other), not group.has(other)
   claim every rect in rects {
-    if is_stacked(rect, other.rect) { is_above_or_below(group, other) }
+    if is_stacked(rect, other.rect) {
+      any tile in group { is_in_line(tile, rect, other) }
+    }
   } by {
     y = if other.rect.top == rect.bottom { Int(rect.bottom) } else { rect.top - 1 }
     cell_is_in_group(group, rects, rect, rect.left, y)
