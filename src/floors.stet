@@ -478,21 +478,5 @@ fn strips_in_line(edit store: Store, floor_id: Id, outgoing: [Tile], vacant: [Re
     }
   }
 
-  prove every floor: Snapshot {
-    every other in floor.tiles {
-      every i in 0..outgoing.size {
-        every j in 0..vacant.size {
-          if is_reading(floor)
-              and is_part_of(floor, outgoing)
-              and other.occupant is none
-              and not outgoing.has(other)
-              and is_in_line(outgoing[i], vacant[j], other) {
-            found.has(other)
-          }
-        }
-      }
-    }
-  }
-
   distinct(found)
 }

@@ -47,9 +47,6 @@ proof fn lies_on_once(floor: Snapshot, group: [Tile], rect: Rect) {
         and (any tile in group { has_cell(tile.rect, x, y) }) {
       cover(outlines(group), x, y) == 1
     }
-  } by {
-    layout.cover_counts(outlines(group), x, y)
-    if is_disjoint(outlines(group)) { layout.disjoint_covers_once(outlines(group), x, y) }
   }
 }
 
