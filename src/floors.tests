@@ -13,8 +13,8 @@ const row_size = 1000
 const most_reads = 100
 
 // A floor that's 40 deep, and has room for two rows that face each other. Each suite has a slot
-// of 10.
-data Site { store: Store, rng: random.Rng, is_tall: Bool, is_flipped: Bool }
+// of 10. The floor may be stretched across, so that a suite's own walls are longer than its row.
+data Site { store: Store, rng: random.Rng, is_tall: Bool, is_flipped: Bool, stretch: Int }
 
 // Where something lies in its slot. `from` and `to` are measured across the floor.
 data Outline { from: Int, to: Int, length: Int = 10 }
@@ -26,14 +26,21 @@ fn Site.new(seed: u64) -> Site {
 
   var rng = random.new(seed), store = records.open("plan", :change)
   (is_tall, is_flipped) = (rng.below(2) == 0, rng.below(2) == 0)
-  (width, height) = if is_tall { (40, 10 * row_size) } else { (10 * row_size, 40) }
+  stretch = [1, 50_000_000][rng.below(2)]
+  (width, height) = if is_tall {
+    (40 * stretch, 10 * row_size)
+  } else {
+    (10 * row_size, 40 * stretch)
+  }
+
   plan.add_floor(edit store, "f", Length(width), Length(height))
-  Site { store, rng, is_tall, is_flipped }
+  Site { store, rng, is_tall, is_flipped, stretch }
 }
 
 fn Site.rect(self, slot: Int, outline: Outline) -> Rect {
   Outline { from, to, length } = outline
-  (near, far) = if @is_flipped { (40 - to, 40 - from) } else { (from, to) }
+  (low, high) = if @is_flipped { (40 - to, 40 - from) } else { (from, to) }
+  (near, far) = (low * @stretch, high * @stretch)
   (begin, end) = (10 * slot, 10 * slot + length)
   (left, bottom, right, top) = if @is_tall {
     (near, begin, far, end)
