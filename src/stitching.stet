@@ -2,8 +2,8 @@
 // edit comes down to this.
 //
 // A strip can have any number of neighbors, and an edit mostly takes only a little off it or adds a
-// little on. So a new tile takes over the record of the old one that it's most like, and the links
-// that lead there stay right without being read.
+// little on. So a new tile takes over the record of the old one with which it shares the most
+// neighbors, and their links stay right without being read.
 import ./occupants { Occupant }
 import ./rect { Rect }
 import ./records { Id, Store, damaged }
@@ -63,38 +63,6 @@ spec fn is_listed(found: [Handover], before: [Rect], after: [Rect], from: Int, t
   if handover(before, after, from, to) is some(pair) { found.has(pair) } else { true }
 }
 
-// Returns a tile for each shape, with no links yet, and the old records that none takes over.
-// The pairs that have the most wall in common choose first.
-fn assign_records(
-  edit store: Store,
-  outgoing: [Tile],
-  shapes: [Shape],
-  passed: [Handover],
-) -> (List<Tile>, List<Id?>) {
-  ranked =
-    passed.sorted_by(pair => -common_wall(outgoing[pair.from], shapes[pair.to].rect, pair.cells))
-  var spare: List<Id?> = outgoing.map(tile => tile.id)
-  var inherited = List<Id?>.filled(shapes.size, none)
-  for Handover { from, to, .. } in ranked {
-    if inherited[to] is none { inherited[to] = spare[from].take() }
-  }
-
-  var incoming = List<Tile>()
-  for at, Shape { rect, occupant } in shapes {
-    incoming.push(Tile { id: inherited[at] else store.allocate(), rect, occupant })
-  }
-
-  (incoming, spare)
-}
-
-// The floor's edge doesn't count, since no links come from there.
-fn common_wall(tile: Tile, rect: Rect, cells: Rect) -> Int {
-  Side.all.sum(side => {
-    if tile.links[Int(side)] is none or not side.is_flush(tile.rect, rect) { return 0 }
-    if side is :left | :right { cells.height() } else { cells.width() }
-  })
-}
-
 // Returns the new tiles.
 pub fn replace_tiles(
   edit store: Store,
@@ -107,41 +75,32 @@ pub fn replace_tiles(
     fail damaged(outgoing[0].id, "is among tiles that overlap")
   }
 
-  passed = handovers(outgoing.map(tile => tile.rect), shapes.map(shape => shape.rect))
-  var (incoming, spare) = assign_records(edit store, outgoing, shapes, passed)
-
   // These walks follow the old links, so they come before any change.
-  var repairs = List<Repair>()
-  for Handover { from, to, cells } in passed {
-    tile = outgoing[from]
-    edit successor = incoming[to]
-    for side in Side.all {
-      if not side.is_flush(tile.rect, successor.rect) { continue }
+  walls = find_walls(edit store, floor_id, outgoing, shapes)
+  (inbound, ranked) = survey(edit store, walls)
 
-      first = tile.neighbor_of_part(edit store, floor_id, side, cells) else continue
-      if side.corner(cells) == side.corner(successor.rect) { successor.links[Int(side)] = first.id }
-      if successor.id != tile.id {
-        list_repairs(edit store, first, side, cells, successor.id, edit repairs)
-      }
-    }
-  }
-
-  // Some of those neighbors are old tiles too. Their records are written over below, and the links
-  // that lead to them are replaced.
-  for Repair { tile, side, target } in repairs {
-    var repaired = tiles.read(edit store, tile)
-    repaired.links[Int(side)] = target
-    repaired.write(edit store)
-  }
-
-  for side in Side.all {
-    targets = Targets.of(incoming, side)
-    for edit tile in incoming {
-      if targets.link_from(tile.rect) is some(id) { tile.links[Int(side)] = id }
-    }
+  var spare: List<Id?> = outgoing.map(tile => tile.id)
+  var inherited = List<Id?>.filled(shapes.size, none)
+  for Handover { from, to, .. } in reverse ranked {
+    if inherited[to] is none { inherited[to] = spare[from].take() }
   }
 
   for tile in outgoing { store.signposts.forget(tile.id) }
+  var incoming = List<Tile>()
+  for at, Shape { rect, occupant } in shapes {
+    incoming.push(Tile { id: inherited[at] else store.allocate(), rect, occupant })
+  }
+
+  link_outward(edit incoming, walls)
+
+  // Some of these links are from old tiles, whose records are then written over.
+  for Link { neighbor, side, pair } in inbound {
+    if incoming[pair.to].id == outgoing[pair.from].id { continue }
+    var repaired = tiles.read(edit store, neighbor)
+    repaired.links[Int(side)] = incoming[pair.to].id
+    repaired.write(edit store)
+  }
+
   for unused in spare {
     if unused is some(id) { store.free(id) }
   }
@@ -150,27 +109,92 @@ pub fn replace_tiles(
   incoming
 }
 
-// A tile's link on one side has to lead somewhere new.
-data Repair { tile: Id, side: Side, target: Id }
+// Where a side of an old tile becomes a side of a new one, and the neighbor that a walk along it
+// has reached. That's none once the walk has ended.
+data Wall { pair: Handover, side: Side, neighbor: Tile? }
 
-// Goes through the neighbors on one side of some cells, and lists the links that lead into those.
-fn list_repairs(
-  edit store: Store,
-  first: Tile,
-  side: Side,
-  cells: Rect,
-  target: Id,
-  edit repairs: List<Repair>,
-) {
-  var neighbor = first
+// A neighbor's link on one side, which leads into cells that change hands.
+data Link { neighbor: Id, side: Side, pair: Handover }
+
+// Leaves out the edges of the floor.
+fn find_walls(edit store: Store, floor_id: Id, outgoing: [Tile], shapes: [Shape]) -> List<Wall> {
+  passed = handovers(outgoing.map(tile => tile.rect), shapes.map(shape => shape.rect))
+  var walls = List<Wall>()
+  walls.reserve(Side.all.size * passed.size)
+  for pair in passed {
+    tile = outgoing[pair.from]
+    for side in Side.all {
+      if not side.is_flush(tile.rect, shapes[pair.to].rect) { continue }
+      neighbor = tile.neighbor_of_part(edit store, floor_id, side, pair.cells) else continue
+      walls.push(Wall { pair, side, neighbor })
+    }
+  }
+
+  walls
+}
+
+// Walks along all the walls by turns, until those that are left could all keep their records.
+// Returns the links that it has met, and the handovers in order of their walls' neighbors, the most
+// last.
+fn survey(edit store: Store, walls: [Wall]) -> (List<Link>, List<Handover>) {
+  var left = copy walls, links = List<Link>(), ranked = List<Handover>(), stride = 2
+  links.reserve(walls.size)
+  ranked.reserve(walls.size)
   loop {
-    (x, y) = side.opposite().corner(neighbor.rect)
-    if cells.holds(x, y) {
-      repairs.push(Repair { tile: neighbor.id, side: side.opposite(), target })
+    for edit wall in left {
+      wall.advance(edit store, stride, edit links)
+      if wall.neighbor is none { ranked.push(wall.pair) }
     }
 
-    if side.ends_at(cells, neighbor.rect) { return }
-    neighbor = neighbor.step(edit store, side.onward())
+    left.retain(wall => wall.neighbor is not none)
+    if not have_rivals(left) { break }
+    stride *= 2
+  }
+
+  for wall in left { ranked.push(wall.pair) }
+  (links, ranked)
+}
+
+fn Wall.advance(edit self, edit store: Store, steps: Int, edit links: List<Link>) {
+  for _ in 0..steps {
+    neighbor = @neighbor else return
+    (x, y) = @side.opposite().corner(neighbor.rect)
+    if @pair.cells.holds(x, y) {
+      links.push(Link { neighbor: neighbor.id, side: @side.opposite(), pair: @pair })
+    }
+
+    @neighbor = if @side.ends_at(@pair.cells, neighbor.rect) {
+      none
+    } else {
+      neighbor.step(edit store, @side.onward())
+    }
+  }
+}
+
+// Returns true if the walls lead from one old tile to two new ones, or from two to one.
+fn have_rivals(walls: [Wall]) -> Bool {
+  var heirs = Map<Int, Int>(), donors = Map<Int, Int>()
+  for Wall { pair, .. } in walls {
+    if heirs.get_or_insert(pair.from, pair.to) != pair.to { return true }
+    if donors.get_or_insert(pair.to, pair.from) != pair.from { return true }
+  }
+
+  false
+}
+
+// Fills in the new tiles' own links. Each leads to another new tile, or else to the neighbor where
+// a wall begins.
+fn link_outward(edit incoming: [Tile], walls: [Wall]) {
+  for Wall { pair, side, neighbor } in walls {
+    edit tile = incoming[pair.to]
+    if side.corner(pair.cells) == side.corner(tile.rect) { tile.links[Int(side)] = neighbor?.id }
+  }
+
+  for side in Side.all {
+    targets = Targets.of(incoming, side)
+    for edit tile in incoming {
+      if targets.link_from(tile.rect) is some(id) { tile.links[Int(side)] = id }
+    }
   }
 }
 
