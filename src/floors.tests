@@ -1,4 +1,4 @@
-// These tests count the tiles that commands read along long rows of suites, however those lie.
+// These tests run commands along long rows of suites, however those lie, and count the tiles read.
 import random
 import system { FakeDisk }
 import ./commands { Command }
@@ -181,4 +181,28 @@ test "redraws along long rows read just their surroundings, even if they're refu
     expect refused.all(answer => answer.starts_with("that would overlap suite far"))
     site.edit_locally(site.redraws("near", other))
   }
+}
+
+test "a long walk skips ahead only to tiles that are still on its own floor" (seed: u64) {
+  set_time_limit(120s)
+
+  // The floors' rows are in the same place, and each reuses the records that the other frees.
+  var site = Site(seed), drawn = Set<Text>()
+  floor = plan.floor_named(edit site.store, "f")
+  plan.add_floor(edit site.store, "g", floor.bounds.width(), floor.bounds.height())
+  for _ in 0..1500 {
+    (on, slot) = (["f", "g"][site.rng.below(2)], site.rng.below(100))
+    (name, rect) = ("{on}{slot}", site.rect(slot, far_row))
+    found = site.run([:at(on, rect.left, rect.bottom)])[0]
+    if drawn.swap_remove(name) {
+      expect found == "suite {name} {rect}\n"
+      expect site.run([:remove(on, name)]) == [""]
+    } else {
+      expect found.starts_with("vacant ")
+      expect site.run([:add(on, name, rect.left, rect.bottom, rect.width(), rect.height())]) == [""]
+      drawn.add(name)
+    }
+  }
+
+  expect site.run([:check])[0].starts_with("ok: floors 2, suites {drawn.size}, ")
 }
