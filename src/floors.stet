@@ -158,7 +158,7 @@ pub fn Floor.remove_occupant(edit self, edit store: Store, name: Name) {
 
   id = @occupants.remove(edit store, name) else fail Refusal.no_occupant(name)
   taken = tiles.read(edit store, id)
-  _ = occupant_of(taken)
+  _ = occupant_of(taken)  // This reports a name that leads to a strip.
   freed = with_strips_beside(edit store, taken)
   @start = retile(edit store, @id, freed, strips.heal(freed.map(tile => tile.rect)))
   @write(edit store)
