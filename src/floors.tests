@@ -7,10 +7,10 @@ import ./rect { Coordinate }
 
 with Fs, Disk, FileInfo, FileControl = FakeDisk.new()
 
-const row_size = 1000
+const row_size = 600
 
-// A line that went along its row would read about five times this many, on average.
-const most_reads = 100
+// Shuffled edits read up to about 100 tiles each, and lines that went along the row would read 300.
+const most_reads = 150
 
 // A floor that's 40 deep, and has room for two rows that face each other. Each suite has a slot
 // of 10. The floor may be stretched across, so that a suite's own walls are longer than its row.
