@@ -1,21 +1,15 @@
 import system { FakeDisk }
+import ./helpers { box, new_store }
 import ./names { Name }
 import ./occupants { Purpose }
-import ./rect { Coordinate }
 import ./records { Kind }
 import ./stitching { Shape }
 
 with Fs, Disk, FileInfo, FileControl = FakeDisk.new()
 
-fn box(left: Coordinate, bottom: Coordinate, right: Coordinate, top: Coordinate) -> Rect {
-  Rect { left, bottom, right, top }
-}
-
 // A floor of 9 by 9, with a suite in its middle and another in its top right corner.
 fn sample() -> Store {
-  records.create("plan")
-
-  var store = records.open("plan", :change)
+  var store = new_store()
   plan.add_floor(edit store, "f", 9, 9)
 
   var floor = plan.floor_named(edit store, "f")

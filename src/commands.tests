@@ -1,6 +1,7 @@
 // These tests compare the engine with the model, on floors that are drawn at random.
 import random
 import system { FakeDisk }
+import ./helpers { Engine, command_of, new_store }
 import ./model { Axis, Block, Model, Sort, summary_lines }
 import ./offer_model { Wish, could_be_housed, offer_lines }
 import ./page { Damaged }
@@ -11,7 +12,7 @@ import ./snapshot { Snapshot }
 
 with Fs, Disk, FileInfo, FileControl = FakeDisk.new()
 
-type Pair { store: Store, model: Model, rng: random.Rng, longest_side: Int }
+type Pair { engine: Engine, model: Model, rng: random.Rng, longest_side: Int }
 
 fn Pair.new(seed: u64, may_stretch: Bool = true) -> Pair {
   var rng = random.new(seed)
@@ -23,20 +24,12 @@ fn Pair.new(seed: u64, may_stretch: Bool = true) -> Pair {
   }
 
   longest_side = 1 + rng.below(7)
-  records.create("plan")
-
-  var pair = Pair { store: records.open("plan", :change), model, rng, longest_side }
+  var pair = Pair { engine: Engine(new_store()), model, rng, longest_side }
   expect pair.ask("add-floor f {model.size()}") == ""
   pair
 }
 
-// Returns what the command prints, or why it's refused.
-fn Pair.ask(edit self, line: Str) -> Text {
-  var out = ""
-  command = cli.parse<Command>("test", line.words().list())
-  command.run(edit @store, edit out) catch Refusal(refusal) { return refusal.message() }
-  out
-}
+fn Pair.ask(edit self, line: Str) -> Text { @engine.answer(command_of(line)) }
 
 fn Pair.random_length(edit self) -> Int { 1 + @rng.below(@longest_side) }
 
@@ -61,7 +54,7 @@ fn Pair.drawn(seed: u64, may_stretch: Bool = true) -> Pair {
 }
 
 fn Pair.expect_right_links(edit self) {
-  all = plan.floor_named(edit @store, "f").all_tiles(edit @store)
+  all = plan.floor_named(edit @engine.store, "f").all_tiles(edit @engine.store)
   for tile in all {
     Rect { left, bottom, right, top } = tile.rect
     corners = [
@@ -87,7 +80,7 @@ fn take_snapshot(edit store: Store) -> Snapshot {
 test "a real floor is one that the proofs apply to" (seed: u64) {
   // The claim looks at every cell, and a stretched floor has too many.
   var pair = Pair.drawn(seed, may_stretch: false)
-  expect take_snapshot(edit pair.store).tiles.size == pair.model.blocks().size
+  expect take_snapshot(edit pair.engine.store).tiles.size == pair.model.blocks().size
 }
 
 test "after each edit, the tiles are the model's and every link is right" (seed: u64) {
@@ -146,7 +139,7 @@ test "removing every occupant leaves one strip, and removing the floor frees eve
 
   expect pair.ask("tiles f") == "vacant 0 0 {pair.model.size()}\n"
   expect pair.ask("remove-floor f") == ""
-  expect pair.store.free_records().size == pair.store.count() - 1
+  expect pair.engine.store.free_records().size == pair.engine.store.count() - 1
 }
 
 test "every spot, and every occupant's neighbors, are the model's" (seed: u64) {
@@ -236,16 +229,11 @@ test "a floor is left out only if no vacant rectangle at all would do" (seed: u6
   })
 }
 
-fn run_line(edit store: Store, line: Str) {
-  var out = ""
-  cli.parse<Command>("test", line.words().list()).run(edit store, edit out)
-}
-
 // Runs a session's next commands, apart from those that would be refused.
-fn run_accepted(edit store: Store, edit session: Session, count: Int) {
+fn run_accepted(edit engine: Engine, edit session: Session, count: Int) {
   for _ in 0..count {
     turn = session.next()
-    if turn.answer is :prints(_) { run_line(edit store, turn.line) }
+    if turn.answer is :prints(_) { _ = engine.run(command_of(turn.line)) }
   }
 }
 
@@ -264,26 +252,24 @@ fn every_record(edit store: Store) -> List<(Kind, Fields)> {
 // A page that's an older version of itself has a good checksum. In a large plan any record may be
 // the only one on its page that has changed, so this puts back records, and not pages.
 fn run_on_older_records(seed: u64) {
-  records.create("plan")
-
-  var store = records.open("plan", :change), session = Session { rng: random.new(seed) }
-  run_accepted(edit store, edit session, 10 + session.rng.below(100))
-  older = every_record(edit store)
-  for line in session.clear_floor() { run_line(edit store, line) }
-  run_accepted(edit store, edit session, 1 + session.rng.below(30))
-  newer = every_record(edit store)
-  _ = store.commit()
+  var engine = Engine(new_store()), session = Session { rng: random.new(seed) }
+  run_accepted(edit engine, edit session, 10 + session.rng.below(100))
+  older = every_record(edit engine.store)
+  for line in session.clear_floor() { _ = engine.run(command_of(line)) }
+  run_accepted(edit engine, edit session, 1 + session.rng.below(30))
+  newer = every_record(edit engine.store)
+  _ = (take engine.store).commit()
 
   changed = List.filled_by(older.size, id => id).filter(id => id > 0 and older[id] != newer[id])
   for _ in 0..100 {
-    var damaged = records.open("plan", :change), asked = copy session
+    var damaged = Engine(records.open("plan", :change)), asked = copy session
     for _ in 0..=asked.rng.below(4) {
       id = asked.rng.choice(changed) else continue
-      damaged.write(u32(id), older[id].0, older[id].1)
+      damaged.store.write(u32(id), older[id].0, older[id].1)
     }
 
     for line in [asked.next().line, "vacancies 1", "fit 2 1 1", "offer 2 1 1", "summary", "check"] {
-      run_line(edit damaged, line) catch e { expect e is Refusal(_) | Damaged(_) }
+      _ = damaged.run(command_of(line)) catch e { expect e is Refusal(_) | Damaged(_) }
     }
 
     session.rng = asked.rng
@@ -302,13 +288,11 @@ test "older records that break an edit's area, or a place's bounds, cause no pan
 }
 
 test "the summary reports a floor whose areas don't add up" {
-  records.create("plan")
+  var engine = Engine(new_store())
+  for line in ["add-floor f 4 4", "add f a 0 0 4 4"] { _ = engine.run(command_of(line)) }
 
-  var store = records.open("plan", :change)
-  for line in ["add-floor f 4 4", "add f a 0 0 4 4"] { run_line(edit store, line) }
-
-  var suite = tile_at(edit store, "f", 0, 0)
+  var suite = tile_at(edit engine.store, "f", 0, 0)
   suite.rect = Rect { ..suite.rect, top: each(3, 5) }
-  suite.write(edit store)
-  expect run_line(edit store, "summary") fails Damaged { .. }
+  suite.write(edit engine.store)
+  expect engine.run(:summary) fails Damaged { .. }
 }

@@ -1,11 +1,7 @@
 import system { FakeDisk }
+import ./helpers { new_store }
 
 with Fs, Disk, FileInfo, FileControl = FakeDisk.new()
-
-fn new_store() -> Store {
-  records.create("plan")
-  records.open("plan", :change)
-}
 
 // Adds the name if it's missing, and otherwise removes it, in both the directory and the model.
 fn Directory.toggle(edit self, edit store: Store, edit model: Map<Text, Id>, name: Name) {

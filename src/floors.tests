@@ -2,6 +2,7 @@
 import random
 import system { FakeDisk }
 import ./commands { Command }
+import ./helpers { Engine, new_store }
 import ./plan
 import ./rect { Coordinate }
 
@@ -14,7 +15,7 @@ const most_reads = 150
 
 // A floor that's 40 deep, and has room for two rows that face each other. Each suite has a slot
 // of 10. The floor may be stretched across, so that a suite's own walls are longer than its row.
-data Site { store: Store, rng: random.Rng, is_tall: Bool, is_flipped: Bool, stretch: Int }
+data Site { engine: Engine, rng: random.Rng, is_tall: Bool, is_flipped: Bool, stretch: Int }
 
 // Where something lies in its slot. `from` and `to` are measured across the floor.
 data Outline { from: Int, to: Int, length: Int = 10 }
@@ -22,9 +23,7 @@ data Outline { from: Int, to: Int, length: Int = 10 }
 const far_row = Outline { from: 20, to: 40 }
 
 fn Site.new(seed: u64) -> Site {
-  records.create("plan")
-
-  var rng = random.new(seed), store = records.open("plan", :change)
+  var rng = random.new(seed), engine = Engine(new_store())
   (is_tall, is_flipped) = (rng.below(2) == 0, rng.below(2) == 0)
   stretch = [1, 50_000_000][rng.below(2)]
   (width, height) = if is_tall {
@@ -33,8 +32,8 @@ fn Site.new(seed: u64) -> Site {
     (10 * row_size, 40 * stretch)
   }
 
-  plan.add_floor(edit store, "f", Length(width), Length(height))
-  Site { store, rng, is_tall, is_flipped, stretch }
+  _ = engine.run(:add_floor("f", Length(width), Length(height)))
+  Site { engine, rng, is_tall, is_flipped, stretch }
 }
 
 fn Site.rect(self, slot: Int, outline: Outline) -> Rect {
@@ -79,17 +78,7 @@ fn Site.adds(edit self, row: Str, outline: Outline) -> List<Command> {
   )
 }
 
-// Returns each command's answer, or why it's refused.
-fn Site.run(edit self, lines: [Command]) -> List<Text> {
-  var answers = List<Text>()
-  for line in lines {
-    var out = ""
-    _ = line.run(edit @store, edit out) catch Refusal(refusal) { out = refusal.message() }
-    answers.push(out)
-  }
-
-  answers
-}
+fn Site.run(edit self, lines: [Command]) -> List<Text> { lines.map(line => @engine.answer(line)) }
 
 fn Site.run_locally(edit self, lines: [Command]) -> List<Text> {
   tested claim tiles.read.calls.size <= most_reads * lines.size
@@ -188,8 +177,8 @@ test "a long walk skips ahead only to tiles that are still on its own floor" (se
 
   // The floors' rows are in the same place, and each reuses the records that the other frees.
   var site = Site(seed), drawn = Set<Text>()
-  floor = plan.floor_named(edit site.store, "f")
-  plan.add_floor(edit site.store, "g", floor.bounds.width(), floor.bounds.height())
+  floor = plan.floor_named(edit site.engine.store, "f")
+  plan.add_floor(edit site.engine.store, "g", floor.bounds.width(), floor.bounds.height())
   for _ in 0..1500 {
     (on, slot) = (["f", "g"][site.rng.below(2)], site.rng.below(100))
     (name, rect) = ("{on}{slot}", site.rect(slot, far_row))

@@ -1,8 +1,5 @@
 import ./ceilings { Span }
-
-fn box(left: Coordinate, bottom: Coordinate, right: Coordinate, top: Coordinate) -> Rect {
-  Rect { left, bottom, right, top }
-}
+import ./helpers { box }
 
 test "corridors that meet make one frontage, even if each is too short for the door" {
   corridors = [box(0, 4, 2, 5), box(2, 0, 4, 5), box(5, 4, 8, 5), box(9, 4, 13, 5)]

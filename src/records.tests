@@ -1,4 +1,5 @@
 import system { FakeDisk }
+import ./helpers { new_store }
 
 with Fs, Disk, FileInfo, FileControl = FakeDisk.new()
 
@@ -9,9 +10,7 @@ fn add_numbered(edit store: Store) -> Id {
 }
 
 test "records last, across pages" {
-  create("plan")
-
-  var store = open("plan", :change)
+  var store = new_store()
   for _ in 0..3 * records_per_page { store.set_root(add_numbered(edit store)) }
   _ = store.commit()
 
@@ -21,9 +20,7 @@ test "records last, across pages" {
 }
 
 test "freed records are used again before the plan grows, even by a later run" {
-  create("plan")
-
-  var store = open("plan", :change)
+  var store = new_store()
   ids = List.filled_by(3, _ => add_numbered(edit store))
   store.free(ids[0])
   store.free(ids[2])
@@ -35,9 +32,7 @@ test "freed records are used again before the plan grows, even by a later run" {
 }
 
 test "a link to a freed record, or past the end, is damage" {
-  create("plan")
-
-  var store = open("plan", :change)
+  var store = new_store()
   id = add_numbered(edit store)
   store.free(id)
   expect store.read(id, :text) fails Damaged { .. }

@@ -1,8 +1,4 @@
-import ./rect { Coordinate }
-
-fn box(left: Coordinate, bottom: Coordinate, right: Coordinate, top: Coordinate) -> Rect {
-  Rect { left, bottom, right, top }
-}
+import ./helpers { box }
 
 fn in_order(rects: [Rect]) -> List<Rect> { rects.sorted_by(each_rect => each_rect.order()) }
 
