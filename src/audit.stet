@@ -13,7 +13,7 @@ pub data Totals { floors: Int = 0, suites: Int = 0, strips: Int = 0 }
 pub fn check(edit store: Store) -> Totals {
   var totals = Totals {}, reached = store.free_records()
   for entry in check_directory(edit store, plan.floor_directory(store), edit reached) {
-    floor = floors.read(edit store, entry.target)
+    var floor = floors.read(edit store, entry.target)
     all = floor.all_tiles(edit store)
     if not covers_once(floor.bounds, all.map(tile => tile.rect)) {
       fail damaged(floor.id, "is a floor that isn't covered exactly once")

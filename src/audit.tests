@@ -1,9 +1,10 @@
 import system { FakeDisk }
-import ./helpers { box, new_store }
+import ./helpers { box, new_store, saved_floor }
 import ./names { Name }
 import ./occupants { Purpose }
 import ./records { Kind }
 import ./stitching { Shape }
+import ./walker { Walker }
 
 with Fs, Disk, FileInfo, FileControl = FakeDisk.new()
 
@@ -12,14 +13,14 @@ fn sample() -> Store {
   var store = new_store()
   plan.add_floor(edit store, "f", 9, 9)
 
-  var floor = plan.floor_named(edit store, "f")
+  var floor = saved_floor(edit store, "f")
   floor.add_occupant(edit store, :suite, "a", box(3, 3, 6, 6))
   floor.add_occupant(edit store, :suite, "b", box(8, 8, 9, 9))
   store
 }
 
 fn tile_at(edit store: Store, x: Int, y: Int) -> Tile {
-  plan.floor_named(edit store, "f").tile_at(edit store, x, y)
+  saved_floor(edit store, "f").tile_at(edit store, x, y)
 }
 
 fn problem(edit store: Store) -> Text {
@@ -34,7 +35,7 @@ test "a sound plan passes" {
 
 test "a corridor or a core isn't counted as a suite, and is damage if it has no name" {
   (purpose, kind) = each((Purpose.corridor, Kind.corridor), (Purpose.core, Kind.core))
-  var store = sample(), floor = plan.floor_named(edit store, "f")
+  var store = sample(), floor = saved_floor(edit store, "f")
   floor.add_occupant(edit store, purpose, "c", box(0, 3, 3, 6))
   expect check(edit store) == Totals { floors: 1, suites: 2, strips: 4 }
 
@@ -58,10 +59,10 @@ test "a strip that's been left in two parts is found" {
 
   var store = sample()
   whole = tile_at(edit store, 0, 0)
-  floor = plan.floor_named(edit store, "f")
+  var guide = Walker(whole.id)
   _ = stitching.replace_tiles(
     edit store,
-    floor.id,
+    edit guide,
     [whole],
     [Shape { rect: first }, Shape { rect: second }],
   )
@@ -76,7 +77,7 @@ test "a lost record is found" {
 
 test "any change to any field of any tile is found" {
   var store = sample()
-  for tile in plan.floor_named(edit store, "f").all_tiles(edit store) {
+  for tile in saved_floor(edit store, "f").all_tiles(edit store) {
     sound = store.read(tile.id, :tile)
     for field in 0..records.field_count {
       for value in 0..=store.count() {
@@ -104,7 +105,7 @@ fn copy_name(edit store: Store, listed: Directory) {
 
 test "two suites of one name are found" {
   var store = sample()
-  suites = plan.floor_named(edit store, "f").occupants
+  suites = saved_floor(edit store, "f").occupants
   copy_name(edit store, suites)
   expect problem(edit store).ends_with("can't be found by its name")
 }

@@ -4,6 +4,7 @@ import cli
 import ./commands { Command }
 import ./names { Name }
 import ./pager { Access }
+import ./plan { Plan }
 import ./rect { Coordinate, Length }
 import ./records { Store }
 import ./refusal { Refusal }
@@ -26,7 +27,7 @@ pub fn Step.access(self) -> Access {
 }
 
 // Returns none if the step went through.
-pub fn Step.attempt(self, edit store: Store, edit out: Text) -> BadLine? {
+pub fn Step.attempt(self, edit store: Store, edit plan: Plan, edit out: Text) -> BadLine? {
   claim if succeeds { (result is none) == (Command.run returned _) }
   claim if succeeds and result is some(bad) { bad.line == @line }
 
@@ -36,7 +37,7 @@ pub fn Step.attempt(self, edit store: Store, edit out: Text) -> BadLine? {
   match @reading {
     :wrong(problem) => BadLine { line: @line, problem }
     :command(command) => {
-      command.run(edit store, edit out) catch Refusal(refusal) {
+      command.run(edit store, edit plan, edit out) catch Refusal(refusal) {
         return BadLine { line: @line, problem: refusal.message() }
       }
 

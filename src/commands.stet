@@ -8,7 +8,7 @@ import ./occupants { Purpose }
 import ./offers
 import ./pager { Access }
 import ./places { Area, Request }
-import ./plan
+import ./plan { Plan, add_floor, all_floors }
 import ./rect { Coordinate, Length, Rect }
 import ./records { Store, is_untouched }
 import ./refusal { Refusal }
@@ -92,7 +92,7 @@ pub fn Command.access(self) -> Access {
 // Carries out a command on an open plan, and adds its answer to `out`. One that's refused leaves
 // the floors and `out` as they were. After any other failure, the store may hold half of its work,
 // and mustn't be committed.
-pub fn Command.run(self, edit store: Store, edit out: Text) {
+pub fn Command.run(self, edit store: Store, edit plan: Plan, edit out: Text) {
   // A query's store is never committed, so an edit that was taken for one would be lost.
   claim if @access() is :query { Store.write never called and Store.set_root never called }
 
@@ -101,28 +101,28 @@ pub fn Command.run(self, edit store: Store, edit out: Text) {
 
   match self {
     :create | :batch => panic("this isn't a command for an open plan")
-    :add_floor(floor, width, height) => plan.add_floor(edit store, floor, width, height)
+    :add_floor(floor, width, height) => add_floor(edit store, floor, width, height)
     :remove_floor(floor) => plan.remove_floor(edit store, floor)
     :add(floor, name, x, y, width, height) =>
-      add(edit store, floor, :suite, name, Rect.sized(x, y, width, height))
+      add(edit store, edit plan, floor, :suite, name, Rect.sized(x, y, width, height))
     :add_corridor(floor, name, x, y, width, height) =>
-      add(edit store, floor, :corridor, name, Rect.sized(x, y, width, height))
+      add(edit store, edit plan, floor, :corridor, name, Rect.sized(x, y, width, height))
     :add_core(floor, name, x, y, width, height) =>
-      add(edit store, floor, :core, name, Rect.sized(x, y, width, height))
+      add(edit store, edit plan, floor, :core, name, Rect.sized(x, y, width, height))
     :redraw(floor, name, x, y, width, height) =>
-      redraw(edit store, floor, name, Rect.sized(x, y, width, height))
+      redraw(edit store, edit plan, floor, name, Rect.sized(x, y, width, height))
     :remove(floor, name) => {
-      var edited = plan.floor_named(edit store, floor)
+      edit edited = plan.floor_named(edit store, floor)
       edited.remove_occupant(edit store, name)
     }
-    :floors => for (name, floor) in plan.all_floors(edit store) {
+    :floors => for (name, floor) in all_floors(edit store) {
       out.add("{name} {floor.bounds.width()} {floor.bounds.height()}\n")
     }
     :tiles(floor) => for tile in plan.floor_named(edit store, floor).all_tiles(edit store) {
       out.add("{describe(edit store, tile)}\n")
     }
     :at(floor, x, y) => {
-      tile = tile_at(edit store, floor, x, y)
+      tile = tile_at(edit store, edit plan, floor, x, y)
       out.add("{describe(edit store, tile)}\n")
     }
     :neighbors(floor, name) => {
@@ -130,7 +130,7 @@ pub fn Command.run(self, edit store: Store, edit out: Text) {
       list_neighbors(edit store, tile, edit out)
     }
     :vacancy(floor, x, y) => {
-      tile = tile_at(edit store, floor, x, y)
+      tile = tile_at(edit store, edit plan, floor, x, y)
       if tile.occupant is some(occupant) {
         fail Refusal.occupied(occupant.purpose, names.load(edit store, occupant.name), tile.rect)
       }
@@ -138,12 +138,14 @@ pub fn Command.run(self, edit store: Store, edit out: Text) {
       list_vacancy(vacancies.around(edit store, tile), edit out)
     }
     :vacancies(floor) => {
-      searched = plan.floor_named(edit store, floor)
-      for vacancy in vacancies.on_floor(edit store, searched) { list_vacancy(vacancy, edit out) }
+      edit searched = plan.floor_named(edit store, floor)
+      for vacancy in vacancies.on_floor(edit store, edit searched) {
+        list_vacancy(vacancy, edit out)
+      }
     }
     :fit(floor, width, height) => {
-      searched = plan.floor_named(edit store, floor)
-      place = fit.find_place(edit store, searched, width, height) else fail Refusal.no_place
+      edit searched = plan.floor_named(edit store, floor)
+      place = fit.find_place(edit store, edit searched, width, height) else fail Refusal.no_place
       out.add("{place}\n")
     }
     :offer(area, least, door) => list_offers(edit store, Request { area, least, door }, edit out)
@@ -156,8 +158,15 @@ pub fn Command.run(self, edit store: Store, edit out: Text) {
 }
 
 // There's no outline if it would reach past the largest coordinate.
-fn add(edit store: Store, floor: Name, purpose: Purpose, name: Name, outline: Rect?) {
-  var edited = plan.floor_named(edit store, floor)
+fn add(
+  edit store: Store,
+  edit plan: Plan,
+  floor: Name,
+  purpose: Purpose,
+  name: Name,
+  outline: Rect?,
+) {
+  edit edited = plan.floor_named(edit store, floor)
   rect = outline else {
     edited.refuse_if_in_use(edit store, name)
     fail Refusal.off_floor
@@ -166,14 +175,20 @@ fn add(edit store: Store, floor: Name, purpose: Purpose, name: Name, outline: Re
   edited.add_occupant(edit store, purpose, name, rect)
 }
 
-fn redraw(edit store: Store, floor: Name, name: Name, outline: Rect?) {
-  var edited = plan.floor_named(edit store, floor)
+fn redraw(edit store: Store, edit plan: Plan, floor: Name, name: Name, outline: Rect?) {
+  edit edited = plan.floor_named(edit store, floor)
   moving = edited.occupant_named(edit store, name)
   edited.redraw_occupant(edit store, name, moving, outline else fail Refusal.off_floor)
 }
 
-fn tile_at(edit store: Store, floor_name: Name, x: Coordinate, y: Coordinate) -> Tile {
-  floor = plan.floor_named(edit store, floor_name)
+fn tile_at(
+  edit store: Store,
+  edit plan: Plan,
+  floor_name: Name,
+  x: Coordinate,
+  y: Coordinate,
+) -> Tile {
+  edit floor = plan.floor_named(edit store, floor_name)
   if not floor.bounds.holds(x, y) { fail Refusal.off_floor }
   floor.tile_at(edit store, x, y)
 }
@@ -193,8 +208,9 @@ fn list_vacancy(vacancy: Vacancy, edit out: Text) {
 
 fn list_offers(edit store: Store, request: Request, edit out: Text) {
   var is_offered = false
-  for (name, floor) in plan.all_floors(edit store) {
-    place = offers.best_place(edit store, floor, request) else continue
+  var listed = all_floors(edit store)
+  for edit (name, floor) in listed {
+    place = offers.best_place(edit store, edit floor, request) else continue
     out.add("{name} {place} area {place.area()}\n")
     is_offered = true
   }
@@ -204,8 +220,9 @@ fn list_offers(edit store: Store, request: Request, edit out: Text) {
 
 fn list_summaries(edit store: Store, edit out: Text) {
   var total = Areas {}
-  for (name, floor) in plan.all_floors(edit store) {
-    found = summary.of_floor(edit store, floor)
+  var listed = all_floors(edit store)
+  for edit (name, floor) in listed {
+    found = summary.of_floor(edit store, edit floor)
     out.add("floor {name} {found.areas}\n")
     for suite in found.landlocked { out.add("  landlocked {describe(edit store, suite)}\n") }
     total.add(found.areas)

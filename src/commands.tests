@@ -1,7 +1,7 @@
 // These tests compare the engine with the model, on floors that are drawn at random.
 import random
 import system { FakeDisk }
-import ./helpers { Engine, command_of, new_store }
+import ./helpers { Engine, command_of, new_store, saved_floor }
 import ./model { Axis, Block, Model, Sort, summary_lines }
 import ./offer_model { Wish, could_be_housed, offer_lines }
 import ./page { Damaged }
@@ -54,7 +54,7 @@ fn Pair.drawn(seed: u64, may_stretch: Bool = true) -> Pair {
 }
 
 fn Pair.expect_right_links(edit self) {
-  all = plan.floor_named(edit @engine.store, "f").all_tiles(edit @engine.store)
+  all = saved_floor(edit @engine.store, "f").all_tiles(edit @engine.store)
   for tile in all {
     Rect { left, bottom, right, top } = tile.rect
     corners = [
@@ -73,7 +73,7 @@ fn Pair.expect_right_links(edit self) {
 fn take_snapshot(edit store: Store) -> Snapshot {
   tested claim if succeeds { snapshot.is_reading(result) }
 
-  floor = plan.floor_named(edit store, "f")
+  var floor = saved_floor(edit store, "f")
   Snapshot { bounds: floor.bounds, tiles: floor.all_tiles(edit store) }
 }
 
@@ -291,7 +291,7 @@ test "the summary reports a floor whose areas don't add up" {
   var engine = Engine(new_store())
   for line in ["add-floor f 4 4", "add f a 0 0 4 4"] { _ = engine.run(command_of(line)) }
 
-  var suite = tile_at(edit engine.store, "f", 0, 0)
+  var suite = tile_at(edit engine.store, edit engine.plan, "f", 0, 0)
   suite.rect = Rect { ..suite.rect, top: each(3, 5) }
   suite.write(edit engine.store)
   expect engine.run(:summary) fails Damaged { .. }

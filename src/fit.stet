@@ -229,9 +229,9 @@ fn OpenRuns.place_below(self, row: Int, width: Length, height: Length) -> Rect? 
   Rect.sized(oldest.start, oldest.since, width, height)
 }
 
-fn sweep(edit store: Store, floor: Floor, width: Length, height: Length) -> Rect? {
+fn sweep(edit store: Store, edit floor: Floor, width: Length, height: Length) -> Rect? {
   claim every seen: Snapshot {
-    if succeeds and is_reading(seen) and seen.bounds == floor.bounds {
+    if succeeds and is_reading(seen) and seen.bounds == old floor.bounds {
       match result {
         some(place) => is_first_place(seen, place, width, height)
         none => every rect: Rect { not is_place(seen, rect, width, height) }
@@ -260,10 +260,10 @@ fn sweep(edit store: Store, floor: Floor, width: Length, height: Length) -> Rect
   runs.place_below(floor.bounds.top, width, height)
 }
 
-pub fn find_place(edit store: Store, floor: Floor, width: Length, height: Length) -> Rect? {
+pub fn find_place(edit store: Store, edit floor: Floor, width: Length, height: Length) -> Rect? {
   // The place is vacant and none comes before it, and "no place" means that there is none.
   claim every seen: Snapshot {
-    if succeeds and is_reading(seen) and seen.bounds == floor.bounds {
+    if succeeds and is_reading(seen) and seen.bounds == old floor.bounds {
       match result {
         some(place) => is_first_place(seen, place, width, height)
         none => every rect: Rect { not is_place(seen, rect, width, height) }
@@ -271,7 +271,7 @@ pub fn find_place(edit store: Store, floor: Floor, width: Length, height: Length
     }
   }
 
-  place = try sweep(edit store, floor, width, height)
+  place = try sweep(edit store, edit floor, width, height)
   floor.confirm_vacant(edit store, place)
   place
 }

@@ -15,25 +15,25 @@ import ./snapshot {
 import ./stitching { Handover, Shape }
 import ./strips
 import ./tiles { Scan, Side, Tile }
+import ./walker { Walker }
 
 pub type Floor {
   pub readonly id: Id,
   pub readonly bounds: Rect,
   pub readonly occupants: Directory = Directory {},
-  // A tile from the latest edit, or its bookmark if it has one. Walks start there, since the next
-  // edit is likely to be near it.
-  start: Id,
+  // Its start is saved with each edit, and the rest of it never is.
+  walker: Walker,
 }
 
-// Makes a floor that's one vacant strip.
-pub fn create(edit store: Store, width: Length, height: Length) -> Floor {
+// Makes a floor that's one vacant strip, and returns its record.
+pub fn create(edit store: Store, width: Length, height: Length) -> Id {
   bounds = Rect { left: 0, bottom: 0, right: width, top: height }
   strip = Tile { id: store.allocate(), rect: bounds }
   strip.write(edit store)
 
-  floor = Floor { id: store.allocate(), bounds, start: strip.id }
+  floor = Floor { id: store.allocate(), bounds, walker: Walker(strip.id) }
   floor.write(edit store)
-  floor
+  floor.id
 }
 
 pub fn read(edit store: Store, id: Id) -> Floor {
@@ -45,21 +45,21 @@ pub fn read(edit store: Store, id: Id) -> Floor {
   ) else fail damaged(id, "isn't a floor")
   bounds = Rect { left: 0, bottom: 0, right, top }
   occupants = Directory { root: Id.of(fields[3]) }
-  Floor { id, bounds, occupants, start: store.bookmarks.get(id) else start }
+  Floor { id, bounds, occupants, walker: Walker(start) }
 }
 
 fn Floor.write(self, edit store: Store) {
-  // Every edit ends here, and it may have freed the bookmark's tile.
-  _ = store.bookmarks.swap_remove(@id)
-
   (width, height) = (u32(@bounds.right), u32(@bounds.top))
-  store.write(@id, :floor, [width, height, @start, link(@occupants.root), 0, 0, 0, 0, 0])
+  store.write(@id, :floor, [width, height, @walker.start, link(@occupants.root), 0, 0, 0, 0, 0])
 }
 
-pub fn Floor.tile_at(self, edit store: Store, x: Int, y: Int) -> Tile {
+fn Floor.start_tile(self, edit store: Store) -> Tile { tiles.read(edit store, @walker.start) }
+
+pub fn Floor.tile_at(edit self, edit store: Store, x: Int, y: Int) -> Tile {
   require @bounds.holds(x, y)
 
-  tiles.read(edit store, @start).walk_to(edit store, @id, x, y)
+  from = @start_tile(edit store)
+  @walker.find(edit store, from, x, y)
 }
 
 pub fn Floor.occupant_named(self, edit store: Store, name: Name) -> Tile {
@@ -67,10 +67,10 @@ pub fn Floor.occupant_named(self, edit store: Store, name: Name) -> Tile {
   tiles.read(edit store, entry.target)
 }
 
-pub fn Floor.scan(self, edit store: Store) -> Scan { Scan.from(@tile_at(edit store, 0, 0)) }
+pub fn Floor.scan(edit self, edit store: Store) -> Scan { Scan.from(@tile_at(edit store, 0, 0)) }
 
 // Lists every tile, the lowest first and then the leftmost.
-pub fn Floor.all_tiles(self, edit store: Store) -> List<Tile> {
+pub fn Floor.all_tiles(edit self, edit store: Store) -> List<Tile> {
   claim every floor: Snapshot {
     if succeeds and is_reading(floor) {
       snapshot.is_listed_up_to(floor, result, (max_coordinate, 0))
@@ -126,7 +126,11 @@ pub fn Floor.add_occupant(edit self, edit store: Store, purpose: Purpose, name: 
   claim if fails Refusal(_) { is_untouched() }
 
   @refuse_if_in_use(edit store, name)
-  crossed = distinct(@tiles_under(edit store, rect))
+  if not @bounds.encloses(rect) { fail Refusal.off_floor }
+
+  from = @start_tile(edit store)
+  corner = @walker.move_to(edit store, from, rect.left, rect.bottom)
+  crossed = distinct(@tiles_under(edit store, corner, rect))
 
   saved_name = names.save(edit store, name)
   leftovers = strips.carve(crossed.map(tile => tile.rect), rect)
@@ -137,8 +141,8 @@ pub fn Floor.add_occupant(edit self, edit store: Store, purpose: Purpose, name: 
     lies_on_once(floor, crossed, rect)
   }
 
-  @start = retile(edit store, @id, crossed, leftovers, newcomer)
-  @occupants.insert(edit store, name, Entry { name: saved_name, target: @start })
+  drawn = retile(edit store, edit @walker, crossed, leftovers, newcomer)
+  @occupants.insert(edit store, name, Entry { name: saved_name, target: drawn })
   @write(edit store)
 }
 
@@ -160,7 +164,7 @@ pub fn Floor.remove_occupant(edit self, edit store: Store, name: Name) {
   taken = tiles.read(edit store, id)
   _ = occupant_of(taken)  // This reports a name that leads to a strip.
   freed = with_strips_beside(edit store, taken)
-  @start = retile(edit store, @id, freed, strips.heal(freed.map(tile => tile.rect)))
+  _ = retile(edit store, edit @walker, freed, strips.heal(freed.map(tile => tile.rect)))
   @write(edit store)
 }
 
@@ -206,17 +210,22 @@ pub fn Floor.redraw_occupant(edit self, edit store: Store, name: Name, moving: T
   claim if fails Refusal(_) { is_untouched() }
 
   newcomer = Shape { rect, occupant: occupant_of(moving) }
-  crossed = @tiles_under(edit store, rect, moving)
+  if not @bounds.encloses(rect) { fail Refusal.off_floor }
+
+  corner = @walker.move_to(edit store, moving, rect.left, rect.bottom)
+  crossed = @tiles_under(edit store, corner, rect, moving)
   outgoing = distinct(crossed + with_strips_beside(edit store, moving))
   leftovers = strips.carve(strips.heal(outgoing.map(tile => tile.rect)), rect)
   prove every floor: Snapshot {
-    if is_reading_with(floor, moving) { is_fair_start(floor, outgoing, leftovers, newcomer) }
+    if is_reading(floor) and floor.tiles.has(moving) {
+      is_fair_start(floor, outgoing, leftovers, newcomer)
+    }
   } by {
     lies_on_once(floor, outgoing, rect)
   }
 
-  @start = retile(edit store, @id, outgoing, leftovers, newcomer)
-  if @start != moving.id { @occupants.retarget(edit store, name, @start) }
+  drawn = retile(edit store, edit @walker, outgoing, leftovers, newcomer)
+  if drawn != moving.id { @occupants.retarget(edit store, name, drawn) }
   @write(edit store)
 }
 
@@ -265,16 +274,25 @@ fn with_strips_beside(edit store: Store, taken: Tile) -> List<Tile> {
 
 // Gives a place that a search has found the test that adding a suite there would have to pass. Only
 // a damaged floor fails it.
-pub fn Floor.confirm_vacant(self, edit store: Store, place: Rect) {
-  _ = @tiles_under(edit store, place) catch Refusal(_) {
-    fail damaged(@id, "is a floor whose tiles disagree")
-  }
+pub fn Floor.confirm_vacant(edit self, edit store: Store, place: Rect) {
+  disagreement = "is a floor whose tiles disagree"
+  if not @bounds.encloses(place) { fail damaged(@id, disagreement) }
+
+  corner = @tile_at(edit store, place.left, place.bottom)
+  _ = @tiles_under(edit store, corner, place) catch Refusal(_) { fail damaged(@id, disagreement) }
 }
 
 // Lists the strips that a rectangle lies on, and `moving` if it lies on that too, some of them more
-// than once. Fails if it leaves the floor, or else with the other occupant that holds the lowest
-// and then leftmost cell of an overlap.
-fn Floor.tiles_under(self, edit store: Store, rect: Rect, moving: Tile? = none) -> List<Tile> {
+// than once. Fails with the other occupant that holds the lowest and then leftmost cell of an
+// overlap. `corner` is the tile at the rectangle's bottom left.
+fn Floor.tiles_under(
+  edit self,
+  edit store: Store,
+  corner: Tile,
+  rect: Rect,
+  moving: Tile? = none,
+) -> List<Tile> {
+  proved require @bounds.encloses(rect), has_cell(corner.rect, rect.left, rect.bottom)
   claim if succeeds {
     (every tile in result { tile.occupant is none or tile == moving }) and every x: Int, y: Int {
       if has_cell(rect, x, y) {
@@ -284,35 +302,28 @@ fn Floor.tiles_under(self, edit store: Store, rect: Rect, moving: Tile? = none) 
   }
 
   claim every floor: Snapshot {
-    if succeeds and is_reading_with(floor, moving) {
+    if succeeds and is_reading_with(floor, corner, moving) {
       every tile in result { floor.tiles.has(tile) }
     }
   }
 
   claim every floor: Snapshot {
-    if succeeds and is_reading_with(floor, moving) and floor.bounds == @bounds {
+    if succeeds and is_reading_with(floor, corner, moving) and floor.bounds == @bounds {
       is_clear(floor, rect, moving)
     }
   }
 
   claim every floor: Snapshot {
-    if is_reading_with(floor, moving) and fails Refusal.overlaps(purpose, name, obstacle) {
+    if is_reading_with(floor, corner, moving) and fails Refusal.overlaps(purpose, name, obstacle) {
       obstacle != moving?.rect
         and is_first_obstacle(floor, obstacle, rect, moving)
         and is_occupant(floor, purpose, name, obstacle)
     }
   }
 
-  if not @bounds.encloses(rect) { fail Refusal.off_floor }
-
-  // The obstacle would be a poor bookmark, since a walk from a long corridor starts at one end of
-  // it.
-  origin = moving else tiles.read(edit store, @start)
-  (first, bookmark) = origin.walk(edit store, @id, rect.left, rect.bottom)
-
   // It goes from left to right along a row, and then up to the next row in which a tile changes.
   var crossed = List<Tile>()
-  var tile = first
+  var tile = corner
   var column = rect.left
   var row = rect.bottom
   var next_row = rect.top
@@ -328,16 +339,13 @@ fn Floor.tiles_under(self, edit store: Store, rect: Rect, moving: Tile? = none) 
     }
 
     invariant every floor: Snapshot {
-      if is_reading_with(floor, moving) {
+      if is_reading_with(floor, corner, moving) {
         floor.tiles.has(tile) and every done in crossed { floor.tiles.has(done) }
       }
     }
 
     if tile.occupant is some(obstacle) and tile != moving {
       proof no_obstacle_comes_before(rect, moving, crossed, row, column)
-
-      // Without this, each of a batch's refused lines would walk all the way from the latest edit.
-      store.bookmarks[@id] = bookmark
       fail Refusal.overlaps(obstacle.purpose, names.load(edit store, obstacle.name), tile.rect)
     }
 
@@ -345,7 +353,7 @@ fn Floor.tiles_under(self, edit store: Store, rect: Rect, moving: Tile? = none) 
     next_row = min(next_row, tile.rect.top)
     if tile.rect.right < rect.right {
       column = tile.rect.right
-      beside = tile.walk_to(edit store, @id, column, row)
+      beside = @walker.find(edit store, tile, column, row)
       if tile.is_vacant() and beside.is_vacant() {
         fail damaged(beside.id, "is a strip beside another strip")
       }
@@ -358,7 +366,7 @@ fn Floor.tiles_under(self, edit store: Store, rect: Rect, moving: Tile? = none) 
       }
 
       (column, row, next_row) = (rect.left, next_row, rect.top)
-      tile = tile.walk_to(edit store, @id, column, row)
+      tile = @walker.find(edit store, tile, column, row)
     }
   }
 }
@@ -368,20 +376,19 @@ fn Floor.tiles_under(self, edit store: Store, rect: Rect, moving: Tile? = none) 
 // occupant if there is one.
 fn retile(
   edit store: Store,
-  floor_id: Id,
+  edit walker: Walker,
   outgoing: [Tile],
   vacant: [Rect],
   newcomer: Shape? = none,
 ) -> Id {
-  (leaving, shapes) = plan_swap(edit store, floor_id, outgoing, vacant, newcomer)
-  incoming = stitching.replace_tiles(edit store, floor_id, leaving, shapes)
-  (incoming.first_where(tile => not tile.is_vacant()) else incoming[0]).id
+  (leaving, shapes) = plan_swap(edit store, edit walker, outgoing, vacant, newcomer)
+  stitching.replace_tiles(edit store, edit walker, leaving, shapes)
 }
 
 // Returns all the tiles that have to go, and the shapes that take their place.
 fn plan_swap(
   edit store: Store,
-  floor_id: Id,
+  edit walker: Walker,
   outgoing: [Tile],
   vacant: [Rect],
   newcomer: Shape?,
@@ -399,7 +406,7 @@ fn plan_swap(
       and if newcomer is some(shape) { result.1.has(shape) }
   }
 
-  absorbed = strips_in_line(edit store, floor_id, outgoing, vacant)
+  absorbed = strips_in_line(edit store, edit walker, outgoing, vacant)
   merged = strips.merge_stacked(vacant + absorbed.map(tile => tile.rect))
 
   var shapes = merged.map(rect => Shape { rect })
@@ -422,7 +429,12 @@ fn plan_swap(
 }
 
 // Lists the strips around `outgoing` whose whole top or bottom is that of one of the new strips.
-fn strips_in_line(edit store: Store, floor_id: Id, outgoing: [Tile], vacant: [Rect]) -> List<Tile> {
+fn strips_in_line(
+  edit store: Store,
+  edit walker: Walker,
+  outgoing: [Tile],
+  vacant: [Rect],
+) -> List<Tile> {
   claim if succeeds {
     every tile in result { tile.occupant is none }
   }
@@ -455,7 +467,7 @@ fn strips_in_line(edit store: Store, floor_id: Id, outgoing: [Tile], vacant: [Re
     (tile, rect) = (outgoing[from], vacant[to])
     for side in [Side.below, :above] {
       if side.is_flush(tile.rect, rect)
-          and tile.neighbor_of_part(edit store, floor_id, side, cells) is some(other)
+          and walker.neighbor_of_part(edit store, tile, side, cells) is some(other)
           and other.is_vacant()
           and (other.rect.stacks_under(rect) or rect.stacks_under(other.rect))
           and not members.has(other.id) {

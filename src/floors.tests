@@ -2,7 +2,7 @@
 import random
 import system { FakeDisk }
 import ./commands { Command }
-import ./helpers { Engine, new_store }
+import ./helpers { Engine, new_store, saved_floor }
 import ./plan
 import ./rect { Coordinate }
 
@@ -177,7 +177,7 @@ test "a long walk skips ahead only to tiles that are still on its own floor" (se
 
   // The floors' rows are in the same place, and each reuses the records that the other frees.
   var site = Site(seed), drawn = Set<Text>()
-  floor = plan.floor_named(edit site.engine.store, "f")
+  floor = saved_floor(edit site.engine.store, "f")
   plan.add_floor(edit site.engine.store, "g", floor.bounds.width(), floor.bounds.height())
   for _ in 0..1500 {
     (on, slot) = (["f", "g"][site.rng.below(2)], site.rng.below(100))

@@ -12,6 +12,7 @@ import ./floors
 import ./journal
 import ./page { Damaged }
 import ./pager { NoPlan, StrayJournal }
+import ./plan { Plan }
 import ./records { OtherVersion, OutOfRecords }
 import ./stitching
 import ./tiles
@@ -115,16 +116,16 @@ fn transact(
 
   claim if succeeds {
     journal.save returned _
-      or every Command.run(command, _, _) returned _ { command.access() is :query }
+      or every Command.run(command, _, _, _) returned _ { command.access() is :query }
   }
 
   // Each step is tried once, and in order.
-  claim before Step.attempt(step, _, _) { steps.get(Step.attempt.calls.size) == step }
+  claim before Step.attempt(step, _, _, _) { steps.get(Step.attempt.calls.size) == step }
   claim if succeeds { Step.attempt.calls.size == steps.size }
 
   // A line is listed once if it was skipped, and not at all if it went through.
   claim if succeeds and batch.are_in_order(steps) and (old skipped).is_empty() {
-    every Step.attempt(step, _, _) returned outcome {
+    every Step.attempt(step, _, _, _) returned outcome {
       skipped.count(bad => bad.line == step.line) == if outcome is none { 0 } else { 1 }
     }
   }
@@ -139,23 +140,23 @@ fn transact(
 
   is_change = steps.any(step => step.access() is :change)
   var store = records.open(path, if is_change { :change } else { :query }), out = ""
-  var is_edited = false
+  var plan = Plan(), is_edited = false
   for at, step in steps {
     invariant is_change or not is_edited
     invariant is_edited or keep_going or every done in steps[..at] { done.access() is :query }
     invariant is_edited
-      or every Command.run(command, _, _) returned _ { command.access() is :query }
-    invariant every Step.attempt(tried, _, _) returned _ { steps[..at].has(tried) }
+      or every Command.run(command, _, _, _) returned _ { command.access() is :query }
+    invariant every Step.attempt(tried, _, _, _) returned _ { steps[..at].has(tried) }
     invariant if batch.are_in_order(steps) and (old skipped).is_empty() {
       (every bad in skipped {
         any done in steps[..at] { done.line == bad.line }
       })
-        and every Step.attempt(tried, _, _) returned outcome {
+        and every Step.attempt(tried, _, _, _) returned outcome {
           skipped.count(bad => bad.line == tried.line) == if outcome is none { 0 } else { 1 }
         }
     }
 
-    if step.attempt(edit store, edit out) is some(bad) {
+    if step.attempt(edit store, edit plan, edit out) is some(bad) {
       if not keep_going { fail Refused { bad } }
       skipped.push(bad)
     } else if step.access() is :change {

@@ -8,7 +8,7 @@ pub type Name = Text where is_word(it), "must be one word, with no control chara
 const piece_size = 4 * (field_count - 1)
 
 fn is_word(text: Str) -> Bool {
-  not text.is_empty() and text.char_list().all(c => not c.is_space() and not c.is_unsafe_to_print())
+  not text.is_empty() and text.chars.all(c => not c.is_space() and not c.is_unsafe_to_print())
 }
 
 // Returns the first record of the chain.

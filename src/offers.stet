@@ -17,10 +17,10 @@ import ./tiles { Side, Tile }
 
 data Obstacle { rect: Rect, is_corridor: Bool }
 
-pub fn best_place(edit store: Store, floor: Floor, request: Request) -> Rect? {
+pub fn best_place(edit store: Store, edit floor: Floor, request: Request) -> Rect? {
   // The answer is a place and none is better, and there's no answer only if there's no place.
   claim every seen: Snapshot {
-    if succeeds and is_reading(seen) and seen.bounds == floor.bounds {
+    if succeeds and is_reading(seen) and seen.bounds == old floor.bounds {
       (if result is some(place) {
         any front: Side { is_place(seen, place, front, request) }
       })
@@ -33,7 +33,7 @@ pub fn best_place(edit store: Store, floor: Floor, request: Request) -> Rect? {
   // A tenant is never offered what won't do, and never turned away from a floor where something
   // would, whatever the rules on a place's back and length.
   claim every seen: Snapshot {
-    if succeeds and is_reading(seen) and seen.bounds == floor.bounds {
+    if succeeds and is_reading(seen) and seen.bounds == old floor.bounds {
       match result {
         some(place) => any front: Side, start: Int { would_do(seen, place, front, start, request) }
         none => every rect: Rect, front: Side, start: Int {

@@ -5,7 +5,6 @@
 import ./journal
 import ./page { Damaged }
 import ./pager { Access, Committed, Pager }
-import ./signposts { Signposts }
 
 pub type Id = u32 where it > 0
 pub type Fields = [u32; field_count]
@@ -40,14 +39,7 @@ data Header {
 }
 
 // An open plan, and the changes that have been made to it and not yet committed.
-pub type Store {
-  pub readonly pager: Pager,
-  header: Header,
-  // For each floor that has refused an overlap since its latest edit, a tile near that. These are
-  // never saved.
-  pub bookmarks: Map<Id, Id> = Map(),
-  pub signposts: Signposts = Signposts.new(),
-}
+pub type Store { pub readonly pager: Pager, header: Header }
 
 // The calls so far have changed neither a record nor the header.
 pub spec fn is_untouched() -> Bool {

@@ -9,11 +9,12 @@ import ./tiles { Side, Tile }
 // A walk looks for a signpost, and leaves one, each time that it has taken this many steps one way.
 pub const spacing = 8
 
-// The row or column of a floor that some links on one side lead along, and how far along it one
-// leads. The line is a floor, a side and a coordinate.
-type Line = (Id, Int, Int)
+// The row or column that some links on one side lead along, and how far along it one leads. The
+// line is a side and a coordinate.
+type Line = (Int, Int)
 type Place = (Line, Int)
 
+// One floor's signposts.
 pub type Signposts { by_place: SortedMap<Place, Id>, by_tile: Map<Id, List<Place>> }
 
 pub fn Signposts.new() -> Signposts { Signposts { by_place: SortedMap.new(), by_tile: Map() } }
@@ -28,15 +29,15 @@ fn distance(side: Side, x: Int, y: Int) -> Int {
   }
 }
 
-fn place_of(floor: Id, side: Side, rect: Rect) -> Place {
+fn place_of(side: Side, rect: Rect) -> Place {
   (x, y) = side.corner(rect)
-  ((floor, Int(side), if side is :left | :right { y } else { x }), distance(side, x, y))
+  ((Int(side), if side is :left | :right { y } else { x }), distance(side, x, y))
 }
 
 // Notes that a walk toward a cell is leaving a tile by this side. Returns the farthest tile ahead
 // on the same line that it would also have to leave, if one is known.
-pub fn Signposts.pass(edit self, floor: Id, tile: Tile, side: Side, x: Int, y: Int) -> Id? {
-  here = place_of(floor, side, tile.rect)
+pub fn Signposts.pass(edit self, tile: Tile, side: Side, x: Int, y: Int) -> Id? {
+  here = place_of(side, tile.rect)
   if @by_place.put(here, tile.id) != tile.id { @by_tile.get_or_insert(tile.id, []).push(here) }
 
   var ahead =
@@ -44,7 +45,7 @@ pub fn Signposts.pass(edit self, floor: Id, tile: Tile, side: Side, x: Int, y: I
   ahead.next()?.value
 }
 
-// This has to be called before a tile changes its shape, or its record is freed.
+// No walk may use the signposts while they still have a tile that's been replaced.
 pub fn Signposts.forget(edit self, tile: Id) {
   places = @by_tile.swap_remove(tile) else return
   for place in places { _ = @by_place.remove(place) }

@@ -8,6 +8,7 @@ import ./occupants { Occupant }
 import ./rect { Rect }
 import ./records { Id, Store, damaged }
 import ./tiles { Side, Tile }
+import ./walker { Walker }
 
 // A tile that has no record or links yet.
 pub data Shape { rect: Rect, occupant: Occupant? = none }
@@ -63,20 +64,20 @@ spec fn is_listed(found: [Handover], before: [Rect], after: [Rect], from: Int, t
   if handover(before, after, from, to) is some(pair) { found.has(pair) } else { true }
 }
 
-// Returns the new tiles.
+// Returns one of the new tiles, which is the occupant if there is one. Later walks start there.
 pub fn replace_tiles(
   edit store: Store,
-  floor_id: Id,
+  edit walker: Walker,
   outgoing: [Tile],
   shapes: [Shape],
-) -> List<Tile> {
+) -> Id {
   // On a sound floor it's proved that these agree, so if they don't, the old tiles are wrong.
   if outgoing.sum(tile => tile.rect.area()) != shapes.sum(shape => shape.rect.area()) {
     fail damaged(outgoing[0].id, "is among tiles that overlap")
   }
 
   // These walks follow the old links, so they come before any change.
-  walls = find_walls(edit store, floor_id, outgoing, shapes)
+  walls = find_walls(edit store, edit walker, outgoing, shapes)
   (inbound, ranked) = survey(edit store, walls)
 
   var spare: List<Id?> = outgoing.map(tile => tile.id)
@@ -85,7 +86,6 @@ pub fn replace_tiles(
     if inherited[to] is none { inherited[to] = spare[from].take() }
   }
 
-  for tile in outgoing { store.signposts.forget(tile.id) }
   var incoming = List<Tile>()
   for at, Shape { rect, occupant } in shapes {
     incoming.push(Tile { id: inherited[at] else store.allocate(), rect, occupant })
@@ -106,7 +106,9 @@ pub fn replace_tiles(
   }
 
   for tile in incoming { tile.write(edit store) }
-  incoming
+  chosen = (incoming.first_where(tile => not tile.is_vacant()) else incoming[0]).id
+  walker.note_swap(outgoing, chosen)
+  chosen
 }
 
 // Where a side of an old tile becomes a side of a new one, and the neighbor that a walk along it
@@ -117,7 +119,12 @@ data Wall { pair: Handover, side: Side, neighbor: Tile? }
 data Link { neighbor: Id, side: Side, pair: Handover }
 
 // Leaves out the edges of the floor.
-fn find_walls(edit store: Store, floor_id: Id, outgoing: [Tile], shapes: [Shape]) -> List<Wall> {
+fn find_walls(
+  edit store: Store,
+  edit walker: Walker,
+  outgoing: [Tile],
+  shapes: [Shape],
+) -> List<Wall> {
   passed = handovers(outgoing.map(tile => tile.rect), shapes.map(shape => shape.rect))
   var walls = List<Wall>()
   walls.reserve(Side.all.size * passed.size)
@@ -125,7 +132,7 @@ fn find_walls(edit store: Store, floor_id: Id, outgoing: [Tile], shapes: [Shape]
     tile = outgoing[pair.from]
     for side in Side.all {
       if not side.is_flush(tile.rect, shapes[pair.to].rect) { continue }
-      neighbor = tile.neighbor_of_part(edit store, floor_id, side, pair.cells) else continue
+      neighbor = walker.neighbor_of_part(edit store, tile, side, pair.cells) else continue
       walls.push(Wall { pair, side, neighbor })
     }
   }

@@ -25,9 +25,9 @@ pub fn Areas.add(edit self, other: Areas) {
 // The landlocked suites are in order, the lowest first and then the leftmost.
 pub data Summary { areas: Areas, landlocked: List<Tile> }
 
-pub fn of_floor(edit store: Store, floor: Floor) -> Summary {
+pub fn of_floor(edit store: Store, edit floor: Floor) -> Summary {
   claim if succeeds {
-    Rect { left, bottom, right, top } = floor.bounds
+    Rect { left, bottom, right, top } = old floor.bounds
     result.areas.leased + result.areas.common + result.areas.vacant
       == (right - left) * (top - bottom)
   }
@@ -49,7 +49,7 @@ pub fn of_floor(edit store: Store, floor: Floor) -> Summary {
   }
 
   served = along_corridors(edit store, all)
-  for vacancy in vacancies.on_floor(edit store, floor) {
+  for vacancy in vacancies.on_floor(edit store, edit floor) {
     if not vacancy.strips.any(strip => served.has(strip)) { areas.stranded += vacancy.area() }
   }
 

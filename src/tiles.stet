@@ -14,7 +14,6 @@ import ./layout { has_cell }
 import ./occupants { Occupant, Purpose }
 import ./rect { Coordinate, Rect }
 import ./records { Fields, Id, Kind, Store, damaged, link }
-import ./signposts
 import ./snapshot { Snapshot, adjoins, are_neighbors, is_reading, is_sound, position }
 
 // A tile's links are saved in this order.
@@ -56,7 +55,7 @@ pub fn Side.is_flush(self, a: Rect, b: Rect) -> Bool {
 }
 
 // Returns true if a cell is somewhere beyond this side.
-fn Side.faces(self, rect: Rect, x: Int, y: Int) -> Bool {
+pub fn Side.faces(self, rect: Rect, x: Int, y: Int) -> Bool {
   match self {
     :left => x < rect.left
     :right => x >= rect.right
@@ -187,62 +186,6 @@ pub fn Tile.neighbors(self, edit store: Store, side: Side) -> List<Tile> {
   }
 
   found
-}
-
-// Returns the neighbor that a link on this side would lead to from `part` of this tile. The two are
-// flush on that side.
-pub fn Tile.neighbor_of_part(
-  self,
-  edit store: Store,
-  floor_id: Id,
-  side: Side,
-  part: Rect,
-) -> Tile? {
-  claim every floor: Snapshot {
-    if succeeds and is_reading(floor) and floor.tiles.has(self) and side.is_flush(@rect, part) {
-      (if result is some(neighbor) { floor.tiles.has(neighbor) }) and every other in floor.tiles {
-        if has_cell(other.rect, side.corner(part).0, side.corner(part).1) { result == other }
-      }
-    }
-  }
-
-  first = try @follow(edit store, side)
-  (x, y) = side.corner(part)
-  if first.rect.holds(x, y) { first } else { first.walk_to(edit store, floor_id, x, y) }
-}
-
-// Walks to the tile that holds a cell of this tile's floor, whose record is `floor_id`.
-pub fn Tile.walk_to(self, edit store: Store, floor_id: Id, x: Int, y: Int) -> Tile {
-  @walk(edit store, floor_id, x, y).0
-}
-
-// Also returns the tile that the last step was taken from, or this one if there was none. Moving
-// sideways can leave the cell's row, so it may take several rounds.
-pub fn Tile.walk(self, edit store: Store, floor_id: Id, x: Int, y: Int) -> (Tile, Id) {
-  claim if succeeds { has_cell(result.0.rect, x, y) }
-  claim every floor: Snapshot {
-    if succeeds and is_reading(floor) and floor.tiles.has(self) { floor.tiles.has(result.0) }
-  }
-
-  var tile = self, previous = @id
-  for _ in 0..store.count() {
-    for side in [Side.below, :above, :left, :right] {
-      var steps = 0
-      while side.faces(tile.rect, x, y) {
-        steps += 1
-        if steps % signposts.spacing == 0
-            and store.signposts.pass(floor_id, tile, side, x, y) is some(ahead) {
-          tile = read(edit store, ahead)
-        }
-
-        (previous, tile) = (tile.id, tile.step(edit store, side))
-      }
-    }
-
-    if tile.rect.holds(x, y) { return (tile, previous) }
-  }
-
-  fail damaged(tile.id, "is in a circle of links")
 }
 
 // Visits all of a floor's tiles, the lowest first and then the leftmost. It holds only the tiles

@@ -15,7 +15,7 @@ pub fn around(edit store: Store, strip: Tile) -> Vacancy {
 }
 
 // Lists a floor's vacancies, in the order of their first strips.
-pub fn on_floor(edit store: Store, floor: Floor) -> List<Vacancy> {
+pub fn on_floor(edit store: Store, edit floor: Floor) -> List<Vacancy> {
   var found = List<Vacancy>(), seen = Set<Id>(), scan = floor.scan(edit store)
   while scan.next(edit store) is some(tile) {
     if tile.is_vacant() and not seen.has(tile.id) { found.push(flood(edit store, tile, edit seen)) }

@@ -1,8 +1,10 @@
 // Why an edit that's made on a few tiles keeps the rules for the whole floor.
 part of floors
 
-spec fn is_reading_with(floor: Snapshot, moving: Tile?) -> Bool {
-  is_reading(floor) and if moving is some(tile) { floor.tiles.has(tile) }
+spec fn is_reading_with(floor: Snapshot, corner: Tile, moving: Tile?) -> Bool {
+  is_reading(floor)
+    and floor.tiles.has(corner)
+    and if moving is some(tile) { floor.tiles.has(tile) }
 }
 
 // Each cell of the rectangle that comes before this row and column is in a strip or the moving
