@@ -4,7 +4,6 @@ import ./audit
 import ./fit
 import ./floors
 import ./names { Name }
-import ./occupants { Purpose }
 import ./offers
 import ./pager { Access }
 import ./places { Area, Request }
@@ -103,18 +102,15 @@ pub fn Command.run(self, edit store: Store, edit plan: Plan, edit out: Text) {
     :create | :batch => panic("this isn't a command for an open plan")
     :add_floor(floor, width, height) => add_floor(edit store, floor, width, height)
     :remove_floor(floor) => plan.remove_floor(edit store, floor)
-    :add(floor, name, x, y, width, height) =>
-      add(edit store, edit plan, floor, :suite, name, Rect.sized(x, y, width, height))
-    :add_corridor(floor, name, x, y, width, height) =>
-      add(edit store, edit plan, floor, :corridor, name, Rect.sized(x, y, width, height))
-    :add_core(floor, name, x, y, width, height) =>
-      add(edit store, edit plan, floor, :core, name, Rect.sized(x, y, width, height))
-    :redraw(floor, name, x, y, width, height) =>
-      redraw(edit store, edit plan, floor, name, Rect.sized(x, y, width, height))
-    :remove(floor, name) => {
-      edit edited = plan.floor_named(edit store, floor)
-      edited.remove_occupant(edit store, name)
-    }
+    :add(floor, name, x, y, width, height) => plan.floor_named(edit store, floor)
+      .add_occupant(edit store, :suite, name, Rect.sized(x, y, width, height))
+    :add_corridor(floor, name, x, y, width, height) => plan.floor_named(edit store, floor)
+      .add_occupant(edit store, :corridor, name, Rect.sized(x, y, width, height))
+    :add_core(floor, name, x, y, width, height) => plan.floor_named(edit store, floor)
+      .add_occupant(edit store, :core, name, Rect.sized(x, y, width, height))
+    :redraw(floor, name, x, y, width, height) => plan.floor_named(edit store, floor)
+      .redraw_occupant(edit store, name, Rect.sized(x, y, width, height))
+    :remove(floor, name) => plan.floor_named(edit store, floor).remove_occupant(edit store, name)
     :floors => for (name, floor) in all_floors(edit store) {
       out.add("{name} {floor.bounds.width()} {floor.bounds.height()}\n")
     }
@@ -155,30 +151,6 @@ pub fn Command.run(self, edit store: Store, edit plan: Plan, edit out: Text) {
       out.add("ok: floors {totals.floors}, suites {totals.suites}, strips {totals.strips}\n")
     }
   }
-}
-
-// There's no outline if it would reach past the largest coordinate.
-fn add(
-  edit store: Store,
-  edit plan: Plan,
-  floor: Name,
-  purpose: Purpose,
-  name: Name,
-  outline: Rect?,
-) {
-  edit edited = plan.floor_named(edit store, floor)
-  rect = outline else {
-    edited.refuse_if_in_use(edit store, name)
-    fail Refusal.off_floor
-  }
-
-  edited.add_occupant(edit store, purpose, name, rect)
-}
-
-fn redraw(edit store: Store, edit plan: Plan, floor: Name, name: Name, outline: Rect?) {
-  edit edited = plan.floor_named(edit store, floor)
-  moving = edited.occupant_named(edit store, name)
-  edited.redraw_occupant(edit store, name, moving, outline else fail Refusal.off_floor)
 }
 
 fn tile_at(

@@ -2,7 +2,7 @@
 part proofs/floors
 
 import ./directory { Directory, Entry }
-import ./layout { cover, covers, has_cell, is_beside, is_disjoint, is_stacked, is_wide, overlap }
+import ./layout { cover, has_cell, overlap }
 import ./names { Name }
 import ./occupants { Occupant, Purpose }
 import ./rect { Length, Rect, max_coordinate }
@@ -12,9 +12,10 @@ import ./snapshot {
   Snapshot, is_clear, is_first_obstacle, is_part_of, is_reading, is_sound, is_occupant, is_vacant,
   keeps_the_rules, outlines,
 }
-import ./stitching { Handover, Shape }
+import ./stitching { Shape }
 import ./strips
-import ./tiles { Scan, Side, Tile }
+import ./swaps { is_closed, is_fair_start }
+import ./tiles { Scan, Tile, distinct }
 import ./walker { Walker }
 
 pub type Floor {
@@ -91,24 +92,39 @@ pub fn Floor.all_tiles(edit self, edit store: Store) -> List<Tile> {
   found
 }
 
-pub fn Floor.refuse_if_in_use(self, edit store: Store, name: Name) {
+fn Floor.refuse_if_in_use(self, edit store: Store, name: Name) {
   if @occupants.find(edit store, name) is some(entry) {
     fail Refusal.occupant_exists(occupant_of(tiles.read(edit store, entry.target)).purpose, name)
   }
 }
 
-pub fn Floor.add_occupant(edit self, edit store: Store, purpose: Purpose, name: Name, rect: Rect) {
+// An outline is none if it would reach past the largest coordinate, and so past any floor's edge.
+fn Floor.within_bounds(self, outline: Rect?) -> Rect {
+  if outline is some(rect) and @bounds.encloses(rect) { rect } else { fail Refusal.off_floor }
+}
+
+// Each of the three edits looks up its name, and then checks any outline against the floor's edge
+// and the other occupants. Only then does it change anything.
+pub fn Floor.add_occupant(
+  edit self,
+  edit store: Store,
+  purpose: Purpose,
+  name: Name,
+  outline: Rect?,
+) {
   // An occupant is only drawn where it's on the floor, and overlaps no other.
   claim before stitching.replace_tiles(_, _, _, _) {
     every floor: Snapshot {
-      if is_reading(floor) and floor.bounds == old @bounds { is_vacant(floor, rect) }
+      if is_reading(floor) and floor.bounds == old @bounds {
+        outline is some(rect) and is_vacant(floor, rect)
+      }
     }
   }
 
   // The floor keeps its rules, gains just this occupant, and loses none.
   claim before stitching.replace_tiles(_, _, leaving, shapes) {
     (every tile in leaving { tile.occupant is none })
-      and (every shape in shapes { shape.occupant is none or shape.rect == rect })
+      and (every shape in shapes { shape.occupant is none or shape.rect == outline })
       and (any shape in shapes { shape.occupant?.purpose == purpose })
       and every floor: Snapshot {
         if is_reading(floor) { keeps_the_rules(floor, leaving, shapes) }
@@ -118,30 +134,31 @@ pub fn Floor.add_occupant(edit self, edit store: Store, purpose: Purpose, name: 
   // The obstacle that's named is an occupant that really is in the way, and no record has changed.
   claim every floor: Snapshot {
     if is_reading(floor) and fails Refusal.overlaps(its_purpose, its_name, obstacle) {
-      is_first_obstacle(floor, obstacle, rect, none)
+      outline is some(rect)
+        and is_first_obstacle(floor, obstacle, rect, none)
         and is_occupant(floor, its_purpose, its_name, obstacle)
     }
   }
 
-  claim if fails Refusal(_) { is_untouched() }
+  claim if fails Refusal(_) { is_untouched() and @occupants == old @occupants }
 
   @refuse_if_in_use(edit store, name)
-  if not @bounds.encloses(rect) { fail Refusal.off_floor }
+  rect = @within_bounds(outline)
 
   from = @start_tile(edit store)
   corner = @walker.move_to(edit store, from, rect.left, rect.bottom)
-  crossed = distinct(@tiles_under(edit store, corner, rect))
+  affected = distinct(@tiles_under(edit store, corner, rect))
 
   saved_name = names.save(edit store, name)
-  leftovers = strips.carve(crossed.map(tile => tile.rect), rect)
+  leftovers = strips.carve(affected.map(tile => tile.rect), rect)
   newcomer = Shape { rect, occupant: Occupant { purpose, name: saved_name } }
   prove every floor: Snapshot {
-    if is_reading(floor) { is_fair_start(floor, crossed, leftovers, newcomer) }
+    if is_reading(floor) { is_fair_start(floor, affected, leftovers, newcomer) }
   } by {
-    lies_on_once(floor, crossed, rect)
+    lies_on_once(floor, affected, rect)
   }
 
-  drawn = retile(edit store, edit @walker, crossed, leftovers, newcomer)
+  drawn = swaps.retile(edit store, edit @walker, affected, leftovers, newcomer)
   @occupants.insert(edit store, name, Entry { name: saved_name, target: drawn })
   @write(edit store)
 }
@@ -158,24 +175,26 @@ pub fn Floor.remove_occupant(edit self, edit store: Store, name: Name) {
       }
   }
 
-  claim if fails Refusal(_) { is_untouched() }
+  claim if fails Refusal(_) { is_untouched() and @occupants == old @occupants }
 
   id = @occupants.remove(edit store, name) else fail Refusal.no_occupant(name)
   taken = tiles.read(edit store, id)
   _ = occupant_of(taken)  // This reports a name that leads to a strip.
-  freed = with_strips_beside(edit store, taken)
-  _ = retile(edit store, edit @walker, freed, strips.heal(freed.map(tile => tile.rect)))
+  affected = with_strips_beside(edit store, taken)
+
+  leftovers = strips.heal(affected.map(tile => tile.rect))
+  _ = swaps.retile(edit store, edit @walker, affected, leftovers)
   @write(edit store)
 }
 
-// Gives `moving`, the occupant that has this name, a new outline. That's one swap, since to take it
-// out first could cut a long aisle in two, only for its return to join that up again.
-pub fn Floor.redraw_occupant(edit self, edit store: Store, name: Name, moving: Tile, rect: Rect) {
+// Gives an occupant a new outline. That's one swap, since to take it out first could cut a long
+// aisle in two, only for its return to join that up again.
+pub fn Floor.redraw_occupant(edit self, edit store: Store, name: Name, outline: Rect?) {
   // It's only drawn where it's on the floor, and overlaps no other occupant.
   claim before stitching.replace_tiles(_, _, _, _) {
-    every floor: Snapshot {
-      if is_reading(floor) and floor.tiles.has(moving) and floor.bounds == old @bounds {
-        is_clear(floor, rect, moving)
+    last Floor.occupant_named(name: name) returned moving and every floor: Snapshot {
+      if is_reading(floor) and floor.bounds == old @bounds {
+        outline is some(rect) and is_clear(floor, rect, moving)
       }
     }
   }
@@ -183,13 +202,15 @@ pub fn Floor.redraw_occupant(edit self, edit store: Store, name: Name, moving: T
   // The floor keeps its rules. This occupant has just its new outline, with its old kind and name,
   // and no other comes or goes.
   claim before stitching.replace_tiles(_, _, leaving, shapes) {
-    (every tile in leaving { tile.occupant is none or tile == moving })
+    last Floor.occupant_named(name: name) returned moving
+      and outline is some(rect)
+      and (every tile in leaving { tile.occupant is none or tile == moving })
       and (every shape in shapes {
         shape.occupant is none or shape == Shape { rect, occupant: moving.occupant }
       })
       and shapes.has(Shape { rect, occupant: moving.occupant })
       and every floor: Snapshot {
-        if is_reading(floor) and floor.tiles.has(moving) {
+        if is_reading(floor) {
           leaving.has(moving) and keeps_the_rules(floor, leaving, shapes)
         }
       }
@@ -198,33 +219,34 @@ pub fn Floor.redraw_occupant(edit self, edit store: Store, name: Name, moving: T
   // The obstacle that's named is another occupant that really is in the way, and no record has
   // changed.
   claim every floor: Snapshot {
-    if is_reading(floor)
-        and floor.tiles.has(moving)
-        and fails Refusal.overlaps(its_purpose, its_name, obstacle) {
-      obstacle != moving.rect
+    if is_reading(floor) and fails Refusal.overlaps(its_purpose, its_name, obstacle) {
+      last Floor.occupant_named(name: name) returned moving
+        and outline is some(rect)
+        and obstacle != moving.rect
         and is_first_obstacle(floor, obstacle, rect, moving)
         and is_occupant(floor, its_purpose, its_name, obstacle)
     }
   }
 
-  claim if fails Refusal(_) { is_untouched() }
+  claim if fails Refusal(_) { is_untouched() and @occupants == old @occupants }
 
-  newcomer = Shape { rect, occupant: occupant_of(moving) }
-  if not @bounds.encloses(rect) { fail Refusal.off_floor }
+  moving = @occupant_named(edit store, name)
+  occupant = occupant_of(moving)
+  rect = @within_bounds(outline)
 
   corner = @walker.move_to(edit store, moving, rect.left, rect.bottom)
   crossed = @tiles_under(edit store, corner, rect, moving)
-  outgoing = distinct(crossed + with_strips_beside(edit store, moving))
-  leftovers = strips.carve(strips.heal(outgoing.map(tile => tile.rect)), rect)
+  affected = distinct(crossed + with_strips_beside(edit store, moving))
+
+  leftovers = strips.carve(strips.heal(affected.map(tile => tile.rect)), rect)
+  newcomer = Shape { rect, occupant }
   prove every floor: Snapshot {
-    if is_reading(floor) and floor.tiles.has(moving) {
-      is_fair_start(floor, outgoing, leftovers, newcomer)
-    }
+    if is_reading(floor) { is_fair_start(floor, affected, leftovers, newcomer) }
   } by {
-    lies_on_once(floor, outgoing, rect)
+    lies_on_once(floor, affected, rect)
   }
 
-  drawn = retile(edit store, edit @walker, outgoing, leftovers, newcomer)
+  drawn = swaps.retile(edit store, edit @walker, affected, leftovers, newcomer)
   if drawn != moving.id { @occupants.retarget(edit store, name, drawn) }
   @write(edit store)
 }
@@ -232,19 +254,6 @@ pub fn Floor.redraw_occupant(edit self, edit store: Store, name: Name, moving: T
 // For a tile that the floor's directory leads to.
 fn occupant_of(named: Tile) -> Occupant {
   named.occupant else fail damaged(named.id, "is a strip that has a name")
-}
-
-// Leaves out the repeats.
-fn distinct(group: [Tile]) -> List<Tile> {
-  claim every tile in result { group.has(tile) }
-  claim every floor: Snapshot {
-    if is_sound(floor) and every tile in group { floor.tiles.has(tile) } {
-      is_part_of(floor, result) and every tile in group { result.has(tile) }
-    }
-  }
-
-  if group.size <= 1 { return copy group }
-  Map.of(group, tile => (tile.id, tile)).values()
 }
 
 fn with_strips_beside(edit store: Store, taken: Tile) -> List<Tile> {
@@ -308,7 +317,7 @@ fn Floor.tiles_under(
   }
 
   claim every floor: Snapshot {
-    if succeeds and is_reading_with(floor, corner, moving) and floor.bounds == @bounds {
+    if succeeds and is_reading_with(floor, corner, moving) and floor.bounds == old @bounds {
       is_clear(floor, rect, moving)
     }
   }
@@ -369,126 +378,4 @@ fn Floor.tiles_under(
       tile = @walker.find(edit store, tile, column, row)
     }
   }
-}
-
-// Replaces some tiles with these strips, and perhaps an occupant. A strip that lines up with one
-// just above or below the old tiles merges with it. Returns one of the new tiles, which is the
-// occupant if there is one.
-fn retile(
-  edit store: Store,
-  edit walker: Walker,
-  outgoing: [Tile],
-  vacant: [Rect],
-  newcomer: Shape? = none,
-) -> Id {
-  (leaving, shapes) = plan_swap(edit store, edit walker, outgoing, vacant, newcomer)
-  stitching.replace_tiles(edit store, edit walker, leaving, shapes)
-}
-
-// Returns all the tiles that have to go, and the shapes that take their place.
-fn plan_swap(
-  edit store: Store,
-  edit walker: Walker,
-  outgoing: [Tile],
-  vacant: [Rect],
-  newcomer: Shape?,
-) -> (List<Tile>, List<Shape>) {
-  claim every floor: Snapshot {
-    if succeeds and is_reading(floor) and is_fair_start(floor, outgoing, vacant, newcomer) {
-      keeps_the_rules(floor, result.0, result.1)
-    }
-  }
-
-  claim if succeeds {
-    (every tile in result.0 { tile.occupant is none or outgoing.has(tile) })
-      and outgoing.is_prefix_of(result.0)
-      and (every shape in result.1 { shape.occupant is none or shape == newcomer })
-      and if newcomer is some(shape) { result.1.has(shape) }
-  }
-
-  absorbed = strips_in_line(edit store, edit walker, outgoing, vacant)
-  merged = strips.merge_stacked(vacant + absorbed.map(tile => tile.rect))
-
-  var shapes = merged.map(rect => Shape { rect })
-  if newcomer is some(shape) { shapes.push(shape) }
-  prove every x: Int, y: Int {
-    cover(shapes.map(shape => shape.rect), x, y)
-      == cover(merged, x, y) + newcomer_cover(newcomer, x, y)
-  }
-
-  prove every floor: Snapshot {
-    if is_reading(floor) and is_fair_start(floor, outgoing, vacant, newcomer) {
-      keeps_the_rules(floor, outgoing + absorbed, shapes)
-    }
-  } by {
-    absorbed_strips_fit_in(floor, outgoing, vacant, absorbed)
-    has_no_strip_beside(floor, outgoing + absorbed, merged)
-  }
-
-  (outgoing + absorbed, shapes)
-}
-
-// Lists the strips around `outgoing` whose whole top or bottom is that of one of the new strips.
-fn strips_in_line(
-  edit store: Store,
-  edit walker: Walker,
-  outgoing: [Tile],
-  vacant: [Rect],
-) -> List<Tile> {
-  claim if succeeds {
-    every tile in result { tile.occupant is none }
-  }
-
-  claim every floor: Snapshot {
-    if succeeds and is_reading(floor) and is_part_of(floor, outgoing) {
-      are_absorbed(floor, outgoing, vacant, result)
-    }
-  }
-
-  members = Set.of(outgoing.map(tile => tile.id))
-  var found = List<Tile>()
-  passed = stitching.handovers(outgoing.map(tile => tile.rect), vacant)
-  for at, Handover { from, to, cells } in passed {
-    invariant every strip in found { strip.occupant is none and not members.has(strip.id) }
-    invariant every floor: Snapshot {
-      if is_reading(floor) and is_part_of(floor, outgoing) {
-        (every strip in found { floor.tiles.has(strip) }) and every done in passed[..at] {
-          every other in floor.tiles {
-            if other.occupant is none
-                and not members.has(other.id)
-                and is_in_line(outgoing[done.from], vacant[done.to], other) {
-              found.has(other)
-            }
-          }
-        }
-      }
-    }
-
-    (tile, rect) = (outgoing[from], vacant[to])
-    for side in [Side.below, :above] {
-      if side.is_flush(tile.rect, rect)
-          and walker.neighbor_of_part(edit store, tile, side, cells) is some(other)
-          and other.is_vacant()
-          and (other.rect.stacks_under(rect) or rect.stacks_under(other.rect))
-          and not members.has(other.id) {
-        found.push(other)
-      }
-    }
-  }
-
-  prove every i in 0..outgoing.size {
-    every j in 0..vacant.size {
-      if overlap(outgoing[i].rect, vacant[j]) {
-        any pair in passed { pair.from == i and pair.to == j }
-      }
-    }
-  }
-
-  prove every floor: Snapshot {
-    if is_reading(floor) and is_part_of(floor, outgoing) {
-      every other in floor.tiles { outgoing.has(other) == members.has(other.id) }
-    }
-  }
-
-  distinct(found)
 }

@@ -68,18 +68,14 @@ pub spec fn has_right_links(floor: Snapshot, tile: Tile) -> Bool {
     and tile.links[3] == tile_at(floor, right - 1, top)?.id
 }
 
-// The rectangle is on the floor, and overlaps no occupant.
-pub spec fn is_vacant(floor: Snapshot, rect: Rect) -> Bool {
-  is_inside(rect, floor.bounds)
-    and every tile in floor.tiles { tile.occupant is none or not overlap(tile.rect, rect) }
-}
-
-// The same, but it may overlap the occupant that's moving.
+// The rectangle is on the floor, and overlaps no occupant but the one that's moving.
 pub spec fn is_clear(floor: Snapshot, rect: Rect, moving: Tile?) -> Bool {
   is_inside(rect, floor.bounds) and every tile in floor.tiles {
     tile.occupant is none or tile == moving or not overlap(tile.rect, rect)
   }
 }
+
+pub spec fn is_vacant(floor: Snapshot, rect: Rect) -> Bool { is_clear(floor, rect, none) }
 
 // The floor has an occupant with this purpose and outline, and reading its name gave this one.
 pub spec fn is_occupant(floor: Snapshot, purpose: Purpose, name: Name, outline: Rect) -> Bool {

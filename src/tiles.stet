@@ -14,7 +14,7 @@ import ./layout { has_cell }
 import ./occupants { Occupant, Purpose }
 import ./rect { Coordinate, Rect }
 import ./records { Fields, Id, Kind, Store, damaged, link }
-import ./snapshot { Snapshot, adjoins, are_neighbors, is_reading, is_sound, position }
+import ./snapshot { Snapshot, adjoins, are_neighbors, is_part_of, is_reading, is_sound, position }
 
 // A tile's links are saved in this order.
 pub type Side = left | right | below | above
@@ -186,6 +186,19 @@ pub fn Tile.neighbors(self, edit store: Store, side: Side) -> List<Tile> {
   }
 
   found
+}
+
+// Leaves out the repeats.
+pub fn distinct(group: [Tile]) -> List<Tile> {
+  claim every tile in result { group.has(tile) }
+  claim every floor: Snapshot {
+    if is_sound(floor) and every tile in group { floor.tiles.has(tile) } {
+      is_part_of(floor, result) and every tile in group { result.has(tile) }
+    }
+  }
+
+  if group.size <= 1 { return copy group }
+  Map.of(group, tile => (tile.id, tile)).values()
 }
 
 // Visits all of a floor's tiles, the lowest first and then the leftmost. It holds only the tiles
