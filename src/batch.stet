@@ -15,11 +15,21 @@ pub type Reading = command(Command) | wrong(Text)
 // `line` is none for the one command on the command line.
 pub data Step { reading: Reading, line: Int? = none }
 
-// A step that's wrong or refused.
-pub data BadLine { line: Int?, problem: Text }
+// A wrong line can't be read as a command. A refused one can, but the plan doesn't allow it.
+pub type Fault = wrong | refused
+
+pub data BadLine { line: Int?, fault: Fault, problem: Text }
 
 pub fn BadLine.message(self) -> Text {
   if @line is some(line) { "line {line}: {@problem}" } else { @problem }
+}
+
+// What a run does about its bad lines.
+pub type Policy = stop | keep_going
+
+// Fails with the bad line, unless the run goes on past it.
+pub fn Policy.tolerate(self, bad: BadLine) {
+  if self is :stop { fail bad }
 }
 
 pub fn Step.access(self) -> Access {
@@ -35,10 +45,10 @@ pub fn Step.attempt(self, edit store: Store, edit plan: Plan, edit out: Text) ->
   claim if succeeds and Command.run failed { Command.run failed Refusal }
 
   match @reading {
-    :wrong(problem) => BadLine { line: @line, problem }
+    :wrong(problem) => BadLine { line: @line, fault: :wrong, problem }
     :command(command) => {
       command.run(edit store, edit plan, edit out) catch Refusal(refusal) {
-        return BadLine { line: @line, problem: refusal.message() }
+        return BadLine { line: @line, fault: :refused, problem: refusal.message() }
       }
 
       none
@@ -49,8 +59,9 @@ pub fn Step.attempt(self, edit store: Store, edit plan: Plan, edit out: Text) ->
 // Spreadsheets put this at the start of a file.
 const byte_order_mark = "\u{feff}"
 
-// Fails at the first wrong line, unless it's to keep going. A batch that's been cut always fails.
-pub fn parse(input: [u8], keep_going: Bool = false) -> List<Step> {
+// The policy hears of each wrong line here, so one that stops does so before the plan is opened. A
+// batch that's been cut always fails.
+pub fn parse(input: [u8], policy: Policy = :stop) -> List<Step> {
   // No command comes from a line whose end didn't arrive.
   claim if succeeds and not result.is_empty() { input.last() == '\n' }
 
@@ -61,14 +72,14 @@ pub fn parse(input: [u8], keep_going: Bool = false) -> List<Step> {
   lines = unmarked.lines()
   if not unmarked.is_empty() and unmarked.last() != '\n' {
     problem = "it has no newline, so the batch may have been cut short"
-    fail BadLine { line: lines.size, problem }
+    fail BadLine { line: lines.size, fault: :wrong, problem }
   }
 
   var steps = List<Step>()
   for index, bytes in lines {
     line = index + 1
     reading = read_line(bytes) else continue
-    if not keep_going and reading is :wrong(problem) { fail BadLine { line, problem } }
+    if reading is :wrong(problem) { policy.tolerate(BadLine { line, fault: :wrong, problem }) }
     steps.push(Step { reading, line })
   }
 
@@ -122,9 +133,14 @@ fn coordinate(digits: Str) -> Coordinate? { Coordinate.of(try digits.parse_digit
 expect parse("# all of them\r\n\r\n  floors\r\ncheck\n")
   == [Step { reading: :command(:floors), line: 3 }, Step { reading: :command(:check), line: 4 }]
 
-expect parse("floors\nbatch\n") fails BadLine { line: 2, problem: "that can't be in a batch" }
-expect parse("tiles\n") fails BadLine { line: 1, .. }
-expect parse([0xff, '\n']) fails BadLine { line: 1, problem: "it isn't UTF-8" }
+expect parse("floors\nbatch\n") fails BadLine {
+  line: 2,
+  fault: :wrong,
+  problem: "that can't be in a batch",
+}
+
+expect parse("tiles\n") fails BadLine { line: 1, fault: :wrong, .. }
+expect parse([0xff, '\n']) fails BadLine { line: 1, fault: :wrong, problem: "it isn't UTF-8" }
 
 test "a plain line is read just as the command line would be, whatever one word of it is" {
   line = each("add f a 1 2 3 4", "redraw f a 1 2 3 4", "remove f a", "neighbors f a", "at f 1 2")

@@ -6,12 +6,12 @@ import cli
 import io
 import system
 import unix { Stderr }
-import ./batch { BadLine, Step }
+import ./batch { BadLine, Fault, Policy, Step }
 import ./commands { Command }
 import ./floors
 import ./journal
 import ./page { Damaged }
-import ./pager { NoPlan, StrayJournal }
+import ./pager { Access, NoPlan, StrayJournal }
 import ./plan { Plan }
 import ./records { OtherVersion, OutOfRecords }
 import ./stitching
@@ -86,31 +86,31 @@ data Options {
 
 Options is cli.Cli { plan as "PLAN", command as "COMMAND" }
 
+fn Options.policy(self) -> Policy {
+  if @keep_going { :keep_going } else { :stop }
+}
+
 const exit_refused: u8 = 1
 const exit_usage: u8 = 2
 const exit_storage: u8 = 3
 const exit_output_lost: u8 = 4
 const exit_lines_skipped: u8 = 5
 
-data Refused { bad: BadLine }
-data OutputLost { cause: io.Error }
+table exit_code_for(fault: Fault) -> u8 {
+  :wrong   => exit_usage
+  :refused => exit_refused
+}
 
 // Returns what to print. The plan is unlocked by then, so a slow reader holds nobody up.
-fn transact(
-  path: Path,
-  steps: [Step],
-  stats: Bool,
-  keep_going: Bool,
-  edit skipped: List<BadLine>,
-) -> Text {
+fn transact(options: Options, steps: [Step], edit skipped: List<BadLine>) -> Text {
   // Nothing is saved once a command has met damage, or has been refused in a run that doesn't keep
   // going.
   claim before journal.save(_, _) {
-    Step.attempt never failed and (keep_going or Command.run never failed)
+    Step.attempt never failed and (options.keep_going or Command.run never failed)
   }
 
   // A change is only reported as done once it's been committed.
-  claim if succeeds and not keep_going and steps.any(step => step.access() is :change) {
+  claim if succeeds and not options.keep_going and steps.any(step => step.access() is :change) {
     journal.save returned _
   }
 
@@ -138,13 +138,17 @@ fn transact(
       and io.Folder.remove never called
   }
 
-  is_change = steps.any(step => step.access() is :change)
-  var store = records.open(path, if is_change { :change } else { :query }), out = ""
-  var plan = Plan(), is_edited = false
+  // The lock depends on what the steps ask for, but the commit on whether any edit went through.
+  // Those differ if a batch skips all of its edits.
+  access: Access = if steps.any(step => step.access() is :change) { :change } else { :query }
+  var store = records.open(options.plan.path(), access), plan = Plan()
+  var out = "", has_edits = false
   for at, step in steps {
-    invariant is_change or not is_edited
-    invariant is_edited or keep_going or every done in steps[..at] { done.access() is :query }
-    invariant is_edited
+    invariant access is :change or not has_edits
+    invariant has_edits
+      or options.keep_going
+      or every done in steps[..at] { done.access() is :query }
+    invariant has_edits
       or every Command.run(command, _, _, _) returned _ { command.access() is :query }
     invariant every Step.attempt(tried, _, _, _) returned _ { steps[..at].has(tried) }
     invariant if batch.are_in_order(steps) and (old skipped).is_empty() {
@@ -157,18 +161,18 @@ fn transact(
     }
 
     if step.attempt(edit store, edit plan, edit out) is some(bad) {
-      if not keep_going { fail Refused { bad } }
+      options.policy().tolerate(bad)
       skipped.push(bad)
     } else if step.access() is :change {
-      is_edited = true
+      has_edits = true
     }
   }
 
-  if stats {
+  if options.stats {
     warn("pages read {store.pager.pages_read}, changed {store.pager.pages_changed()}")
   }
 
-  if is_edited and store.commit() is :only_in_journal(e) {
+  if has_edits and store.commit() is :only_in_journal(e) {
     warn("the change is saved, but stays in the journal until the next one: {e}")
   }
 
@@ -176,7 +180,7 @@ fn transact(
 }
 
 // Returns the exit code.
-fn run(path: Path, command: Command, stats: Bool, keep_going: Bool) -> u8 {
+fn run(options: Options) -> u8 {
   // One folder is opened, and only once. `open_or_create` counts as an `open_to_edit`.
   claim io.Folder.open_to_read.calls.size + io.Folder.open_to_edit.calls.size <= 1
 
@@ -185,32 +189,32 @@ fn run(path: Path, command: Command, stats: Bool, keep_going: Bool) -> u8 {
   claim if succeeds and result == exit_lines_skipped {
     io.write_stdout returned _
       and (every Stderr.write(_) returned outcome { outcome is :done })
-      and every transact(_, _, _, _, skipped) returned _ { Stderr.write.calls.size == skipped.size }
+      and every transact(_, _, skipped) returned _ { Stderr.write.calls.size == skipped.size }
   }
 
-  if command is :create {
-    records.create(path)
+  if options.command is :create {
+    records.create(options.plan.path())
     return 0
   }
 
   // A batch is read before the plan is locked, since it may be piped from a query of the same plan.
-  steps = if command is :batch {
-    batch.parse(io.read_stdin(), keep_going)
+  steps = if options.command is :batch {
+    batch.parse(io.read_stdin(), options.policy())
   } else {
-    [Step { reading: :command(command) }]
+    [Step { reading: :command(options.command) }]
   }
 
   // The skipped lines are listed even after a failure, since a commit that fails may have been
   // saved.
   var skipped = List<BadLine>()
-  out = transact(path, steps, stats, keep_going, edit skipped) catch failure {
+  out = transact(options, steps, edit skipped) catch failure {
     _ = list_skipped(skipped)
     fail failure
   }
 
   is_listed = list_skipped(skipped)
-  io.write_stdout(out) catch cause { fail OutputLost { cause } }
-  if not is_listed { return exit_output_lost }
+  is_printed = print_answers(out)
+  if not (is_listed and is_printed) { return exit_output_lost }
   if skipped.is_empty() { 0 } else { exit_lines_skipped }
 }
 
@@ -229,6 +233,17 @@ fn list_skipped(skipped: [BadLine]) -> Bool {
   true
 }
 
+// Returns false if some of the answers are lost.
+fn print_answers(out: Str) -> Bool {
+  io.write_stdout(out) catch cause {
+    // A reader such as `head` has stopped on purpose, so that needs no message.
+    if cause.reason is not :closed { warn("done, but the output was lost: {cause}") }
+    return false
+  }
+
+  true
+}
+
 fn message_line(message: Str) -> LogLine { "floorspace: {system.unquoted_line(message)}" }
 
 fn warn(message: Str) { Log.line(message_line(message)) }
@@ -240,10 +255,9 @@ fn report(exit_code: u8, message: Str) -> u8 {
 
 fn main() -> u8 {
   options = cli.read<Options>("floorspace") catch e { return cli.report(e) }
-  run(options.plan.path(), options.command, options.stats, options.keep_going) catch failure {
+  run(options) catch failure {
     match failure {
-      Refused(refused) => report(exit_refused, refused.bad.message())
-      BadLine(bad) => report(exit_usage, bad.message())
+      BadLine(bad) => report(exit_code_for(bad.fault), bad.message())
       NoPlan(_) => report(exit_storage, "there's no plan in that folder; make one with create")
       Damaged(damage) => report(exit_storage, "the plan is damaged: {damage.what}")
       StrayJournal(_) => report(
@@ -252,9 +266,6 @@ fn main() -> u8 {
       )
       OtherVersion(other) => report(exit_storage, "the plan is in unknown format {other.version}")
       OutOfRecords(_) => report(exit_storage, "the plan has as many records as it can hold")
-      // A reader such as `head` has stopped on purpose, so that needs no message.
-      OutputLost(lost) if lost.cause.reason is :closed => exit_output_lost
-      OutputLost(lost) => report(exit_output_lost, "done, but the output was lost: {lost.cause}")
       io.Error(e) => report(exit_storage, "{e}")
     }
   }
