@@ -68,19 +68,130 @@ spec fn is_listed(found: [Handover], before: [Rect], after: [Rect], from: Int, t
 pub fn replace_tiles(
   edit store: Store,
   edit walker: Walker,
-  outgoing: [Tile],
+  leaving: [Tile],
   shapes: [Shape],
 ) -> Id {
   // On a sound floor it's proved that these agree, so if they don't, the old tiles are wrong.
-  if outgoing.sum(tile => tile.rect.area()) != shapes.sum(shape => shape.rect.area()) {
-    fail damaged(outgoing[0].id, "is among tiles that overlap")
+  if leaving.sum(tile => tile.rect.area()) != shapes.sum(shape => shape.rect.area()) {
+    fail damaged(leaving[0].id, "is among tiles that overlap")
   }
 
   // These walks follow the old links, so they come before any change.
-  walls = find_walls(edit store, edit walker, outgoing, shapes)
-  (inbound, ranked) = survey(edit store, walls)
+  walls = find_walls(edit store, edit walker, leaving, shapes)
+  Survey { inbound, ranked } = survey(edit store, walls)
 
-  var spare: List<Id?> = outgoing.map(tile => tile.id)
+  var (incoming, spare) = assign_records(edit store, leaving, shapes, ranked)
+  link_outward(edit incoming, walls)
+  link_inward(edit store, leaving, incoming, inbound)
+  for id in spare { store.free(id) }
+  for tile in incoming { tile.write(edit store) }
+
+  chosen = (incoming.first_where(tile => not tile.is_vacant()) else incoming[0]).id
+  walker.note_swap(leaving, chosen)
+  chosen
+}
+
+// Where a side of an old tile becomes a side of a new one. `first` is the neighbor at the end that
+// the side's link leaves from.
+data Wall { pair: Handover, side: Side, first: Tile }
+
+// Leaves out the edges of the floor.
+fn find_walls(
+  edit store: Store,
+  edit walker: Walker,
+  leaving: [Tile],
+  shapes: [Shape],
+) -> List<Wall> {
+  passed = handovers(leaving.map(tile => tile.rect), shapes.map(shape => shape.rect))
+  var walls = List<Wall>()
+  walls.reserve(Side.all.size * passed.size)
+  for pair in passed {
+    tile = leaving[pair.from]
+    for side in Side.all {
+      if not side.is_flush(tile.rect, shapes[pair.to].rect) { continue }
+      first = walker.neighbor_of_part(edit store, tile, side, pair.cells) else continue
+      walls.push(Wall { pair, side, first })
+    }
+  }
+
+  walls
+}
+
+// A neighbor's link on one side, which leads into cells that change hands.
+data Link { neighbor: Id, side: Side, pair: Handover }
+
+data Survey {
+  // The links that were met along the walls.
+  inbound: List<Link>,
+  // Each wall's handover, roughly in order of how many neighbors the wall has, the most last.
+  ranked: List<Handover>,
+}
+
+// A walk along a wall. `next` is the neighbor that it has reached, and is none once it has ended.
+data WallWalk { pair: Handover, side: Side, next: Tile? }
+
+// Walks along all the walls by turns, so the short ones end first. It stops once the rest could all
+// keep their old tiles' records, since the links along those won't have to change.
+fn survey(edit store: Store, walls: [Wall]) -> Survey {
+  var unfinished =
+    walls.map(wall => WallWalk { pair: wall.pair, side: wall.side, next: wall.first })
+  var inbound = List<Link>(), ranked = List<Handover>(), stride = 2
+  inbound.reserve(walls.size)
+  ranked.reserve(walls.size)
+  loop {
+    for edit walk in unfinished {
+      walk.advance(edit store, stride, edit inbound)
+      if walk.next is none { ranked.push(walk.pair) }
+    }
+
+    unfinished.retain(walk => walk.next is not none)
+    if not have_rivals(unfinished) { break }
+
+    // Looking for rivals costs more than a step does. Doubling keeps the turns few, and no walk
+    // goes much more than twice as far as it had to.
+    stride *= 2
+  }
+
+  for walk in unfinished { ranked.push(walk.pair) }
+  Survey { inbound, ranked }
+}
+
+fn WallWalk.advance(edit self, edit store: Store, steps: Int, edit inbound: List<Link>) {
+  for _ in 0..steps {
+    neighbor = @next else return
+    (x, y) = @side.opposite().corner(neighbor.rect)
+    if @pair.cells.holds(x, y) {
+      inbound.push(Link { neighbor: neighbor.id, side: @side.opposite(), pair: @pair })
+    }
+
+    @next = if @side.ends_at(@pair.cells, neighbor.rect) {
+      none
+    } else {
+      neighbor.step(edit store, @side.onward())
+    }
+  }
+}
+
+// Returns true if these walls pass from one old tile to two new ones, or from two to one.
+fn have_rivals(walks: [WallWalk]) -> Bool {
+  var heirs = Map<Int, Int>(), donors = Map<Int, Int>()
+  for WallWalk { pair, .. } in walks {
+    if heirs.get_or_insert(pair.from, pair.to) != pair.to { return true }
+    if donors.get_or_insert(pair.to, pair.from) != pair.from { return true }
+  }
+
+  false
+}
+
+// Makes a tile of each shape, with no links yet. The handovers with the most neighbors get the
+// first choice of the old records. Also returns the old records that none has taken.
+fn assign_records(
+  edit store: Store,
+  leaving: [Tile],
+  shapes: [Shape],
+  ranked: [Handover],
+) -> (List<Tile>, List<Id>) {
+  var spare: List<Id?> = leaving.map(tile => tile.id)
   var inherited = List<Id?>.filled(shapes.size, none)
   for Handover { from, to, .. } in reverse ranked {
     if inherited[to] is none { inherited[to] = spare[from].take() }
@@ -91,110 +202,26 @@ pub fn replace_tiles(
     incoming.push(Tile { id: inherited[at] else store.allocate(), rect, occupant })
   }
 
-  link_outward(edit incoming, walls)
+  (incoming, spare.filter_map(id => id))
+}
 
-  // Some of these links are from old tiles, whose records are then written over.
+// Points the neighbors' links at the new tiles, where the record has changed. Some of these
+// neighbors are leaving too, so this has to come before their records are freed or written over.
+fn link_inward(edit store: Store, leaving: [Tile], incoming: [Tile], inbound: [Link]) {
   for Link { neighbor, side, pair } in inbound {
-    if incoming[pair.to].id == outgoing[pair.from].id { continue }
+    if incoming[pair.to].id == leaving[pair.from].id { continue }
     var repaired = tiles.read(edit store, neighbor)
     repaired.links[Int(side)] = incoming[pair.to].id
     repaired.write(edit store)
   }
-
-  for unused in spare {
-    if unused is some(id) { store.free(id) }
-  }
-
-  for tile in incoming { tile.write(edit store) }
-  chosen = (incoming.first_where(tile => not tile.is_vacant()) else incoming[0]).id
-  walker.note_swap(outgoing, chosen)
-  chosen
 }
 
-// Where a side of an old tile becomes a side of a new one, and the neighbor that a walk along it
-// has reached. That's none once the walk has ended.
-data Wall { pair: Handover, side: Side, neighbor: Tile? }
-
-// A neighbor's link on one side, which leads into cells that change hands.
-data Link { neighbor: Id, side: Side, pair: Handover }
-
-// Leaves out the edges of the floor.
-fn find_walls(
-  edit store: Store,
-  edit walker: Walker,
-  outgoing: [Tile],
-  shapes: [Shape],
-) -> List<Wall> {
-  passed = handovers(outgoing.map(tile => tile.rect), shapes.map(shape => shape.rect))
-  var walls = List<Wall>()
-  walls.reserve(Side.all.size * passed.size)
-  for pair in passed {
-    tile = outgoing[pair.from]
-    for side in Side.all {
-      if not side.is_flush(tile.rect, shapes[pair.to].rect) { continue }
-      neighbor = walker.neighbor_of_part(edit store, tile, side, pair.cells) else continue
-      walls.push(Wall { pair, side, neighbor })
-    }
-  }
-
-  walls
-}
-
-// Walks along all the walls by turns, until those that are left could all keep their records.
-// Returns the links that it has met, and the handovers in order of their walls' neighbors, the most
-// last.
-fn survey(edit store: Store, walls: [Wall]) -> (List<Link>, List<Handover>) {
-  var left = copy walls, links = List<Link>(), ranked = List<Handover>(), stride = 2
-  links.reserve(walls.size)
-  ranked.reserve(walls.size)
-  loop {
-    for edit wall in left {
-      wall.advance(edit store, stride, edit links)
-      if wall.neighbor is none { ranked.push(wall.pair) }
-    }
-
-    left.retain(wall => wall.neighbor is not none)
-    if not have_rivals(left) { break }
-    stride *= 2
-  }
-
-  for wall in left { ranked.push(wall.pair) }
-  (links, ranked)
-}
-
-fn Wall.advance(edit self, edit store: Store, steps: Int, edit links: List<Link>) {
-  for _ in 0..steps {
-    neighbor = @neighbor else return
-    (x, y) = @side.opposite().corner(neighbor.rect)
-    if @pair.cells.holds(x, y) {
-      links.push(Link { neighbor: neighbor.id, side: @side.opposite(), pair: @pair })
-    }
-
-    @neighbor = if @side.ends_at(@pair.cells, neighbor.rect) {
-      none
-    } else {
-      neighbor.step(edit store, @side.onward())
-    }
-  }
-}
-
-// Returns true if the walls lead from one old tile to two new ones, or from two to one.
-fn have_rivals(walls: [Wall]) -> Bool {
-  var heirs = Map<Int, Int>(), donors = Map<Int, Int>()
-  for Wall { pair, .. } in walls {
-    if heirs.get_or_insert(pair.from, pair.to) != pair.to { return true }
-    if donors.get_or_insert(pair.to, pair.from) != pair.from { return true }
-  }
-
-  false
-}
-
-// Fills in the new tiles' own links. Each leads to another new tile, or else to the neighbor where
-// a wall begins.
+// Fills in the new tiles' own links. Each leads to another new tile, or else to a wall's first
+// neighbor.
 fn link_outward(edit incoming: [Tile], walls: [Wall]) {
-  for Wall { pair, side, neighbor } in walls {
+  for Wall { pair, side, first } in walls {
     edit tile = incoming[pair.to]
-    if side.corner(pair.cells) == side.corner(tile.rect) { tile.links[Int(side)] = neighbor?.id }
+    if side.corner(pair.cells) == side.corner(tile.rect) { tile.links[Int(side)] = first.id }
   }
 
   for side in Side.all {
