@@ -155,7 +155,7 @@ fn Ceiling.spans_over(self, left: Int, right: Int) -> List<Span> {
     every span in all { @has(span) and span.right > left }
   }
 
-  prove if @is_consistent() { are_in_line(all) }
+  prove if @is_consistent() { are_in_order(all) }
   prove every span: Span {
     if @is_consistent() and @has(span) and span.right > left { all.has(span) }
   }

@@ -135,7 +135,7 @@ fn OpenRuns.enter_strip(edit self, edit store: Store, strip: Tile, width: Length
 // `below` has the tiles just under the strip, from left to right.
 fn OpenRuns.open_above(edit self, below: [Tile], strip: Tile, width: Length) {
   spec is_ready = (old self).is_consistent()
-    and snapshot.are_in_line(below, :below)
+    and snapshot.are_in_order(below, :below)
     and every x: Int, since: Int {
       if is_new(strip, below, x, width) { not (old self).is_open(x, since) }
     }

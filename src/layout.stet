@@ -101,8 +101,8 @@ spec fn have_same_cells(these: [Rect], those: [Rect]) -> Bool {
   every x: Int, y: Int { cover(these, x, y) == cover(those, x, y) }
 }
 
-// The same suites leave the same cells vacant, so they give the same strips: there's only one way
-// to cut those cells into strips that are well shaped.
+// The same occupants leave the same cells vacant, so they give the same strips: there's only one
+// way to cut those cells into strips that are well shaped.
 pub proof fn the_cells_decide_the_strips(these: [Rect], those: [Rect]) {
   require is_well_shaped(these), is_well_shaped(those), have_same_cells(these, those)
   claim every strip: Rect { these.has(strip) == those.has(strip) }

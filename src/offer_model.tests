@@ -1,5 +1,6 @@
-// The slow and obvious `offer`, written from its ticket. It tries rectangles one by one against
-// each rule, in the engine's units, and shares no code with the engine.
+// The slow and obvious `offer`, written from the rules for a place in README.md. It tries
+// rectangles one by one against each rule, in the engine's units, and shares no code with the
+// engine.
 import random
 import ./model { Axis, Block, Model }
 

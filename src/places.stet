@@ -41,7 +41,7 @@ pub fn Request.reach(self) -> Int {
 pub data Frontage { left: Coordinate, right: Coordinate }
 
 // They're in order from left to right, and each is at least this long.
-pub spec fn are_in_line(along: [Frontage], length: Int) -> Bool {
+pub spec fn are_in_order(along: [Frontage], length: Int) -> Bool {
   every j in 0..along.size {
     along[j].right - along[j].left >= length and every i in 0..j { along[i].right < along[j].left }
   }
@@ -62,7 +62,7 @@ pub spec fn are_side_by_side(corridors: [Rect]) -> Bool {
 pub fn frontages(corridors: [Rect], door: Length) -> List<Frontage> {
   // A door lies all along corridors just where it's within one frontage.
   claim if are_side_by_side(corridors) {
-    are_in_line(result, door) and every start: Int {
+    are_in_order(result, door) and every start: Int {
       (every x in start..start + door { is_along(corridors, x) })
         == any frontage in result { frontage.left <= start and start + door <= frontage.right }
     }
@@ -71,7 +71,7 @@ pub fn frontages(corridors: [Rect], door: Length) -> List<Frontage> {
   var joined = List<Frontage>()
   for at, corridor in corridors {
     invariant if are_side_by_side(corridors) {
-      are_in_line(joined, 1) and every frontage in joined {
+      are_in_order(joined, 1) and every frontage in joined {
         every j in at..corridors.size { frontage.right <= corridors[j].left }
       }
     }
@@ -116,12 +116,12 @@ pub spec fn has_door(rect: Rect, along: [Frontage], door: Int) -> Bool {
 
 // Returns the leftmost place whose back meets this bay's span.
 pub fn leftmost_in(bay: Bay, line: Coordinate, along: [Frontage], request: Request) -> Rect? {
-  claim if are_in_line(along, request.door) and result is some(place) {
+  claim if are_in_order(along, request.door) and result is some(place) {
     place.bottom == line and is_in_bay(place, bay, along, request)
   }
 
   claim every other: Rect {
-    if are_in_line(along, request.door)
+    if are_in_order(along, request.door)
         and other.bottom == line
         and is_in_bay(other, bay, along, request) {
       result is some(place) and place.left <= other.left and place.width() == other.width()

@@ -122,7 +122,7 @@ pub spec fn span(rect: Rect, side: Side) -> (Int, Int) {
   }
 }
 
-pub spec fn are_in_line(found: [Tile], side: Side) -> Bool {
+pub spec fn are_in_order(found: [Tile], side: Side) -> Bool {
   every j in 0..found.size {
     every i in 0..j { span(found[i].rect, side).1 <= span(found[j].rect, side).0 }
   }
@@ -130,7 +130,7 @@ pub spec fn are_in_line(found: [Tile], side: Side) -> Bool {
 
 // `found` has just the tiles that share some of this side of `tile`, in order.
 pub spec fn are_neighbors(floor: Snapshot, tile: Tile, side: Side, found: [Tile]) -> Bool {
-  are_in_line(found, side)
+  are_in_order(found, side)
     and (every other in found {
       floor.tiles.has(other) and adjoins(tile.rect, side, other.rect)
     })

@@ -1,61 +1,67 @@
-// Works out how vacant strips split and merge when a suite comes or goes. This is only geometry,
-// and knows nothing of links or pages. What it says of a suite goes for any occupant.
+// Works out how vacant strips split and merge when an occupant comes, goes or moves. This is only
+// geometry, and knows nothing of links or pages.
 import ./layout {
   cover, covers, is_beside, is_disjoint, is_stacked, is_well_shaped, is_wide, share_a_row,
 }
 import ./rect { Rect }
 
-// Returns what's left of some strips once a new suite has been cut out of them.
-pub fn carve(crossed: [Rect], suite: Rect) -> List<Rect> {
+// Returns what's left of some strips once an occupant has been cut out of them. It needn't lie on
+// all of them.
+pub fn carve(vacant: [Rect], occupant: Rect) -> List<Rect> {
   claim every x: Int, y: Int {
-    cover(result, x, y) == if covers(suite, x, y) == 1 { 0 } else { cover(crossed, x, y) }
+    cover(result, x, y) == if covers(occupant, x, y) == 1 { 0 } else { cover(vacant, x, y) }
   }
 
-  claim if is_disjoint(crossed) and is_wide(crossed) { is_well_shaped(result) }
+  claim if is_disjoint(vacant) and is_wide(vacant) { is_well_shaped(result) }
 
   var pieces = List<Rect>()
-  for strip in crossed {
-    // Each piece ends where its strip did, or at the suite's wall.
+  for strip in vacant {
+    // Each piece ends where its strip did, or at the occupant's wall.
     invariant every piece in pieces {
-      any whole in crossed { is_cut_from(piece, whole, suite) }
+      any whole in vacant { is_cut_from(piece, whole, occupant) }
     }
 
-    pieces.append(cut_out(strip, suite))
+    pieces.append(cut_out(strip, occupant))
   }
 
-  proof layout.stays_disjoint(crossed, pieces)
+  proof layout.stays_disjoint(vacant, pieces)
   merge_stacked(pieces)
 }
 
-spec fn is_cut_from(piece: Rect, strip: Rect, suite: Rect) -> Bool {
-  is_level = suite.bottom <= piece.bottom and piece.top <= suite.top
+spec fn is_cut_from(piece: Rect, strip: Rect, occupant: Rect) -> Bool {
+  is_level = occupant.bottom <= piece.bottom and piece.top <= occupant.top
   strip.bottom <= piece.bottom
     and piece.top <= strip.top
-    and not layout.overlap(piece, suite)
-    and (piece.left == strip.left or (is_level and piece.left == suite.right))
-    and (piece.right == strip.right or (is_level and piece.right == suite.left))
+    and not layout.overlap(piece, occupant)
+    and (piece.left == strip.left or (is_level and piece.left == occupant.right))
+    and (piece.right == strip.right or (is_level and piece.right == occupant.left))
 }
 
-// The parts above and below the suite keep the strip's whole width, so they stay as wide as
+// The parts above and below the occupant keep the strip's whole width, so they stay as wide as
 // possible.
-fn cut_out(strip: Rect, suite: Rect) -> List<Rect> {
+fn cut_out(strip: Rect, occupant: Rect) -> List<Rect> {
   claim every x: Int, y: Int {
-    cover(result, x, y) == if covers(suite, x, y) == 1 { 0 } else { covers(strip, x, y) }
+    cover(result, x, y) == if covers(occupant, x, y) == 1 { 0 } else { covers(strip, x, y) }
   }
 
-  if strip.common_part(suite) is none { return [strip] }
+  if strip.common_part(occupant) is none { return [strip] }
 
-  level = Rect { ..strip, bottom: max(strip.bottom, suite.bottom), top: min(strip.top, suite.top) }
+  level = Rect {
+    ..strip,
+    bottom: max(strip.bottom, occupant.bottom),
+    top: min(strip.top, occupant.top),
+  }
+
   var pieces = List<Rect>()
-  if strip.bottom < suite.bottom { pieces.push(Rect { ..strip, top: suite.bottom }) }
-  if strip.left < suite.left { pieces.push(Rect { ..level, right: suite.left }) }
-  if suite.right < strip.right { pieces.push(Rect { ..level, left: suite.right }) }
-  if suite.top < strip.top { pieces.push(Rect { ..strip, bottom: suite.top }) }
+  if strip.bottom < occupant.bottom { pieces.push(Rect { ..strip, top: occupant.bottom }) }
+  if strip.left < occupant.left { pieces.push(Rect { ..level, right: occupant.left }) }
+  if occupant.right < strip.right { pieces.push(Rect { ..level, left: occupant.right }) }
+  if occupant.top < strip.top { pieces.push(Rect { ..strip, bottom: occupant.top }) }
   pieces
 }
 
-// Returns the strips that cover `freed`: a suite that's leaving, and the strips to its left and
-// right.
+// Returns the strips that cover the same cells as `freed`, which may be any rectangles that don't
+// overlap.
 pub fn heal(freed: [Rect]) -> List<Rect> {
   claim every x: Int, y: Int { cover(result, x, y) == cover(freed, x, y) }
   claim if is_disjoint(freed) { is_well_shaped(result) }
@@ -155,7 +161,7 @@ spec fn precedes(a: Rect, b: Rect, joint: Joint, gap: Int) -> Bool {
   }
 }
 
-spec fn is_lined_up(pieces: [Rect], joint: Joint, gap: Int) -> Bool {
+spec fn is_in_order(pieces: [Rect], joint: Joint, gap: Int) -> Bool {
   every j in 0..pieces.size {
     every i in 0..j { precedes(pieces[i], pieces[j], joint, gap) }
   }
@@ -164,7 +170,7 @@ spec fn is_lined_up(pieces: [Rect], joint: Joint, gap: Int) -> Bool {
 // Merges each piece with the one before it in the list, if the two make a rectangle in that way.
 fn merge_runs(pieces: [Rect], joint: Joint) -> List<Rect> {
   claim every x: Int, y: Int { cover(result, x, y) == cover(pieces, x, y) }
-  claim if is_lined_up(pieces, joint, 0) { is_lined_up(result, joint, 1) }
+  claim if is_in_order(pieces, joint, 0) { is_in_order(result, joint, 1) }
   claim if joint is :side_by_side and is_in_bands(pieces) { is_in_bands(result) }
   claim if joint is :stacked and is_wide(pieces) { is_wide(result) }
   claim every other: Rect {
@@ -175,8 +181,8 @@ fn merge_runs(pieces: [Rect], joint: Joint) -> List<Rect> {
 
   var merged = List<Rect>()
   for at, piece in pieces {
-    invariant if is_lined_up(pieces, joint, 0) {
-      is_lined_up(merged, joint, 1) and every done in merged {
+    invariant if is_in_order(pieces, joint, 0) {
+      is_in_order(merged, joint, 1) and every done in merged {
         every j in at..pieces.size { precedes(done, pieces[j], joint, 0) }
       }
     }

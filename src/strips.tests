@@ -2,16 +2,16 @@ import ./helpers { box }
 
 fn in_order(rects: [Rect]) -> List<Rect> { rects.sorted_by(each_rect => each_rect.order()) }
 
-test "a suite in the middle of a strip leaves wide pieces below and above it" {
+test "an occupant in the middle of a strip leaves wide pieces below and above it" {
   expect in_order(carve([box(0, 0, 9, 9)], box(3, 3, 6, 6)))
     == [box(0, 0, 9, 3), box(0, 3, 3, 6), box(6, 3, 9, 6), box(0, 6, 9, 9)]
 }
 
-test "a suite that fills its strip leaves nothing" {
+test "an occupant that fills its strip leaves nothing" {
   expect carve([box(1, 1, 4, 4)], box(1, 1, 4, 4)).is_empty()
 }
 
-test "the pieces beside a suite merge where they line up" {
+test "the pieces beside an occupant merge where they stack" {
   expect in_order(carve([box(0, 0, 9, 2), box(0, 2, 7, 5)], box(3, 0, 6, 5)))
     == [box(0, 0, 3, 5), box(6, 0, 9, 2), box(6, 2, 7, 5)]
 }

@@ -47,7 +47,7 @@ fn plan_swap(
       and if newcomer is some(shape) { result.1.has(shape) }
   }
 
-  absorbed = strips_in_line(edit store, edit walker, affected, vacant)
+  absorbed = strips_to_absorb(edit store, edit walker, affected, vacant)
   merged = strips.merge_stacked(vacant + absorbed.map(tile => tile.rect))
 
   var shapes = merged.map(rect => Shape { rect })
@@ -70,7 +70,7 @@ fn plan_swap(
 }
 
 // Lists the strips around `affected` whose whole top or bottom is that of one of the new strips.
-fn strips_in_line(
+fn strips_to_absorb(
   edit store: Store,
   edit walker: Walker,
   affected: [Tile],
@@ -97,7 +97,7 @@ fn strips_in_line(
           every other in floor.tiles {
             if other.occupant is none
                 and not members.has(other.id)
-                and is_in_line(affected[done.from], vacant[done.to], other) {
+                and is_stacked_beyond(affected[done.from], vacant[done.to], other) {
               found.has(other)
             }
           }

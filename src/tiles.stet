@@ -170,7 +170,7 @@ pub fn Tile.neighbors(self, edit store: Store, side: Side) -> List<Tile> {
     invariant found.last() == neighbor
     invariant every floor: Snapshot {
       if is_reading(floor) and floor.tiles.has(self) {
-        snapshot.are_in_line(found, side)
+        snapshot.are_in_order(found, side)
           and (every tile in found { floor.tiles.has(tile) and adjoins(@rect, side, tile.rect) })
           and every tile in floor.tiles {
             if adjoins(@rect, side, tile.rect)

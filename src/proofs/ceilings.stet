@@ -4,7 +4,7 @@ part of ceilings
 spec fn Ceiling.has(self, span: Span) -> Bool { @by_right.get(span.right) == span }
 
 // The spans are in order from left to right, and none is empty.
-spec fn are_in_line(spans: [Span]) -> Bool {
+spec fn are_in_order(spans: [Span]) -> Bool {
   every j in 0..spans.size {
     spans[j].left < spans[j].right and every i in 0..j { spans[i].right <= spans[j].left }
   }
@@ -12,7 +12,7 @@ spec fn are_in_line(spans: [Span]) -> Bool {
 
 // `spans` has just the ceiling's spans that have any of these columns.
 spec fn Ceiling.is_listed(self, spans: [Span], left: Int, right: Int) -> Bool {
-  are_in_line(spans) and every span: Span {
+  are_in_order(spans) and every span: Span {
     spans.has(span) == (@has(span) and left < span.right and span.left < right)
   }
 }

@@ -30,9 +30,9 @@ pub spec fn is_fair_start(
     }
 }
 
-// `other` lines up with a new strip, just beyond the top or the bottom of an old tile that it's cut
+// `other` stacks with a new strip, just beyond the top or the bottom of an old tile that it's cut
 // from.
-spec fn is_in_line(tile: Tile, strip: Rect, other: Tile) -> Bool {
+spec fn is_stacked_beyond(tile: Tile, strip: Rect, other: Tile) -> Bool {
   overlap(tile.rect, strip)
     and is_stacked(strip, other.rect)
     and if other.rect.top == strip.bottom {
@@ -42,7 +42,7 @@ spec fn is_in_line(tile: Tile, strip: Rect, other: Tile) -> Bool {
     }
 }
 
-// `absorbed` has each strip around `affected` that lines up with one of the new ones.
+// `absorbed` has each strip around `affected` that stacks with one of the new ones.
 spec fn are_absorbed(floor: Snapshot, affected: [Tile], vacant: [Rect], absorbed: [Tile]) -> Bool {
   is_part_of(floor, absorbed)
     and (every tile in absorbed { tile.occupant is none and not affected.has(tile) })
@@ -50,7 +50,7 @@ spec fn are_absorbed(floor: Snapshot, affected: [Tile], vacant: [Rect], absorbed
       every rect in vacant {
         if other.occupant is none
             and not affected.has(other)
-            and (any tile in affected { is_in_line(tile, rect, other) }) {
+            and (any tile in affected { is_stacked_beyond(tile, rect, other) }) {
           absorbed.has(other)
         }
       }
@@ -90,7 +90,7 @@ proof fn stacked_strip_adjoins(floor: Snapshot, group: [Tile], rects: [Rect], ot
   require floor.tiles.has(other), not group.has(other)
   claim every rect in rects {
     if is_stacked(rect, other.rect) {
-      any tile in group { is_in_line(tile, rect, other) }
+      any tile in group { is_stacked_beyond(tile, rect, other) }
     }
   } by {
     y = if other.rect.top == rect.bottom { Int(rect.bottom) } else { rect.top - 1 }
@@ -98,7 +98,7 @@ proof fn stacked_strip_adjoins(floor: Snapshot, group: [Tile], rects: [Rect], ot
   }
 }
 
-// With the absorbed strips, the new ones are ready to merge, and none lines up with one that stays.
+// With the absorbed strips, the new ones are ready to merge, and none stacks with one that stays.
 proof fn absorbed_strips_fit_in(
   floor: Snapshot,
   affected: [Tile],
