@@ -1,35 +1,17 @@
-// These tests run the real main on a simulated machine.
+// These tests run the real main on a simulated machine. The rest of those are in end_to_end/.
+import file_details
+import io
+import random
+import sim
 import server/scenarios {
   CommandResult, check_all_or_nothing, check_concurrent, main_host, read_file_bytes, remove_file,
   run_command, set_disk_fault, write_file,
 }
-import file_details
-import random
-import sim
 import ./page
 import ./session { Session, Turn }
-
-// Runs a command that has to succeed, and returns what it printed.
-fn ask(command: Str) -> Text {
-  result = run_command("plan {command}")
-  expect result.exit_code == 0 and result.stderr == ""
-  result.stdout
-}
-
-fn tell(command: Str) { expect ask(command) == "" }
-
-fn expect_refusal(command: Str, message: Str) {
-  expect run_command("plan {command}")
-    == CommandResult { exit_code: 1, stderr: "floorspace: {message}\n" }
-}
-
-// Runs a test on a plan that has one vacant floor, f, of 20 by 10.
-fn with_floor(scene: fn()) {
-  scenarios.run(main, autostart: false, () => {
-    tell("create")
-    tell("add-floor f 20 10")
-    scene()
-  })
+import ./end_to_end/runs {
+  ask, cut_short, expect_refusal, keep_going, mark, no_offer, plan_file, run_batch, skipping, tell,
+  with_busy_floor, with_files, with_floor, with_no_plan, with_plan, with_tower,
 }
 
 test "a new floor is one vacant strip" with scenarios {
@@ -57,7 +39,7 @@ test "a wrong command line exits with 2, and a missing or existing plan with 3" 
 
 test "a plan is the same however its folder is spelled" with scenarios {
   folder = each("plan/", "./plan", "plan/.", "plan/./", "./plan/./.", "plan//.")
-  scenarios.run(main, autostart: false, () => {
+  with_no_plan(() => {
     expect run_command("{folder} create") == CommandResult {}
     expect run_command("{folder} add-floor f 20 10") == CommandResult {}
     expect run_command("{folder} floors") == CommandResult { stdout: "f 20 10\n" }
@@ -152,8 +134,7 @@ test "corridors and cores share the suites' names, and are called by their kind"
 }
 
 test "rows that face each other are drawn and redrawn, north-south and east-west" with scenarios {
-  scenarios.run(main, autostart: false, () => {
-    tell("create")
+  with_plan(() => {
     expect run_batch([
       "add-floor tall 40 30",
       "add tall e0 20 0 20 10",
@@ -219,8 +200,7 @@ test "rows that face each other are drawn and redrawn, north-south and east-west
 
 test "a name in use is refused first, even if the outline passes the largest coordinate"
     with scenarios {
-  scenarios.run(main, autostart: false, () => {
-    tell("create")
+  with_plan(() => {
     tell("add-floor 12 30 40")
     expect keep_going("""
       add-corridor 12 hall 0 20 10 20
@@ -253,21 +233,6 @@ test "a name in use is refused first, even if the outline passes the largest coo
       "add-corridor 12 spur 2147483647 2147483647 5 5",
       "that goes past the edge of the floor",
     )
-  })
-}
-
-// Runs a test on a floor that has two corridors end to end, a core and a suite.
-fn with_tower(scene: fn()) {
-  scenarios.run(main, autostart: false, () => {
-    tell("create")
-    expect run_batch([
-      "add-floor 12 100 60",
-      "add-corridor 12 west 0 25 50 5",
-      "add-corridor 12 east 50 25 50 5",
-      "add-core 12 lifts 40 30 20 15",
-      "add 12 acme 0 0 30 25",
-    ]) == CommandResult {}
-    scene()
   })
 }
 
@@ -358,8 +323,6 @@ test "with no floors, a summary is just its total, and there's no offer" with sc
     expect_refusal("offer 1 1 1", no_offer)
   })
 }
-
-const no_offer = "no floor has a place for that"
 
 test "an offer lists the best place on each floor that has one" with scenarios {
   with_tower(() => {
@@ -477,7 +440,7 @@ test "a damaged page is reported by every command, and isn't written over" (
     tell("add f a 5 2 4 3")
     expect ask("check") == "ok: floors 1, suites 1, strips 4\n"
 
-    var saved = read_file_bytes("plan/pages") else panic("the plan exists")
+    var saved = plan_file("pages")
     saved[Int(position) % saved.size] ^= max(flipped, 1)
     write_file("plan/pages", saved)
     for command in ["check", "tiles f", "remove f a"] {
@@ -487,7 +450,7 @@ test "a damaged page is reported by every command, and isn't written over" (
       }
     }
 
-    expect read_file_bytes("plan/pages") == saved
+    expect plan_file("pages") == saved
   })
 }
 
@@ -507,13 +470,6 @@ test "a batch is done whole or not at all" with scenarios {
   })
 }
 
-fn cut_short(line: Int) -> CommandResult {
-  CommandResult {
-    exit_code: 2,
-    stderr: "floorspace: line {line}: it has no newline, so the batch may have been cut short\n",
-  }
-}
-
 test "a batch with no final newline is refused, ahead of any other problem" with scenarios {
   with_floor(() => {
     tell("add f a 0 0 5 10")
@@ -526,8 +482,6 @@ test "a batch with no final newline is refused, ahead of any other problem" with
     expect ask("tiles f") == "suite a 0 0 5 10\nvacant 5 0 15 10\n"
   })
 }
-
-const mark: [u8] = [0xef, 0xbb, 0xbf]
 
 test "one byte-order mark at the very start of a batch is ignored" with scenarios {
   with_floor(() => {
@@ -542,8 +496,7 @@ test "one byte-order mark at the very start of a batch is ignored" with scenario
 }
 
 test "cut batches leave a plan ready for the whole one" with scenarios {
-  scenarios.run(main, autostart: false, () => {
-    tell("create")
+  with_plan(() => {
     expect run_batch(["add-floor f 100 60", "add f a 0 0 20 25"]) == CommandResult {}
     expect run_command("plan batch", input: "tiles f\nremove f a\nadd f b 20 0 40 2")
       == cut_short(3)
@@ -601,21 +554,8 @@ test "a byte-order mark makes no difference to any batch, whole or cut" (seed: u
   })
 }
 
-fn run_batch(lines: [Text]) -> CommandResult {
-  run_command("plan batch", input: lines.map(line => "{line}\n").join(""))
-}
-
-fn keep_going(input: [u8]) -> CommandResult { run_command("plan batch --keep-going", input: input) }
-
-// What a batch gives if it skips lines for these reasons.
-fn skipping(reasons: [Text], stdout: Str = "") -> CommandResult {
-  stderr = reasons.map(reason => "floorspace: {reason}\n").join("")
-  CommandResult { exit_code: 5, stdout, stderr }
-}
-
 test "a batch that keeps going saves its good lines, and lists the bad ones" with scenarios {
-  scenarios.run(main, autostart: false, () => {
-    tell("create")
+  with_plan(() => {
     expect keep_going("""
       # level 12
 
@@ -803,9 +743,8 @@ fn run_together(edit session: Session, count: Int, may_refuse: Bool) {
 // Each run saves the plan and the next opens it again.
 test "a long session on several floors agrees with the model" (seed: u64) with scenarios {
   set_time_limit(120s)
-  scenarios.run(main, autostart: false, () => {
+  with_plan(() => {
     var session = Session { rng: random.new(seed) }
-    tell("create")
     for _ in 0..3 {
       run_together(edit session, 150, may_refuse: false)
       for _ in 0..10 { run_alone(edit session) }
@@ -846,25 +785,14 @@ fn run_past_bad_lines(edit session: Session, count: Int) {
 
 test "batches that keep going agree with the model" (seed: u64) with scenarios {
   set_time_limit(120s)
-  scenarios.run(main, autostart: false, () => {
+  with_plan(() => {
     var session = Session { rng: random.new(seed) }
-    tell("create")
     for count in [200, 1, 3, 3, 200] {
       run_past_bad_lines(edit session, count)
       (queries, printed) = session.survey()
       expect run_batch(queries) == CommandResult { stdout: printed }
       if session.rng.below(4) == 0 { expect run_batch(session.clear_floor()) == CommandResult {} }
     }
-  })
-}
-
-// Runs a test on a floor whose tiles fill several pages, so that an edit repairs links across them.
-fn with_busy_floor(scene: fn()) {
-  with_floor(() => {
-    adds = List.filled_by(50, n => "add f s{n} {n % 10 * 2} {n / 10 * 2} 1 1")
-    expect run_batch(adds) == CommandResult {}
-    expect read_file_bytes("plan/pages") is some(saved) and saved.size >= 3 * page.page_size
-    scene()
   })
 }
 
@@ -880,7 +808,7 @@ test "damage to any page is reported, or makes no difference to the answer" (
     ]
     answers = queries.map(query => ask(query))
 
-    var saved = read_file_bytes("plan/pages") else panic("the plan exists")
+    var saved = plan_file("pages")
     number = each(1, 2)
     saved[number * page.page_size + Int(position) % page.page_size] ^= max(flipped, 1)
     write_file("plan/pages", saved)
@@ -900,10 +828,10 @@ test "damage to any page is reported, or makes no difference to the answer" (
 
 test "check notices a page that's been put back to an older version" with scenarios {
   with_busy_floor(() => {
-    older = read_file_bytes("plan/pages") else panic("the plan exists")
+    older = plan_file("pages")
     tell("add f hall 1 0 1 10")
 
-    var saved = read_file_bytes("plan/pages") else panic("the plan exists")
+    var saved = plan_file("pages")
     start = each(0..3) * page.page_size
     end = start + page.page_size
     expect saved[start..end] != older[start..end]
@@ -915,10 +843,10 @@ test "check notices a page that's been put back to an older version" with scenar
 
 test "fit reports damage if an older page leads it to a place that isn't vacant" with scenarios {
   with_busy_floor(() => {
-    older = read_file_bytes("plan/pages") else panic("the plan exists")
+    older = plan_file("pages")
     tell("add f hall 3 4 1 2")
 
-    var saved = read_file_bytes("plan/pages") else panic("the plan exists")
+    var saved = plan_file("pages")
     (start, end) = (page.page_size, 2 * page.page_size)
     saved[start..end].copy_from(older[start..end])
     write_file("plan/pages", saved)
@@ -948,9 +876,7 @@ test "whatever fails, a batch that grows the file is all there or not there at a
 }
 
 test "whatever fails, a new plan is whole or isn't there" with scenarios {
-  scenarios.run(main, autostart: false, () => check_all_or_nothing("plan create", reads: [
-    "plan check",
-  ]))
+  with_no_plan(() => check_all_or_nothing("plan create", reads: ["plan check"]))
 }
 
 test "an edit and another command at once act as if one ran after the other" with scenarios {
@@ -1013,8 +939,6 @@ test "a missing plan, a failed disk and damage exit with 3, and aren't skipped" 
     expect plan_file("pages") == saved and read_file_bytes("plan/journal") is none
   })
 }
-
-fn plan_file(file: Str) -> List<u8> { read_file_bytes("plan/{file}") else panic("it exists") }
 
 // Makes a change on a disk that fails once the journal is saved, and returns that journal.
 fn leave_journal(command: Str) -> List<u8> {
@@ -1102,7 +1026,7 @@ test "whenever PLAN moves, a command answers from one plan, and leaves the other
   set_time_limit(120s)
   (move, has_journals, is_change) = (each(Move.all), each(false, true), each(false, true))
   operation = each(1..=most_operations)
-  scenarios.run(main, autostart: false, () => {
+  with_no_plan(() => {
     make_plan("a/plan", "first", has_journals)
     make_plan("b/plan", "second", has_journals)
     main_host().run_function(() => {
@@ -1139,7 +1063,7 @@ test "whenever PLAN moves, a command answers from one plan, and leaves the other
 
 test "a plan's pages or journal is refused if it's a link" with scenarios {
   name = each("pages", "journal")
-  scenarios.run(main, autostart: false, () => {
+  with_no_plan(() => {
     make_plan("plan", "f", has_journal: true)
     make_plan("other", "g", has_journal: true)
     main_host().run_function(() => if name == "pages" {
@@ -1226,7 +1150,7 @@ test "a journal is finished beside its own pages, however torn, and refused besi
   seed: u64,
 ) with scenarios {
   set_time_limit(120s)
-  scenarios.run(main, autostart: false, () => {
+  with_no_plan(() => {
     var rng = random.new(seed), versions: List<Version> = [first_version()]
     remove_file("plan/pages")
     versions.push(first_version())
@@ -1258,7 +1182,7 @@ test "a journal is finished beside its own pages, however torn, and refused besi
 const format_1: [u8] = embed "../test/format-1.pages"
 
 test "a plan that was saved in format 1 can still be read and changed" with scenarios {
-  scenarios.run(main, autostart: false, files: [("plan/pages", format_1)], () => {
+  with_files([("plan/pages", format_1)], () => {
     expect ask("floors") == "f 20 10\ng 3 3\n"
     expect ask("at f 19 9") == "suite a-name-that-takes-more-than-one-record 12 4 8 6\n"
     tell("remove f a")
@@ -1274,7 +1198,7 @@ const unfinished_journal: [u8] = embed "../test/unfinished-1.journal"
 // Runs a test on the format 1 plan, with its change finished.
 fn with_old_plan(scene: fn()) {
   files = [("plan/pages", unfinished_pages), ("plan/journal", unfinished_journal)]
-  scenarios.run(main, autostart: false, files: files, () => {
+  with_files(files, () => {
     finish_journal()
     scene()
   })
@@ -1334,7 +1258,7 @@ test "a plan and a journal that were saved in format 2 still open, however they 
   seed: u64,
 ) with scenarios {
   files = [("plan/pages", format_2_pages), ("plan/journal", format_2_journal)]
-  scenarios.run(main, autostart: false, files: files, () => {
+  with_files(files, () => {
     var rng = random.new(seed)
     finish_journal()
     after = plan_file("pages")
@@ -1352,7 +1276,7 @@ test "a plan and a journal that were saved in format 2 still open, however they 
 // Earlier builds refuse a format that's later than theirs, before they read any tile.
 test "any change moves a plan to format 3, and a query doesn't" with scenarios {
   verb = each("add", "add-corridor", "add-core")
-  scenarios.run(main, autostart: false, files: [("plan/pages", format_2_pages)], () => {
+  with_files([("plan/pages", format_2_pages)], () => {
     expect ask("at f 0 0") == "suite s0 0 0 1 1\n" and plan_file("pages").le32(4) == 2
     tell("{verb} f new 1 0 1 1")
     expect ask("at f 0 0") == "suite s0 0 0 1 1\n" and plan_file("pages").le32(4) == 3
