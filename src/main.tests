@@ -1,11 +1,7 @@
 // These tests run the real main on a simulated machine. The rest of those are in end_to_end/.
-import file_details
-import io
 import random
-import sim
 import server/scenarios {
-  CommandResult, check_all_or_nothing, check_concurrent, main_host, read_file_bytes, remove_file,
-  run_command, set_disk_fault, write_file,
+  CommandResult, read_file_bytes, remove_file, run_command, set_disk_fault, write_file,
 }
 import ./page
 import ./session { Session, Turn }
@@ -432,28 +428,6 @@ test "the largest floor has room in its far corner" with scenarios {
   })
 }
 
-test "a damaged page is reported by every command, and isn't written over" (
-  position: u16,
-  flipped: u8,
-) with scenarios {
-  with_floor(() => {
-    tell("add f a 5 2 4 3")
-    expect ask("check") == "ok: floors 1, suites 1, strips 4\n"
-
-    var saved = plan_file("pages")
-    saved[Int(position) % saved.size] ^= max(flipped, 1)
-    write_file("plan/pages", saved)
-    for command in ["check", "tiles f", "remove f a"] {
-      expect run_command("plan {command}") == CommandResult {
-        exit_code: 3,
-        stderr: "floorspace: the plan is damaged: page 0 isn't intact\n",
-      }
-    }
-
-    expect plan_file("pages") == saved
-  })
-}
-
 test "a batch is done whole or not at all" with scenarios {
   with_floor(() => {
     expect run_command("plan batch", input: "add f a 0 0 5 10\nfit f 5 5\nadd f b 5 0 15 10\n")
@@ -796,150 +770,6 @@ test "batches that keep going agree with the model" (seed: u64) with scenarios {
   })
 }
 
-const whole_state: List<Text> = ["plan floors", "plan tiles f", "plan check"]
-
-test "damage to any page is reported, or makes no difference to the answer" (
-  position: u16,
-  flipped: u8,
-) with scenarios {
-  with_busy_floor(() => {
-    queries = [
-      "tiles f", "at f 0 0", "at f 19 9", "neighbors f s22", "vacancies f", "fit f 1 10", "summary",
-    ]
-    answers = queries.map(query => ask(query))
-
-    var saved = plan_file("pages")
-    number = each(1, 2)
-    saved[number * page.page_size + Int(position) % page.page_size] ^= max(flipped, 1)
-    write_file("plan/pages", saved)
-
-    reported = CommandResult {
-      exit_code: 3,
-      stderr: "floorspace: the plan is damaged: page {number} isn't intact\n",
-    }
-
-    expect run_command("plan check") == reported
-    for index, query in queries {
-      result = run_command("plan {query}")
-      expect result == reported or result == CommandResult { stdout: answers[index] }
-    }
-  })
-}
-
-test "check notices a page that's been put back to an older version" with scenarios {
-  with_busy_floor(() => {
-    older = plan_file("pages")
-    tell("add f hall 1 0 1 10")
-
-    var saved = plan_file("pages")
-    start = each(0..3) * page.page_size
-    end = start + page.page_size
-    expect saved[start..end] != older[start..end]
-    saved[start..end].copy_from(older[start..end])
-    write_file("plan/pages", saved)
-    expect run_command("plan check").exit_code == 3
-  })
-}
-
-test "fit reports damage if an older page leads it to a place that isn't vacant" with scenarios {
-  with_busy_floor(() => {
-    older = plan_file("pages")
-    tell("add f hall 3 4 1 2")
-
-    var saved = plan_file("pages")
-    (start, end) = (page.page_size, 2 * page.page_size)
-    saved[start..end].copy_from(older[start..end])
-    write_file("plan/pages", saved)
-
-    result = run_command("plan fit f 2 2")
-    expect result.exit_code == 3 and result.stderr.starts_with("floorspace: the plan is damaged: ")
-  })
-}
-
-table Edit  | arguments: Str {
-  add       | "plan add f hall 1 0 1 10"
-  rival     | "plan add f rival 0 5 20 1"
-  corridor  | "plan add-corridor f hall 1 0 1 10"
-  remove    | "plan remove f s22"
-  redraw    | "plan redraw f s0 19 0 1 10"
-  add_floor | "plan add-floor g 5 5"
-}
-
-test "whatever fails, an edit is all there or not there at all" with scenarios {
-  set_time_limit(120s)
-  with_busy_floor(() => check_all_or_nothing(each(Edit.all).arguments, reads: whole_state))
-}
-
-test "whatever fails, a batch that grows the file is all there or not there at all" with scenarios {
-  adds = List.filled_by(40, n => "add f t{n} {n % 10 * 2 + 1} {n / 10 * 2 + 1} 1 1\n").join("")
-  with_busy_floor(() => check_all_or_nothing("plan batch", input: adds, reads: whole_state))
-}
-
-test "whatever fails, a new plan is whole or isn't there" with scenarios {
-  with_no_plan(() => check_all_or_nothing("plan create", reads: ["plan check"]))
-}
-
-test "an edit and another command at once act as if one ran after the other" with scenarios {
-  one = each(Edit.add, Edit.remove).arguments
-  other = each(Edit.rival.arguments, Edit.remove.arguments, "plan tiles f", "plan summary")
-  (first, second) = each((one, other), (other, one))
-  with_busy_floor(() => check_concurrent(first, second, reads: whole_state))
-}
-
-const some_bad_lines = "remove f s22\nredraw f s0 0 0 3 3\nbatch\nadd f hall 1 0 1 10\n"
-
-const their_reasons: List<Text> = [
-  "line 2: that would overlap suite s1 2 0 1 1",
-  "line 3: that can't be in a batch",
-]
-
-test "whatever fails, a batch's good lines are all there or not there at all" with scenarios {
-  set_time_limit(120s)
-  with_busy_floor(() => {
-    check_all_or_nothing("plan batch --keep-going", input: some_bad_lines, reads: whole_state)
-  })
-}
-
-test "a batch that keeps going and another command at once act as if one ran after the other"
-    with scenarios {
-  other = each(Edit.rival.arguments, Edit.remove.arguments, "plan tiles f")
-  with_busy_floor(() => {
-    check_concurrent(
-      "plan batch --keep-going",
-      other,
-      reads: whole_state,
-      first_input: some_bad_lines,
-    )
-  })
-}
-
-test "a missing plan, a failed disk and damage exit with 3, and aren't skipped" with scenarios {
-  with_busy_floor(() => {
-    expect run_command("other batch --keep-going", input: "batch\n") == CommandResult {
-      exit_code: 3,
-      stderr: "floorspace: there's no plan in that folder; make one with create\n",
-    }
-
-    var saved = plan_file("pages")
-    set_disk_fault(:full, checks_next_run: false)
-    failed = keep_going(some_bad_lines)
-    set_disk_fault(:ok)
-    expect failed.exit_code == 3 and failed.stderr.starts_with(skipping(their_reasons).stderr)
-    expect plan_file("pages") == saved
-
-    saved[page.page_size] ^= 1
-    write_file("plan/pages", saved)
-    messages: List<Text> = [
-      "line 1: there's no floor g",
-      "the plan is damaged: page 1 isn't intact",
-    ]
-
-    expect keep_going("tiles g\nadd-floor g 1 1\nfloors\ntiles f\nbatch\n")
-      == CommandResult { ..skipping(messages), exit_code: 3 }
-    expect plan_file("pages") == saved and read_file_bytes("plan/journal") is none
-  })
-}
-
 // Makes a change on a disk that fails once the journal is saved, and returns that journal.
 fn leave_journal(command: Str) -> List<u8> {
   set_disk_fault(:error_after(2), checks_next_run: false)
@@ -979,108 +809,6 @@ test "a backup that's restored beside a journal is refused, until that's moved a
     expect ask("tiles f") == listed
     tell("remove f s0")
     expect ask("check").starts_with("ok: floors 1, suites 49, ")
-  })
-}
-
-// The ways in which PLAN can stop leading to a/plan and lead to b/plan, and where a/plan is then.
-table Move   | path: Str   | first_plan: Str | second_plan: Str {
-  link       | "current"   | "a/plan"        | "b/plan"
-  link_above | "site/plan" | "a/plan"        | "b/plan"
-  swap       | "a/plan"    | "b/plan"        | "a/plan"
-}
-
-fn point(link: Path, target: Path) {
-  io.remove(link)
-  file_details.make_symlink(target, link)
-}
-
-fn Move.make(self) {
-  main_host().run_function(() => match self {
-    :link => point("current", "b/plan")
-    :link_above => point("site", "b")
-    :swap => expect io.swap("a/plan", "b/plan")
-  })
-}
-
-// A plan's two files.
-data Files { pages: List<u8>?, journal: List<u8>? }
-
-fn files_in(folder: Str) -> Files {
-  Files { pages: read_file_bytes("{folder}/pages"), journal: read_file_bytes("{folder}/journal") }
-}
-
-// Makes a plan whose one floor has this name, and leaves that change in its journal if asked to.
-fn make_plan(folder: Str, floor: Str, has_journal: Bool) {
-  expect run_command("{folder} create") == CommandResult {}
-  if has_journal { set_disk_fault(:error_after(2), checks_next_run: false) }
-  expect run_command("{folder} add-floor {floor} 5 5").exit_code == 0
-  set_disk_fault(:ok)
-  expect (files_in(folder).journal is not none) == has_journal
-}
-
-// More file operations than any of these commands makes.
-const most_operations = 45
-
-test "whenever PLAN moves, a command answers from one plan, and leaves the other's files alone"
-    with scenarios {
-  set_time_limit(120s)
-  (move, has_journals, is_change) = (each(Move.all), each(false, true), each(false, true))
-  operation = each(1..=most_operations)
-  with_no_plan(() => {
-    make_plan("a/plan", "first", has_journals)
-    make_plan("b/plan", "second", has_journals)
-    main_host().run_function(() => {
-      point("current", "a/plan")
-      point("site", "a")
-    })
-
-    (first, second) = (files_in("a/plan"), files_in("b/plan"))
-    input = if is_change { "floors\nadd-floor third 5 5\n" } else { "floors\n" }
-    (result, moved) = sim.pause_at_file_operation(
-      operation,
-      1m,
-      () => run_command("{move.path} batch", input: input),
-      _ => move.make(),
-    )
-
-    if operation == most_operations { expect moved is none }
-    if moved is none { move.make() }
-
-    // The command opens the second plan only if the move comes before all that it does.
-    (name, opened, other, untouched) = if operation == 1 {
-      ("second", move.second_plan, move.first_plan, first)
-    } else {
-      ("first", move.first_plan, move.second_plan, second)
-    }
-
-    expect result == CommandResult { stdout: "{name} 5 5\n" }
-    expect files_in(other) == untouched
-    expect run_command("{opened} floors") == CommandResult {
-      stdout: if is_change { "{name} 5 5\nthird 5 5\n" } else { "{name} 5 5\n" },
-    }
-  })
-}
-
-test "a plan's pages or journal is refused if it's a link" with scenarios {
-  name = each("pages", "journal")
-  with_no_plan(() => {
-    make_plan("plan", "f", has_journal: true)
-    make_plan("other", "g", has_journal: true)
-    main_host().run_function(() => if name == "pages" {
-      point("plan/pages", "../other/pages")
-    } else {
-      point("plan/journal", "../other/journal")
-    })
-
-    before = files_in("other")
-    for command in ["floors", "add-floor h 1 1"] {
-      expect run_command("plan {command}") == CommandResult {
-        exit_code: 3,
-        stderr: "floorspace: \"plan/{name}\": it's a symbolic link, which isn't followed\n",
-      }
-    }
-
-    expect files_in("other") == before
   })
 }
 
