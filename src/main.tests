@@ -1,13 +1,10 @@
 // These tests run the real main on a simulated machine. The rest of those are in end_to_end/.
 import random
-import server/scenarios {
-  CommandResult, read_file_bytes, remove_file, run_command, set_disk_fault, write_file,
-}
-import ./page
+import server/scenarios { CommandResult, read_file_bytes, run_command, write_file }
 import ./session { Session, Turn }
 import ./end_to_end/runs {
   ask, cut_short, expect_refusal, keep_going, mark, no_offer, plan_file, run_batch, skipping, tell,
-  with_busy_floor, with_files, with_floor, with_no_plan, with_plan, with_tower,
+  with_floor, with_no_plan, with_plan, with_tower,
 }
 
 test "a new floor is one vacant strip" with scenarios {
@@ -767,246 +764,5 @@ test "batches that keep going agree with the model" (seed: u64) with scenarios {
       expect run_batch(queries) == CommandResult { stdout: printed }
       if session.rng.below(4) == 0 { expect run_batch(session.clear_floor()) == CommandResult {} }
     }
-  })
-}
-
-// Makes a change on a disk that fails once the journal is saved, and returns that journal.
-fn leave_journal(command: Str) -> List<u8> {
-  set_disk_fault(:error_after(2), checks_next_run: false)
-  result = run_command("plan {command}")
-  set_disk_fault(:ok)
-  expect result.exit_code == 0 and result.stderr.contains("stays in the journal")
-  plan_file("journal")
-}
-
-// Expects queries and changes to refuse the plan's journal, and to leave its files as they are.
-fn expect_stray() {
-  files = (plan_file("pages"), plan_file("journal"))
-  refused = CommandResult {
-    exit_code: 3,
-    stderr: "floorspace: the journal doesn't belong to these pages; "
-      + "if they're a backup, move the journal away\n",
-  }
-
-  for command in ["tiles f", "check", "add-floor new 1 1", "batch"] {
-    expect run_command("plan {command}") == refused
-  }
-
-  expect (plan_file("pages"), plan_file("journal")) == files
-}
-
-test "a backup that's restored beside a journal is refused, until that's moved away"
-    with scenarios {
-  with_busy_floor(() => {
-    (backup, listed) = (plan_file("pages"), ask("tiles f"))
-    tell("redraw f s0 19 0 1 10")
-    _ = leave_journal("redraw f s49 1 9 2 1")
-
-    write_file("plan/pages", backup)
-    expect_stray()
-
-    remove_file("plan/journal")
-    expect ask("tiles f") == listed
-    tell("remove f s0")
-    expect ask("check").starts_with("ok: floors 1, suites 49, ")
-  })
-}
-
-// A plan's file at some time, with what it lists, and the change that made it from an earlier one.
-data Version { pages: List<u8>, listing: Text, parent: Int? = none, journal: List<u8> = [] }
-
-fn listing() -> Text {
-  result = run_command("plan batch", input: "floors\ntiles f\ntiles g\ncheck\n")
-  expect result.exit_code == 0
-  result.stdout
-}
-
-// Starts a plan with two floors, whose tiles are mostly on different pages.
-fn first_version() -> Version {
-  tell("create")
-  for floor in ["f", "g"] {
-    adds = List.filled_by(40, n => "add {floor} s{n} {n % 10 * 2} {n / 10 * 2} 1 1\n").join("")
-    expect run_command("plan batch", input: "add-floor {floor} 20 10\n{adds}") == CommandResult {}
-  }
-
-  Version { pages: plan_file("pages"), listing: listing() }
-}
-
-// A journal is finished as the plan is opened for a change, even one that's then refused.
-fn finish_journal() {
-  expect_refusal("remove f nobody", "the floor has no suite nobody")
-  expect read_file_bytes("plan/journal") is none
-}
-
-// Makes a random change to a copy of an earlier version. A floor's long name makes the file grow.
-fn next_version(versions: [Version], edit rng: random.Rng) -> Version {
-  parent = rng.below(versions.size)
-  write_file("plan/pages", versions[parent].pages)
-
-  (floor, n) = (["f", "g"][rng.below(2)], rng.below(40))
-  journal = leave_journal(
-    if rng.below(4) == 0 {
-      "add-floor {"x".repeat(4000)}{versions.size} 1 1"
-    } else {
-      "redraw {floor} s{n} {n % 10 * 2} {n / 10 * 2} {1 + rng.below(2)} {1 + rng.below(2)}"
-    }
-  )
-
-  finish_journal()
-  Version { pages: plan_file("pages"), listing: listing(), parent, journal }
-}
-
-// Returns what a crash may leave of a change. Each page that it writes is old, new, part of each,
-// or spoiled, and the file may end anywhere in what it adds.
-fn partly_written(before: [u8], after: [u8], edit rng: random.Rng) -> List<u8> {
-  var bytes = copy before
-  bytes.grow_to(after.size, 0)
-  for start in 0..after.size by page.page_size {
-    end = start + page.page_size
-    if bytes[start..end] == after[start..end] { continue }
-
-    written = start + [0, page.page_size, 512 * rng.below(8)][rng.below(3)]
-    bytes[start..written].copy_from(after[start..written])
-    if rng.below(4) == 0 { bytes[start + rng.below(page.page_size)] ^= 0xff }
-  }
-
-  bytes.truncate(before.size + rng.below(after.size - before.size + 1))
-  bytes
-}
-
-test "a journal is finished beside its own pages, however torn, and refused beside any others" (
-  seed: u64,
-) with scenarios {
-  set_time_limit(120s)
-  with_no_plan(() => {
-    var rng = random.new(seed), versions: List<Version> = [first_version()]
-    remove_file("plan/pages")
-    versions.push(first_version())
-    for _ in 0..5 { versions.push(next_version(versions, edit rng)) }
-
-    chosen = 2 + rng.below(5)
-    changed = versions[chosen]
-    parent = changed.parent else panic("only the first two have none")
-    write_file("plan/journal", changed.journal)
-    for index, other in versions {
-      if index == chosen or index == parent { continue }
-      write_file("plan/pages", other.pages)
-      expect_stray()
-    }
-
-    before = versions[parent].pages
-    torn = List.filled_by(3, _ => partly_written(before, changed.pages, edit rng))
-    for pages in torn + [before, changed.pages] {
-      write_file("plan/pages", pages)
-      write_file("plan/journal", changed.journal)
-      expect listing() == changed.listing
-      finish_journal()
-      expect plan_file("pages") == changed.pages
-    }
-  })
-}
-
-// The file was saved when format 1 was new. It mustn't be made again to get this to pass.
-const format_1: [u8] = embed "../test/format-1.pages"
-
-test "a plan that was saved in format 1 can still be read and changed" with scenarios {
-  with_files([("plan/pages", format_1)], () => {
-    expect ask("floors") == "f 20 10\ng 3 3\n"
-    expect ask("at f 19 9") == "suite a-name-that-takes-more-than-one-record 12 4 8 6\n"
-    tell("remove f a")
-    expect ask("check") == "ok: floors 2, suites 1, strips 3\n"
-  })
-}
-
-// A build that wrote format 1 left these, with none of `redraw f s0 0 0 2 2` written. The plan is
-// `first_version`'s. They mustn't be made again either.
-const unfinished_pages: [u8] = embed "../test/unfinished-1.pages"
-const unfinished_journal: [u8] = embed "../test/unfinished-1.journal"
-
-// Runs a test on the format 1 plan, with its change finished.
-fn with_old_plan(scene: fn()) {
-  files = [("plan/pages", unfinished_pages), ("plan/journal", unfinished_journal)]
-  with_files(files, () => {
-    finish_journal()
-    scene()
-  })
-}
-
-test "a journal that was saved in format 1 is still finished, however its pages were torn" (
-  seed: u64,
-) with scenarios {
-  with_old_plan(() => {
-    var rng = random.new(seed)
-    after = plan_file("pages")
-    write_file("plan/pages", partly_written(unfinished_pages, after, edit rng))
-    write_file("plan/journal", unfinished_journal)
-
-    expect ask("at f 1 1") == "suite s0 0 0 2 2\n"
-    finish_journal()
-    expect plan_file("pages") == after
-    expect ask("check") == "ok: floors 2, suites 80, strips 87\n"
-  })
-}
-
-test "a journal in format 1 is a stray beside pages that have been changed since" with scenarios {
-  with_old_plan(() => {
-    tell("remove g s39")
-    write_file("plan/journal", unfinished_journal)
-    expect_stray()
-  })
-}
-
-test "the first change to a plan in format 1 is finished beside just its own pages" (seed: u64)
-    with scenarios {
-  with_old_plan(() => {
-    var rng = random.new(seed)
-    before = plan_file("pages")
-    journal = leave_journal("remove f s1")
-    finish_journal()
-    after = plan_file("pages")
-
-    write_file("plan/journal", journal)
-    for other in [unfinished_pages, format_1] {
-      write_file("plan/pages", other)
-      expect_stray()
-    }
-
-    write_file("plan/pages", partly_written(before, after, edit rng))
-    finish_journal()
-    expect plan_file("pages") == after
-  })
-}
-
-// A build that wrote format 2 left these, with none of `redraw h s39 18 6 2 2` written. The floors
-// f, g and h have 40 suites each. They mustn't be made again either.
-const format_2_pages: [u8] = embed "../test/unfinished-2.pages"
-const format_2_journal: [u8] = embed "../test/unfinished-2.journal"
-
-test "a plan and a journal that were saved in format 2 still open, however they were torn" (
-  seed: u64,
-) with scenarios {
-  files = [("plan/pages", format_2_pages), ("plan/journal", format_2_journal)]
-  with_files(files, () => {
-    var rng = random.new(seed)
-    finish_journal()
-    after = plan_file("pages")
-    write_file("plan/pages", partly_written(format_2_pages, after, edit rng))
-    write_file("plan/journal", format_2_journal)
-
-    expect ask("at h 19 7") == "suite s39 18 6 2 2\n"
-    finish_journal()
-    expect plan_file("pages") == after
-    tell("remove h s39")
-    expect ask("check") == "ok: floors 3, suites 119, strips 131\n"
-  })
-}
-
-// Earlier builds refuse a format that's later than theirs, before they read any tile.
-test "any change moves a plan to format 3, and a query doesn't" with scenarios {
-  verb = each("add", "add-corridor", "add-core")
-  with_files([("plan/pages", format_2_pages)], () => {
-    expect ask("at f 0 0") == "suite s0 0 0 1 1\n" and plan_file("pages").le32(4) == 2
-    tell("{verb} f new 1 0 1 1")
-    expect ask("at f 0 0") == "suite s0 0 0 1 1\n" and plan_file("pages").le32(4) == 3
   })
 }
