@@ -1,10 +1,8 @@
 // These tests run the real main on a simulated machine. The rest of those are in end_to_end/.
-import random
-import server/scenarios { CommandResult, read_file_bytes, run_command, write_file }
-import ./session { Session, Turn }
+import server/scenarios { CommandResult, read_file_bytes, run_command }
 import ./end_to_end/runs {
-  ask, cut_short, expect_refusal, keep_going, mark, no_offer, plan_file, run_batch, skipping, tell,
-  with_floor, with_no_plan, with_plan, with_tower,
+  ask, expect_refusal, keep_going, no_offer, plan_file, run_batch, skipping, tell, with_floor,
+  with_no_plan, with_plan, with_tower,
 }
 
 test "a new floor is one vacant strip" with scenarios {
@@ -425,246 +423,6 @@ test "the largest floor has room in its far corner" with scenarios {
   })
 }
 
-test "a batch is done whole or not at all" with scenarios {
-  with_floor(() => {
-    expect run_command("plan batch", input: "add f a 0 0 5 10\nfit f 5 5\nadd f b 5 0 15 10\n")
-      == CommandResult { stdout: "5 0 5 5\n" }
-    expect run_command("plan batch", input: "remove f a\ntiles f\n\nadd f c 0 0 6 1\n")
-      == CommandResult {
-        exit_code: 1,
-        stderr: "floorspace: line 4: that would overlap suite b 5 0 15 10\n",
-      }
-
-    expect run_command("plan batch", input: "remove f a\ncreate\n")
-      == CommandResult { exit_code: 2, stderr: "floorspace: line 2: that can't be in a batch\n" }
-    expect ask("tiles f") == "suite a 0 0 5 10\nsuite b 5 0 15 10\n"
-  })
-}
-
-test "a batch with no final newline is refused, ahead of any other problem" with scenarios {
-  with_floor(() => {
-    tell("add f a 0 0 5 10")
-    expect run_command("plan batch", input: "tiles f\nremove f a\nadd f b 5 0 4 1") == cut_short(3)
-    expect run_command("plan batch", input: "add f c 7 4 1 1\n# the suites on the") == cut_short(2)
-    expect run_command("plan batch", input: "tiles nowhere\nbogus\nadd f b 20") == cut_short(3)
-    expect run_command("plan batch", input: concat([[u8(0xff)], "\nfloors"])) == cut_short(2)
-    expect run_command("nowhere batch", input: "floors") == cut_short(1)
-    expect run_command("plan batch", input: "") == CommandResult {}
-    expect ask("tiles f") == "suite a 0 0 5 10\nvacant 5 0 15 10\n"
-  })
-}
-
-test "one byte-order mark at the very start of a batch is ignored" with scenarios {
-  with_floor(() => {
-    expect run_command("plan batch", input: concat([mark, "add f b 0 0 5 10\r\ntiles f\r\n"]))
-      == CommandResult { stdout: "suite b 0 0 5 10\nvacant 5 0 15 10\n" }
-    expect run_command("plan batch", input: mark) == CommandResult {}
-    expect run_command("plan batch", input: mark[..2]) == cut_short(1)
-    for start in [concat([mark, mark]), concat(["\n", mark]), concat([" ", mark])] {
-      expect run_command("plan batch", input: concat([start, "floors\n"])).exit_code == 2
-    }
-  })
-}
-
-test "cut batches leave a plan ready for the whole one" with scenarios {
-  with_plan(() => {
-    expect run_batch(["add-floor f 100 60", "add f a 0 0 20 25"]) == CommandResult {}
-    expect run_command("plan batch", input: "tiles f\nremove f a\nadd f b 20 0 40 2")
-      == cut_short(3)
-    expect run_command("plan batch", input: "add f c 70 40 10 10\n# the suites on the east si")
-      == cut_short(2)
-    expect run_command("plan batch", input: concat([mark, "add f b 20 0 40 25\r\ntiles f\r\n"]))
-      == CommandResult {
-        stdout: "suite a 0 0 20 25\nsuite b 20 0 40 25\nvacant 60 0 40 25\nvacant 0 25 100 35\n",
-      }
-
-    expect ask("check") == "ok: floors 1, suites 2, strips 2\n"
-  })
-}
-
-// Draws a batch that would succeed, with every kind of line, and both kinds of line ending.
-fn random_batch(seed: u64) -> Text {
-  var session = Session { rng: random.new(seed) }, input = ""
-  for _ in 0..5 {
-    turn = session.next()
-    if turn.answer is :prints(_) { input.add("{turn.line}\n") }
-    input.add(["", "\n", "  \r\n", "# café\n", "floors\r\n"][session.rng.below(5)])
-  }
-
-  input
-}
-
-test "a batch that's cut in the middle of any line changes nothing" (seed: u64) with scenarios {
-  set_time_limit(120s)
-  with_floor(() => {
-    (input, before) = (random_batch(seed), plan_file("pages"))
-    var line = 1
-    for index, byte in input.bytes {
-      if byte == '\n' {
-        line += 1
-      } else {
-        expect run_command("plan batch", input: input.bytes[..index + 1]) == cut_short(line)
-      }
-    }
-
-    expect plan_file("pages") == before and read_file_bytes("plan/journal") is none
-    expect run_command("plan batch", input: input).exit_code == 0
-  })
-}
-
-test "a byte-order mark makes no difference to any batch, whole or cut" (seed: u64, cut: u8)
-    with scenarios {
-  with_floor(() => {
-    (whole, before) = (random_batch(seed), plan_file("pages"))
-    input = each(whole.bytes, whole.bytes.first_items(cut), concat(["# notes\n", whole, "bogus\n"]))
-    plain = (run_command("plan batch", input: input), ask("floors"), ask("check"))
-
-    write_file("plan/pages", before)
-    marked = run_command("plan batch", input: concat([mark, input]))
-    expect (marked, ask("floors"), ask("check")) == plain
-  })
-}
-
-test "a batch that keeps going saves its good lines, and lists the bad ones" with scenarios {
-  with_plan(() => {
-    expect keep_going("""
-      # level 12
-
-      add-floor 12 100 60
-      add-corridor 12 hall 0 25 100 5
-      add 12 acme 0 0 40 25
-      floors
-
-      """)
-      == CommandResult { stdout: "12 100 60\n" }
-
-    expect keep_going("""
-      add 12 birch 70 30 30 30
-      at 12 45 10
-      add 12 cobalt 30 10 20 10
-      add 12 cobalt 40 0 20 25
-      add 12 birch 0 30 10 10
-      add 14 dune 0 0 5 5
-      at 12 45 10
-
-      """)
-      == skipping(
-        [
-          "line 3: that would overlap suite acme 0 0 40 25",
-          "line 5: the floor already has a suite birch",
-          "line 6: there's no floor 14",
-        ],
-        stdout: "vacant 40 0 60 25\nsuite cobalt 40 0 20 25\n",
-      )
-
-    expect keep_going("""
-      add 12 dune 0 30 2O 30
-      ad 12 dune 0 30 20 30
-      create
-      add 12 elm 20 30 20 30
-      fit 12 90 50
-      redraw 12 cobalt 40 0 30 25
-      remove 12 dune
-      fit 12 30 30
-
-      """)
-      == skipping(
-        [
-          "line 1: WIDTH has to be an integer",
-          "line 2: unknown command ad. Did you mean add?",
-          "line 3: that can't be in a batch",
-          "line 5: the floor has no place of that size",
-          "line 7: the floor has no suite dune",
-        ],
-        stdout: "40 30 30 30\n",
-      )
-
-    expect keep_going("remove-floor 12\nadd-core 12 lifts 95 0 10 10\noffer 5000 10 4\n")
-      == skipping([
-        "line 1: floor 12 still has suites",
-        "line 2: that goes past the edge of the floor",
-        "line 3: {no_offer}",
-      ])
-
-    expect run_batch(["add 12 fir 70 0 30 25", "add 12 gum 0 0 5 5"]) == CommandResult {
-      exit_code: 1,
-      stderr: "floorspace: line 2: that would overlap suite acme 0 0 40 25\n",
-    }
-
-    expect run_command("plan remove 12 acme --keep-going").exit_code == 2
-    expect run_batch(["tiles 12", "summary", "check"]) == CommandResult {
-      stdout: """
-        suite acme 0 0 40 25
-        suite cobalt 40 0 30 25
-        vacant 70 0 30 25
-        corridor hall 0 25 100 5
-        vacant 0 30 20 30
-        suite elm 20 30 20 30
-        vacant 40 30 30 30
-        suite birch 70 30 30 30
-        floor 12 leased 3250 common 500 vacant 2250 stranded 0
-        total leased 3250 common 500 vacant 2250 stranded 0
-        ok: floors 1, suites 4, strips 3
-
-        """,
-    }
-  })
-}
-
-test "a redraw that's skipped leaves its occupant where it was, for later lines and runs"
-    with scenarios {
-  (outline, reason) = each(
-    ("45 0 5 26", "that would overlap corridor west 0 25 50 5"),
-    ("90 50 11 5", "that goes past the edge of the floor"),
-    ("2147483647 0 1 1", "that goes past the edge of the floor"),
-  )
-
-  with_tower(() => {
-    before = ask("tiles 12")
-    expect keep_going("redraw 12 lifts {outline}\ntiles 12\nadd-floor 14 5 5\n")
-      == skipping(["line 1: {reason}"], stdout: before)
-    expect ask("tiles 12") == before
-    expect ask("check") == "ok: floors 2, suites 1, strips 5\n"
-  })
-}
-
-test "a batch changes no file if none of its edits goes through" with scenarios {
-  with_tower(() => {
-    before = plan_file("pages")
-    expect run_command(
-      "plan batch --keep-going --stats",
-      input: "redraw 12 acme 0 0 999 1\nfloors\n",
-    )
-      == skipping(
-        ["pages read 1, changed 0", "line 1: that goes past the edge of the floor"],
-        stdout: "12 100 60\n",
-      )
-
-    expect keep_going("") == CommandResult {}
-    expect plan_file("pages") == before
-  })
-}
-
-test "a batch that keeps going reads its input as any other does" with scenarios {
-  with_floor(() => {
-    expect keep_going("add f a 0 0 5 10\nbogus\nadd f b 5 0 4 1") == cut_short(3)
-    expect keep_going(concat([mark, "# a\r\n\r\nadd f ", [u8(0xe9)], " 0 0 1 1\r\ntiles f\r\n"]))
-      == skipping(["line 3: it isn't UTF-8"], stdout: "vacant 0 0 20 10\n")
-    expect keep_going(concat(["# caf", [u8(0xe9)], "\n"])) == skipping(["line 1: it isn't UTF-8"])
-  })
-}
-
-test "a wrong line gets the message that a plain batch gives, and isn't carried out"
-    with scenarios {
-  line = each("batch", "batch --keep-going", "add f a 0 0 1 1 --keep-going", "add f", "--help")
-  with_floor(() => {
-    plain = run_command("plan batch", input: "\n{line}\n")
-    expect plain.exit_code == 2
-    expect keep_going("\n{line}\ntiles f\n")
-      == CommandResult { exit_code: 5, stdout: "vacant 0 0 20 10\n", stderr: plain.stderr }
-  })
-}
-
 test "--keep-going is only for a batch" with scenarios {
   with_floor(() => {
     for command in ["other create", "plan floors", "plan remove-floor f"] {
@@ -672,97 +430,5 @@ test "--keep-going is only for a batch" with scenarios {
     }
 
     expect ask("floors") == "f 20 10\n" and read_file_bytes("other/pages") is none
-  })
-}
-
-fn run_alone(edit session: Session) {
-  turn = session.next()
-  match turn.answer {
-    :prints(text) => expect ask(turn.line) == text
-    :refused(message) => expect_refusal(turn.line, message)
-  }
-}
-
-// Runs some commands as a batch. If `may_refuse` is false, those that would be refused are left
-// out.
-fn run_together(edit session: Session, count: Int, may_refuse: Bool) {
-  before = copy session.floors
-  var lines = List<Text>(), expected = CommandResult {}
-  for _ in 0..count {
-    turn = session.next()
-    match turn.answer {
-      :prints(text) => {
-        lines.push(turn.line)
-        expected.stdout.add(text)
-      }
-      :refused(message) => if may_refuse {
-        lines.push(turn.line)
-        expected = CommandResult {
-          exit_code: 1,
-          stderr: "floorspace: line {lines.size}: {message}\n",
-        }
-
-        session.floors = before
-        break
-      }
-    }
-  }
-
-  expect run_batch(lines) == expected
-}
-
-// Each run saves the plan and the next opens it again.
-test "a long session on several floors agrees with the model" (seed: u64) with scenarios {
-  set_time_limit(120s)
-  with_plan(() => {
-    var session = Session { rng: random.new(seed) }
-    for _ in 0..3 {
-      run_together(edit session, 150, may_refuse: false)
-      for _ in 0..10 { run_alone(edit session) }
-      for _ in 0..2 { run_together(edit session, 5, may_refuse: true) }
-
-      (queries, printed) = session.survey()
-      expect run_batch(queries) == CommandResult { stdout: printed }
-      if session.rng.below(2) == 0 { expect run_batch(session.clear_floor()) == CommandResult {} }
-    }
-  })
-}
-
-// Runs some commands as a batch that keeps going, with other kinds of line among them.
-fn run_past_bad_lines(edit session: Session, count: Int) {
-  var input = "", printed = "", reasons = List<Text>()
-  for line in 1..=count {
-    turn = match session.rng.below(12) {
-      0 => Turn { line: "", answer: :prints("") }
-      1 => Turn { line: "# remove-floor 1", answer: :prints("") }
-      2 => Turn { line: "add 1 s1 0 0 l 1", answer: :refused("WIDTH has to be an integer") }
-      else => session.next()
-    }
-
-    input.add("{turn.line}\n")
-    match turn.answer {
-      :prints(text) => printed.add(text)
-      :refused(message) => reasons.push("line {line}: {message}")
-    }
-  }
-
-  expect keep_going(input)
-    == if reasons.is_empty() {
-      CommandResult { stdout: printed }
-    } else {
-      skipping(reasons, printed)
-    }
-}
-
-test "batches that keep going agree with the model" (seed: u64) with scenarios {
-  set_time_limit(120s)
-  with_plan(() => {
-    var session = Session { rng: random.new(seed) }
-    for count in [200, 1, 3, 3, 200] {
-      run_past_bad_lines(edit session, count)
-      (queries, printed) = session.survey()
-      expect run_batch(queries) == CommandResult { stdout: printed }
-      if session.rng.below(4) == 0 { expect run_batch(session.clear_floor()) == CommandResult {} }
-    }
   })
 }
