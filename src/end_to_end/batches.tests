@@ -2,7 +2,7 @@
 import random
 import server/scenarios { CommandResult, read_file_bytes, run_command, write_file }
 import ../session { Session }
-import ./runs { ask, cut_short, mark, plan_file, run_batch, tell, with_floor, with_plan }
+import ./runs { ask, cut_short, mark, plan_file, run_batch, tell, with_floor }
 
 // Draws a batch that would succeed, with every kind of line, and both kinds of line ending.
 fn random_batch(seed: u64) -> Text {
@@ -42,6 +42,11 @@ test "a batch with no final newline is refused, ahead of any other problem" with
     expect run_command("nowhere batch", input: "floors") == cut_short(1)
     expect run_command("plan batch", input: "") == CommandResult {}
     expect ask("tiles f") == "suite a 0 0 5 10\nvacant 5 0 15 10\n"
+
+    // The plan is ready for the whole batch.
+    expect run_command("plan batch", input: concat([mark, "add f b 5 0 4 10\r\ntiles f\r\n"]))
+      == CommandResult { stdout: "suite a 0 0 5 10\nsuite b 5 0 4 10\nvacant 9 0 11 10\n" }
+    expect ask("check") == "ok: floors 1, suites 2, strips 1\n"
   })
 }
 
@@ -54,22 +59,6 @@ test "one byte-order mark at the very start of a batch is ignored" with scenario
     for start in [concat([mark, mark]), concat(["\n", mark]), concat([" ", mark])] {
       expect run_command("plan batch", input: concat([start, "floors\n"])).exit_code == 2
     }
-  })
-}
-
-test "cut batches leave a plan ready for the whole one" with scenarios {
-  with_plan(() => {
-    expect run_batch(["add-floor f 100 60", "add f a 0 0 20 25"]) == CommandResult {}
-    expect run_command("plan batch", input: "tiles f\nremove f a\nadd f b 20 0 40 2")
-      == cut_short(3)
-    expect run_command("plan batch", input: "add f c 70 40 10 10\n# the suites on the east si")
-      == cut_short(2)
-    expect run_command("plan batch", input: concat([mark, "add f b 20 0 40 25\r\ntiles f\r\n"]))
-      == CommandResult {
-        stdout: "suite a 0 0 20 25\nsuite b 20 0 40 25\nvacant 60 0 40 25\nvacant 0 25 100 35\n",
-      }
-
-    expect ask("check") == "ok: floors 1, suites 2, strips 2\n"
   })
 }
 

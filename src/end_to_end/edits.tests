@@ -100,7 +100,7 @@ test "corridors and cores share the suites' names, and are called by their kind"
   })
 }
 
-test "rows that face each other are drawn and redrawn, north-south and east-west" with scenarios {
+test "an aisle grows as suites are drawn along a north-south row" with scenarios {
   with_plan(() => {
     expect run_batch([
       "add-floor tall 40 30",
@@ -133,6 +133,12 @@ test "rows that face each other are drawn and redrawn, north-south and east-west
           """,
       }
 
+    expect ask("check") == "ok: floors 1, suites 6, strips 1\n"
+  })
+}
+
+test "suites are redrawn and drawn back to back along an east-west row" with scenarios {
+  with_plan(() => {
     expect run_batch([
       "add-floor wide 30 40",
       "add wide s0 0 0 10 20",
@@ -161,43 +167,20 @@ test "rows that face each other are drawn and redrawn, north-south and east-west
           """,
       }
 
-    expect ask("check") == "ok: floors 2, suites 11, strips 3\n"
+    expect ask("check") == "ok: floors 1, suites 5, strips 2\n"
   })
 }
 
 test "a name in use is refused first, even if the outline passes the largest coordinate"
     with scenarios {
-  with_plan(() => {
-    tell("add-floor 12 30 40")
-    expect keep_going("""
-      add-corridor 12 hall 0 20 10 20
-      add 12 b 10 20 10 20
-      add 12 s0 0 0 10 21
-      add 12 s1 10 0 10 21
-      add 12 s2 20 0 10 21
-      tiles 12
-
-      """)
-      == skipping(
-        [
-          "line 3: that would overlap corridor hall 0 20 10 20",
-          "line 4: that would overlap suite b 10 20 10 20",
-        ],
-        stdout: """
-          vacant 0 0 20 20
-          suite s2 20 0 10 21
-          corridor hall 0 20 10 20
-          suite b 10 20 10 20
-          vacant 20 21 10 19
-
-          """,
-      )
-
-    expect_refusal("add 12 b 2147483647 0 5 5", "the floor already has a suite b")
-    expect keep_going("add-core 12 hall 0 5 5 2147483647\nat 12 0 5\n")
-      == skipping(["line 1: the floor already has a corridor hall"], stdout: "vacant 0 0 20 20\n")
+  with_floor(() => {
+    tell("add-corridor f hall 0 5 10 5")
+    tell("add f b 10 5 10 5")
+    expect_refusal("add f b 2147483647 0 5 5", "the floor already has a suite b")
+    expect keep_going("add-core f hall 0 2 5 2147483647\nat f 0 2\n")
+      == skipping(["line 1: the floor already has a corridor hall"], stdout: "vacant 0 0 20 5\n")
     expect_refusal(
-      "add-corridor 12 spur 2147483647 2147483647 5 5",
+      "add-corridor f spur 2147483647 2147483647 5 5",
       "that goes past the edge of the floor",
     )
   })

@@ -1,11 +1,13 @@
 // Batches that skip their bad lines.
 import server/scenarios { CommandResult, run_command }
 import ./runs {
-  ask, cut_short, keep_going, mark, no_offer, plan_file, run_batch, skipping, with_floor, with_plan,
-  with_tower,
+  ask, cut_short, keep_going, mark, no_offer, plan_file, run_batch, skipping, tell, with_floor,
+  with_plan, with_tower,
 }
 
-test "a batch that keeps going saves its good lines, and lists the bad ones" with scenarios {
+// Runs a test on a floor that has a corridor and a suite, drawn by a batch that had nothing to
+// skip.
+fn with_level_12(scene: fn()) {
   with_plan(() => {
     expect keep_going("""
       # level 12
@@ -17,7 +19,12 @@ test "a batch that keeps going saves its good lines, and lists the bad ones" wit
 
       """)
       == CommandResult { stdout: "12 100 60\n" }
+    scene()
+  })
+}
 
+test "refused edits are listed, and later lines see the edits that went through" with scenarios {
+  with_level_12(() => {
     expect keep_going("""
       add 12 birch 70 30 30 30
       at 12 45 10
@@ -37,6 +44,14 @@ test "a batch that keeps going saves its good lines, and lists the bad ones" wit
         stdout: "vacant 40 0 60 25\nsuite cobalt 40 0 20 25\n",
       )
 
+    expect ask("at 12 70 30") + ask("at 12 45 10")
+      == "suite birch 70 30 30 30\nsuite cobalt 40 0 20 25\n"
+  })
+}
+
+test "wrong lines and refused queries are skipped too, and the rest is saved" with scenarios {
+  with_level_12(() => {
+    expect run_batch(["add 12 birch 70 30 30 30", "add 12 cobalt 40 0 20 25"]) == CommandResult {}
     expect keep_going("""
       add 12 dune 0 30 2O 30
       ad 12 dune 0 30 20 30
@@ -59,19 +74,6 @@ test "a batch that keeps going saves its good lines, and lists the bad ones" wit
         stdout: "40 30 30 30\n",
       )
 
-    expect keep_going("remove-floor 12\nadd-core 12 lifts 95 0 10 10\noffer 5000 10 4\n")
-      == skipping([
-        "line 1: floor 12 still has suites",
-        "line 2: that goes past the edge of the floor",
-        "line 3: {no_offer}",
-      ])
-
-    expect run_batch(["add 12 fir 70 0 30 25", "add 12 gum 0 0 5 5"]) == CommandResult {
-      exit_code: 1,
-      stderr: "floorspace: line 2: that would overlap suite acme 0 0 40 25\n",
-    }
-
-    expect run_command("plan remove 12 acme --keep-going").exit_code == 2
     expect run_batch(["tiles 12", "summary", "check"]) == CommandResult {
       stdout: """
         suite acme 0 0 40 25
@@ -88,6 +90,71 @@ test "a batch that keeps going saves its good lines, and lists the bad ones" wit
 
         """,
     }
+  })
+}
+
+test "a batch may skip every line, but only if it's told to keep going" with scenarios {
+  with_level_12(() => {
+    before = ask("tiles 12")
+    expect keep_going("remove-floor 12\nadd-core 12 lifts 95 0 10 10\noffer 5000 10 4\n")
+      == skipping([
+        "line 1: floor 12 still has suites",
+        "line 2: that goes past the edge of the floor",
+        "line 3: {no_offer}",
+      ])
+
+    expect run_batch(["add 12 fir 70 0 30 25", "add 12 gum 0 0 5 5"]) == CommandResult {
+      exit_code: 1,
+      stderr: "floorspace: line 2: that would overlap suite acme 0 0 40 25\n",
+    }
+
+    expect run_command("plan remove 12 acme --keep-going").exit_code == 2
+    expect ask("tiles 12") == before
+  })
+}
+
+test "each overlap along a row is listed with its own obstacle" with scenarios {
+  with_plan(() => {
+    tell("add-floor 12 30 40")
+    expect keep_going("""
+      add-corridor 12 hall 0 20 10 20
+      add 12 b 10 20 10 20
+      add 12 s0 0 0 10 21
+      add 12 s1 10 0 10 21
+      add 12 s2 20 0 10 21
+      tiles 12
+
+      """)
+      == skipping(
+        [
+          "line 3: that would overlap corridor hall 0 20 10 20",
+          "line 4: that would overlap suite b 10 20 10 20",
+        ],
+        stdout: """
+          vacant 0 0 20 20
+          suite s2 20 0 10 21
+          corridor hall 0 20 10 20
+          suite b 10 20 10 20
+          vacant 20 21 10 19
+
+          """,
+      )
+  })
+}
+
+test "a core's redraw goes through after it has stopped a suite's" with scenarios {
+  with_plan(() => {
+    tell("add-floor f 20 12")
+    expect keep_going("""
+      add f low 10 0 3 12
+      add-core f high 2 6 3 6
+      add f c 0 0 2 2
+      redraw f c 0 8 20 2
+      redraw f high 3 5 4 7
+
+      """)
+      == skipping(["line 4: that would overlap core high 2 6 3 6"])
+    expect ask("at f 1 1") + ask("at f 3 5") == "suite c 0 0 2 2\ncore high 3 5 4 7\n"
   })
 }
 
