@@ -2,6 +2,7 @@
 # Kills the real program at many moments of a large change, and checks that the plan is always the old
 # one or the new one.
 set -eu
+. "$(dirname "$0")/exits.sh"
 
 # Prints a batch that does this to 6,400 suites, with each moved right by an offset.
 draw() {
@@ -34,8 +35,7 @@ for round in $(seq 40); do
   fi
 
   kill -KILL $pid 2> /dev/null || true
-  code=0
-  wait $pid 2> /dev/null || code=$?
+  record_exit wait $pid 2> /dev/null
 
   "$PROGRAM" plan check > /dev/null
   "$PROGRAM" plan tiles f > now

@@ -2,6 +2,7 @@
 # Runs batches of 100,000 lines along one long row of suites. Each takes about a second, and would take
 # many minutes if a line walked along the whole row.
 set -eu
+. "$(dirname "$0")/exits.sh"
 
 # Prints this line 100,000 times. I counts from 0, and T is ten times I.
 row() {
@@ -14,9 +15,7 @@ row() {
 # Runs a row of lines as a batch, and expects this exit code.
 run() {
   row $1 > lines
-  code=0
-  timeout 30 "$PROGRAM" plan batch --keep-going < lines 2> err || code=$?
-  test "$code" = "$2"
+  expect_exit "$2" timeout 30 "$PROGRAM" plan batch --keep-going < lines 2> err
   "$PROGRAM" plan check
 }
 

@@ -2,6 +2,7 @@
 # Runs batches of 100,000 lines that keep going past many bad ones. Each takes about a second, and
 # would take minutes if a skipped line copied the changed pages, or walked along the whole floor.
 set -eu
+. "$(dirname "$0")/exits.sh"
 
 # Prints 50,000 rounds of these lines. In each, N counts the rounds, X is ragged and Y climbs.
 rounds() {
@@ -26,9 +27,7 @@ expect_skipped() {
   first=$1 step=$2
   shift 2
   rounds "$@" > lines
-  code=0
-  timeout 30 "$PROGRAM" plan batch --keep-going < lines 2> err || code=$?
-  test "$code" = 5
+  expect_exit 5 timeout 30 "$PROGRAM" plan batch --keep-going < lines 2> err
   seq "$first" "$step" 100000 > expected
   sed 's/^floorspace: line \([0-9]*\): .*/\1/' err | cmp - expected
 }

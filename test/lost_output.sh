@@ -1,6 +1,7 @@
 #!/bin/sh
-# Tries the built program, $PROGRAM, on real files. It runs in an empty folder.
+# Checks what the built program does when its answers or its messages can't be written.
 set -eu
+. "$(dirname "$0")/exits.sh"
 
 "$PROGRAM" plan create
 "$PROGRAM" plan add-floor 12 100 60
@@ -11,33 +12,25 @@ END
 
 # Output that can't be written has its own exit code, since the change has been made by then.
 if [ -w /dev/full ]; then
-  code=0
-  printf 'add 12 acme 0 0 40 25\nfloors\n' | "$PROGRAM" plan batch > /dev/full 2> err || code=$?
-  test "$code" = 4
+  printf 'add 12 acme 0 0 40 25\nfloors\n' > in
+  expect_exit 4 "$PROGRAM" plan batch < in > /dev/full 2> err
+  grep -q 'the output was lost' err
   test "$("$PROGRAM" plan at 12 0 0)" = "suite acme 0 0 40 25"
 fi
 
 # The same goes for a reader that has gone, as `head` does, but that needs no message. The listing is
 # more than a pipe holds, so it's lost however soon the reader ends.
 awk 'BEGIN { print "add 12 birch 70 10 30 50"; for (n = 0; n < 30000; n++) print "tiles 12" }' > in
-{
-  code=0
-  "$PROGRAM" plan batch < in 2> err || code=$?
-  echo "$code" > code
-} | true
+record_exit "$PROGRAM" plan batch < in 2> err | true
+expect_recorded 4
 test "$("$PROGRAM" plan at 12 70 10)" = "suite birch 70 10 30 50"
-test "$(cat code)" = 4
 test ! -s err
 
 # That comes ahead of the code for skipped lines, which are still listed.
 { echo 'add 12 cobalt 40 0 5 5'; cat in; } > again
-{
-  code=0
-  "$PROGRAM" plan batch --keep-going < again 2> err || code=$?
-  echo "$code" > code
-} | true
+record_exit "$PROGRAM" plan batch --keep-going < again 2> err | true
+expect_recorded 4
 test "$("$PROGRAM" plan at 12 40 0)" = "suite cobalt 40 0 5 5"
-test "$(cat code)" = 4
 test "$(cat err)" = "floorspace: line 2: the floor already has a suite birch"
 
 # Someone who's slow to read a long list of skipped lines doesn't keep the plan locked.
@@ -50,34 +43,26 @@ awk 'BEGIN { print "remove 12 cobalt"; for (n = 0; n < 30000; n++) print "tiles 
 
 # That list is output too. If it's lost, the edits are still saved and the answers still printed.
 if [ -w /dev/full ]; then
-  code=0
   printf 'typo\nadd 12 dune 0 30 5 5\nat 12 0 30\n' > in
-  "$PROGRAM" plan batch --keep-going < in > out 2> /dev/full || code=$?
+  expect_exit 4 "$PROGRAM" plan batch --keep-going < in > out 2> /dev/full
   test "$(cat out)" = "suite dune 0 30 5 5"
   test "$("$PROGRAM" plan at 12 0 30)" = "suite dune 0 30 5 5"
-  test "$code" = 4
 fi
 
 # The same goes for a list that's lost partway, since its reader has gone or its file can't grow.
 awk 'BEGIN { for (n = 0; n < 30000; n++) print "typo"; print "at 12 0 0" }' > in
-{
-  code=0
-  "$PROGRAM" plan batch --keep-going < in 2>&1 > out || code=$?
-  echo "$code" > code
-} | head -n 1 > err
-test "$(cat code) $(cat out)" = "4 suite acme 0 0 40 25"
+record_exit "$PROGRAM" plan batch --keep-going < in 2>&1 > out | head -n 1 > err
+expect_recorded 4
+test "$(cat out)" = "suite acme 0 0 40 25"
 
-code=0
-(trap '' XFSZ; ulimit -f 8; "$PROGRAM" plan batch --keep-going < in > out 2> err) || code=$?
-test "$code $(cat out)" = "4 suite acme 0 0 40 25"
+(trap '' XFSZ; ulimit -f 8; expect_exit 4 "$PROGRAM" plan batch --keep-going < in > out 2> err)
+test "$(cat out)" = "suite acme 0 0 40 25"
 
 # Runs a batch with standard error closed, and expects this exit code.
 expect_unheard() {
   expected=$1 lines=$2
   shift 2
-  code=0
-  printf "$lines" | "$PROGRAM" "$@" > out 2>&- || code=$?
-  test "$code" = "$expected"
+  printf "$lines" | expect_exit "$expected" "$PROGRAM" "$@" > out 2>&-
 }
 
 # A storage failure still comes first, and losing any other message changes no exit code.

@@ -3,8 +3,10 @@ import random
 import system { FakeDisk }
 import ./commands { Command }
 import ./helpers { Engine, new_store, saved_floor }
+import ./names { Name }
 import ./plan
-import ./rect { Coordinate }
+import ./rect { Coordinate, Length, Rect }
+import ./tiles
 
 with Fs, Disk, FileInfo, FileControl = FakeDisk.new()
 
